@@ -1,0 +1,60 @@
+fn square(reach: Reach) -> List<Cut> {
+  [0, 90, 180, 270].map(facing => Cut { facing: bearing.wrap(facing), reach })
+}
+
+fn is_beyond(point: Point, cut: Cut) -> Bool {
+  point.dot(bearing.toward(F64(cut.facing))) > F64(cut.reach) + 0.001
+}
+
+test "the blank is a ring of equal facets, and has no cuts" {
+  // Each side of a 72-gon is 2 tan 2.5° times its inner radius.
+  expect blank().facets.map(facet => Int(facet.length)) == List.filled(72, 873)
+  expect blank().cuts().is_empty()
+}
+
+test "four cuts leave a square" {
+  facets = carve(square(5000)).facets
+  expect facets.map(facet => Int(facet.length)) == [10_000, 10_000, 10_000, 10_000]
+  expect (facets[0].start - Point { x: -5000.0, y: -5000.0 }).length() < 0.001
+  expect (facets[0].end - Point { x: 5000.0, y: -5000.0 }).length() < 0.001
+}
+
+test "one cut leaves a chord" {
+  // A 3-4-5 triangle gives a circle a chord of 16,000, and the blank's corners stick out a little.
+  facets = carve([Cut { facing: 33, reach: 6000 }]).facets
+  chord = facets.first_where(facet => facet.cut.facing == 33) else panic("there's no chord")
+  expect 16_000 <= chord.length <= 16_025
+}
+
+test "a cut that misses, repeats another or is cut away leaves no facet" {
+  for idle in [
+    Cut { facing: 45, reach: 7100 },
+    Cut { facing: 90, reach: 5000 },
+    Cut { facing: 90, reach: 5001 },
+    Cut { facing: 12, reach: radius },
+  ] {
+    expect carve([idle] + square(5000)).cuts() == square(5000)
+  }
+}
+
+test "a point gives the cut whose foot it is, outside the core and inside the rim" {
+  expect Cut.through(Point { x: 6000.0, y: 0.0 }) == Cut { facing: 90, reach: 6000 }
+  expect Cut.through(Point { x: 0.0, y: 10.0 }) == Cut { facing: 180, reach: core }
+  expect Cut.through(Point { x: -90_000.0, y: 0.0 }) == Cut { facing: 270, reach: radius }
+}
+
+test "the outline is closed, and none of it lies beyond a cut or the rim" (cuts: List<Cut>) {
+  facets = carve(cuts).facets
+  limits = cuts.filter(cut => cut.reach < radius) + blank().facets.map(facet => facet.cut)
+  expect facets.size >= 3
+  for i, facet in facets {
+    expect (facet.end - facets[(i + 1) % facets.size].start).length() < 2.0
+    expect (facet.end - facet.start).length().is_near(F64(facet.length), 0.501)
+    expect limits.has(facet.cut)
+    expect not limits.any(cut => is_beyond(facet.start, cut) or is_beyond(facet.end, cut))
+  }
+}
+
+test "the order of the cuts doesn't matter" (cuts: List<Cut>) {
+  expect carve(cuts.reversed()) == carve(cuts)
+}
