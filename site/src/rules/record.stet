@@ -1,0 +1,94 @@
+// The telescope's record of an asteroid, and how a model is scored against it.
+import random
+import ./bearing { Bearing }
+import ./light { View }
+import ./shape { Shape }
+
+// A night covers one whole turn. A reading at 360° would be the one at 0° again, so there's none.
+pub const degrees_between_readings = 15
+pub const readings_a_night = 360 / degrees_between_readings
+
+pub type Margin = Int where 0 <= it <= 1_000_000_000
+
+// Where the telescope was on one night, and how far its readings may be from the truth.
+pub data Night { telescope: Bearing, margin: Margin }
+
+// Nights are numbered from 0.
+pub data Reading { night: Int, view: View, brightness: Int, margin: Margin }
+
+// How a model compares with a reading.
+pub type Verdict = fits | too_bright | too_dim
+
+// A reading is awaited until its night has come.
+pub data Score { fitting: Int = 0, too_bright: Int = 0, too_dim: Int = 0, awaited: Int = 0 }
+
+pub spec fn is_within_margin(stone: Shape, reading: Reading) -> Bool {
+  (light.brightness(stone, reading.view) - reading.brightness).abs() <= reading.margin
+}
+
+pub fn Reading.judge(self, stone: Shape) -> Verdict {
+  claim (result == :fits) == is_within_margin(stone, self)
+  claim if result == :too_bright { light.brightness(stone, @view) > @brightness }
+  claim if result == :too_dim { light.brightness(stone, @view) < @brightness }
+
+  modeled = light.brightness(stone, @view)
+  if modeled > @brightness + @margin { return :too_bright }
+  if modeled < @brightness - @margin { return :too_dim }
+  :fits
+}
+
+// Watches an asteroid on each night. The seed decides the noise, which stays well inside a margin.
+pub fn observe(asteroid: Shape, nights: [Night], seed: Int) -> List<Reading> {
+  // No record is impossible to fit.
+  claim every reading in result { is_within_margin(asteroid, reading) }
+
+  // Each moment of each night is in the record just once.
+  claim result.size == nights.size * readings_a_night
+  claim every i, reading in result {
+    reading.night == i / readings_a_night
+      and reading.view.telescope == nights[reading.night].telescope
+      and reading.view.turn == i % readings_a_night * degrees_between_readings
+  }
+
+  var rng = random.new(seed), readings = List<Reading>()
+  for i in 0..nights.size * readings_a_night {
+    night = i / readings_a_night
+    Night { telescope, margin } = nights[night]
+    view = View { telescope, turn: i % readings_a_night * degrees_between_readings }
+    noise = rng.between(-margin / 4, margin / 4)
+    brightness = light.brightness(asteroid, view) + noise
+    readings.push(Reading { night, view, brightness, margin })
+  }
+
+  readings
+}
+
+pub fn score(stone: Shape, readings: [Reading], nights_seen: Int) -> Score {
+  claim result.fitting + result.too_bright + result.too_dim + result.awaited == readings.size
+  claim result.awaited == readings.count(it => it.night >= nights_seen)
+  claim result.fitting
+    == readings.count(it => it.night < nights_seen and is_within_margin(stone, it))
+  claim result.too_bright
+    == readings.count(it => it.night < nights_seen and it.judge(stone) == :too_bright)
+  claim result.too_dim
+    == readings.count(it => it.night < nights_seen and it.judge(stone) == :too_dim)
+
+  var tally = Score {}
+  for reading in readings {
+    if reading.night >= nights_seen {
+      tally.awaited += 1
+      continue
+    }
+
+    match reading.judge(stone) {
+      :fits => tally.fitting += 1
+      :too_bright => tally.too_bright += 1
+      :too_dim => tally.too_dim += 1
+    }
+  }
+
+  tally
+}
+
+// How many readings have come in.
+pub fn Score.seen(self) -> Int { @fitting + @too_bright + @too_dim }
