@@ -1,0 +1,110 @@
+// The puzzles. The first few are made by hand, and the strays that follow them never run out.
+import random
+import ./bearing
+import ./light
+import ./record { Night, Reading }
+import ./shape { Cut, Reach, Shape }
+
+pub const last_number = 9999
+pub type Number = Int where 1 <= it <= last_number
+
+pub type Moon {
+  pub readonly number: Number,
+  pub readonly name: Text,
+  pub readonly note: Text,
+  pub readonly asteroid: Shape,
+  pub readonly nights: List<Night>,
+  pub readonly readings: List<Reading>,
+}
+  claim every reading in @readings { 0 <= reading.night < @nights.size }
+  // Every moon can be won, since its asteroid was carved from the same blank as the model.
+  claim every reading in @readings { record.is_within_margin(@asteroid, reading) }
+
+// Each of `sidelights` is one night's angle from the sun to the telescope, in degrees clockwise.
+data Plan { name: Text, note: Text, cuts: List<Cut>, sidelights: List<Int> }
+
+const plans: List<Plan> = [
+  Plan {
+    name: "Pip",
+    note: "A pebble with one flat side.",
+    cuts: [cut(120, 5600)],
+    sidelights: [-20, -75],
+  },
+  Plan {
+    name: "Biscuit",
+    note: "Something has taken two bites.",
+    cuts: [cut(40, 6400), cut(165, 5400)],
+    sidelights: [-20, 70],
+  },
+  Plan {
+    name: "Flint",
+    note: "Three blows made an arrowhead.",
+    cuts: [cut(75, 4800), cut(200, 7400), cut(310, 5200)],
+    sidelights: [20, -60, 100],
+  },
+  Plan {
+    name: "Masquerade",
+    note: "Its first night is nearly flat. Don't believe it.",
+    cuts: [cut(20, 6000), cut(140, 6000), cut(260, 6000)],
+    sidelights: [-8, 60, -100],
+  },
+  Plan {
+    name: "Anvil",
+    note: "Four faces, long and low.",
+    cuts: [cut(0, 4400), cut(115, 7400), cut(175, 5600), cut(240, 7600)],
+    sidelights: [-25, 65, -95],
+  },
+  Plan {
+    name: "Old Tooth",
+    note: "Five faces, and hardly any of the rim is left.",
+    cuts: [cut(30, 7200), cut(95, 5200), cut(170, 7800), cut(235, 5600), cut(320, 6600)],
+    sidelights: [25, -65, 100],
+  },
+]
+
+pub const handmade_count = plans.size
+
+pub fn Moon.new(number: Number) -> Moon {
+  plan = plan_for(number)
+  asteroid = shape.carve(plan.cuts)
+  nights = plan.sidelights.map(sidelight => night_at(sidelight))
+  readings = record.observe(asteroid, nights, number)
+  Moon { number, name: plan.name, note: plan.note, asteroid, nights, readings }
+}
+
+pub fn name_of(number: Number) -> Text { plan_for(number).name }
+
+fn plan_for(number: Number) -> Plan { plans.get(number - 1) else stray(number) }
+
+fn cut(degrees: Int, reach: Reach) -> Cut { Cut { facing: bearing.wrap(degrees), reach } }
+
+// An asteroid that's lit from the side is fainter, and so it's measured less well. The blank is
+// 200,000,000 bright with the sun behind the telescope.
+fn night_at(sidelight: Int) -> Night {
+  Night {
+    telescope: bearing.wrap(light.sun + sidelight),
+    margin: 8_500_000 + 25_000 * sidelight.abs(),
+  }
+}
+
+// A stray depends on its number alone, so two people can try the same one.
+fn stray(number: Number) -> Plan {
+  var rng = random.new(number), cuts = List<Cut>()
+  count = rng.between(3, 5)
+  first = rng.below(360)
+  for i in 0..count {
+    cuts.push(cut(first + i * 360 / count + rng.below(150 / count), rng.between(5000, 7600)))
+  }
+
+  side = if rng.chance(0.5) { 1 } else { -1 }
+  Plan {
+    name: "Stray {number}",
+    note: "Nobody has named this one. It has {count} flat faces.",
+    cuts,
+    sidelights: [
+      side * rng.between(15, 30),
+      -side * rng.between(55, 75),
+      side * rng.between(90, 105),
+    ],
+  }
+}
