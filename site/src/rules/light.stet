@@ -5,6 +5,9 @@ import ./shape { Facet, Shape }
 // The sun stays on the left, while the telescope moves from night to night.
 pub const sun: Bearing = 270
 
+// How bright the blank is with the sun behind the telescope.
+pub const full = 2 * shape.radius * 10_000
+
 // One moment of one night: where the telescope is, and how far the stone has turned clockwise.
 pub data View { telescope: Bearing, turn: Bearing }
 

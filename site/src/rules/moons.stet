@@ -21,26 +21,30 @@ pub type Moon {
   claim every reading in @readings { record.is_within_margin(@asteroid, reading) }
 
 // Each of `sidelights` is one night's angle from the sun to the telescope, in degrees clockwise.
-data Plan { name: Text, note: Text, cuts: List<Cut>, sidelights: List<Int> }
+// The margin is in hundredths of the blank's full brightness, and is kinder on the first moons.
+data Plan { name: Text, note: Text, cuts: List<Cut>, sidelights: List<Int>, margin: u8 = 4 }
 
 const plans: List<Plan> = [
   Plan {
     name: "Pip",
     note: "A pebble with one flat side.",
     cuts: [cut(120, 5600)],
-    sidelights: [-20, -75],
+    sidelights: [-8, -70],
+    margin: 6,
   },
   Plan {
     name: "Biscuit",
     note: "Something has taken two bites.",
     cuts: [cut(40, 6400), cut(165, 5400)],
-    sidelights: [-20, 70],
+    sidelights: [-10, 70],
+    margin: 5,
   },
   Plan {
     name: "Flint",
     note: "Three blows made an arrowhead.",
     cuts: [cut(75, 4800), cut(200, 7400), cut(310, 5200)],
-    sidelights: [20, -60, 100],
+    sidelights: [10, -60, 100],
+    margin: 5,
   },
   Plan {
     name: "Masquerade",
@@ -52,13 +56,13 @@ const plans: List<Plan> = [
     name: "Anvil",
     note: "Four faces, long and low.",
     cuts: [cut(0, 4400), cut(115, 7400), cut(175, 5600), cut(240, 7600)],
-    sidelights: [-25, 65, -95],
+    sidelights: [-12, 65, -95],
   },
   Plan {
     name: "Old Tooth",
     note: "Five faces, and hardly any of the rim is left.",
     cuts: [cut(30, 7200), cut(95, 5200), cut(170, 7800), cut(235, 5600), cut(320, 6600)],
-    sidelights: [25, -65, 100],
+    sidelights: [12, -65, 100],
   },
 ]
 
@@ -67,7 +71,7 @@ pub const handmade_count = plans.size
 pub fn Moon.new(number: Number) -> Moon {
   plan = plan_for(number)
   asteroid = shape.carve(plan.cuts)
-  nights = plan.sidelights.map(sidelight => night_at(sidelight))
+  nights = plan.sidelights.map(sidelight => night_at(sidelight, plan.margin))
   readings = record.observe(asteroid, nights, number)
   Moon { number, name: plan.name, note: plan.note, asteroid, nights, readings }
 }
@@ -78,12 +82,11 @@ fn plan_for(number: Number) -> Plan { plans.get(number - 1) else stray(number) }
 
 fn cut(degrees: Int, reach: Reach) -> Cut { Cut { facing: bearing.wrap(degrees), reach } }
 
-// An asteroid that's lit from the side is fainter, and so it's measured less well. The blank is
-// 200,000,000 bright with the sun behind the telescope.
-fn night_at(sidelight: Int) -> Night {
+// An asteroid that's lit from the side is fainter, and so it's measured less well.
+fn night_at(sidelight: Int, percent: Int) -> Night {
   Night {
     telescope: bearing.wrap(light.sun + sidelight),
-    margin: 8_500_000 + 25_000 * sidelight.abs(),
+    margin: light.full * (percent * 80 + sidelight.abs()) / 8000,
   }
 }
 
@@ -102,7 +105,7 @@ fn stray(number: Number) -> Plan {
     note: "Nobody has named this one. It has {count} flat faces.",
     cuts,
     sidelights: [
-      side * rng.between(15, 30),
+      side * rng.between(8, 16),
       -side * rng.between(55, 75),
       side * rng.between(90, 105),
     ],

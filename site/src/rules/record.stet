@@ -8,9 +8,12 @@ import ./shape { Shape }
 pub const degrees_between_readings = 15
 pub const readings_a_night = 360 / degrees_between_readings
 
-pub type Margin = Int where 0 <= it <= 1_000_000_000
+// The stone turns this far to each side of a reading while the shutter is open.
+const degrees_of_smear = 2
 
-// Where the telescope was on one night, and how far its readings may be from the truth.
+pub type Margin = Int where it >= 0
+
+// Where the telescope was on one night, and the least margin that its readings have.
 pub data Night { telescope: Bearing, margin: Margin }
 
 // Nights are numbered from 0.
@@ -53,14 +56,23 @@ pub fn observe(asteroid: Shape, nights: [Night], seed: Int) -> List<Reading> {
   var rng = random.new(seed), readings = List<Reading>()
   for i in 0..nights.size * readings_a_night {
     night = i / readings_a_night
-    Night { telescope, margin } = nights[night]
+    telescope = nights[night].telescope
     view = View { telescope, turn: i % readings_a_night * degrees_between_readings }
+    margin = nights[night].margin + smear(asteroid, view)
     noise = rng.between(-margin / 4, margin / 4)
     brightness = light.brightness(asteroid, view) + noise
     readings.push(Reading { night, view, brightness, margin })
   }
 
   readings
+}
+
+// A reading is less sure where the brightness is changing fast. Without this, a cut that's a degree
+// or two askew would miss on every steep slope, and the game would be one of steady hands.
+fn smear(asteroid: Shape, view: View) -> Margin {
+  before = View { ..view, turn: bearing.wrap(view.turn - degrees_of_smear) }
+  after = View { ..view, turn: bearing.wrap(view.turn + degrees_of_smear) }
+  (light.brightness(asteroid, after) - light.brightness(asteroid, before)).abs() / 2
 }
 
 pub fn score(stone: Shape, readings: [Reading], nights_seen: Int) -> Score {

@@ -37,3 +37,10 @@ test "a night goes once round, and its readings are noisy" {
   expect readings[0].view.turn == 0 and readings[23].view.turn == 345
   expect Set.of(readings.map(reading => reading.brightness)).size > 20
 }
+
+test "a margin is wider where the brightness changes fast" {
+  // The square's width is level at 45°. At 15° it grows by 123 for each degree of smear.
+  readings = observe(square(), [Night { telescope: light.sun, margin: 500 }], 1)
+  expect readings[3].margin == 500
+  expect 2_450_000 < readings[1].margin < 2_490_000
+}

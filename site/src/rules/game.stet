@@ -1,0 +1,53 @@
+// One attempt at one moon: the model, and how many nights of the record have come in.
+import ./moons { Moon }
+import ./record { Score, is_within_margin }
+import ./shape { Cut, Shape }
+
+pub type Game { pub readonly moon: Moon, pub readonly model: Shape, pub readonly nights_seen: Int }
+  claim 0 <= @nights_seen <= @moon.nights.size
+  // The player always has a mismatch to work on, unless the whole record is in.
+  claim @nights_seen == @moon.nights.size
+    or (any reading in @moon.readings {
+      reading.night < @nights_seen and not is_within_margin(@model, reading)
+    })
+
+pub fn Game.new(take moon: Moon, cuts: [Cut] = [], nights_seen: Int = 1) -> Game {
+  model = shape.carve(cuts)
+  Game { nights_seen: nights_due(moon, model, nights_seen), moon, model }
+}
+
+// Once the model fits all the readings so far, the next night comes by itself.
+fn nights_due(moon: Moon, model: Shape, at_least: Int) -> Int {
+  var due = moon.nights.size
+  for reading in moon.readings {
+    if reading.judge(model) != :fits { due = min(due, reading.night + 1) }
+  }
+
+  max(due, min(at_least, moon.nights.size))
+}
+
+// Replaces the model with the blank less these cuts.
+pub fn Game.recut(edit self, cuts: [Cut]) {
+  claim identical(@moon, old @moon)
+  claim @nights_seen >= old @nights_seen
+
+  @model = shape.carve(cuts)
+  @nights_seen = nights_due(@moon, @model, @nights_seen)
+}
+
+// Brings in the next night, without waiting for the model to fit.
+pub fn Game.wait_a_night(edit self) {
+  claim @nights_seen == min(old @nights_seen + 1, @moon.nights.size)
+  claim identical(self, Game { ..old self, nights_seen: @nights_seen })
+
+  @nights_seen = min(@nights_seen + 1, @moon.nights.size)
+}
+
+pub fn Game.score(self) -> Score { record.score(@model, @moon.readings, @nights_seen) }
+
+// Only the readings decide. The hidden asteroid's shape has no say.
+pub fn Game.is_won(self) -> Bool {
+  claim result == (every reading in @moon.readings { is_within_margin(@model, reading) })
+
+  @score().fitting == @moon.readings.size
+}
