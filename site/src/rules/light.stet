@@ -5,8 +5,11 @@ import ./shape { Facet, Shape }
 // The sun stays on the left, while the telescope moves from night to night.
 pub const sun: Bearing = 270
 
+// The light from one unit of a facet that squarely faces both the sun and the telescope.
+pub const squarely = 10_000
+
 // How bright the blank is with the sun behind the telescope.
-pub const full = 2 * shape.radius * 10_000
+pub const full = 2 * shape.radius * squarely
 
 // One moment of one night: where the telescope is, and how far the stone has turned clockwise.
 pub data View { telescope: Bearing, turn: Bearing }
@@ -15,11 +18,11 @@ pub data View { telescope: Bearing, turn: Bearing }
 pub data Glint { facet: Facet, light: Int }
 
 // The cosine of each whole angle short of a right angle, in ten-thousandths.
-type Cosine = Int where 1 <= it <= 10_000
+type Cosine = Int where 1 <= it <= squarely
 const cosines: List<Cosine> = List.filled_by(90, degrees => cosine_of(degrees))
 
 fn cosine_of(degrees: Int) -> Cosine {
-  (F64(degrees).to_radians().cos() * 10_000.0).round().to_int_clamped(1, 10_000)
+  (F64(degrees).to_radians().cos() * F64(squarely)).round().to_int_clamped(1, squarely)
 }
 
 // How far a facet is from squarely facing something, once the stone has turned.

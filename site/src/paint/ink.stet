@@ -1,0 +1,94 @@
+// The few marks that every picture here is made of.
+import browser
+import math { tau }
+import ../rules/bearing { Point }
+import ./color { Color }
+
+pub type Pen = CanvasRenderingContext2D
+
+// Paints a canvas afresh on every frame, sharply at any size. `paint` works in CSS pixels.
+pub fn keep_painting(canvas: HTMLCanvasElement, paint: fn(Pen, Point)) {
+  pen = canvas.get_context("2d") else return
+  loop {
+    size = Point { x: F64(canvas.client_width), y: F64(canvas.client_height) }
+    density = window.device_pixel_ratio
+    (width, height) = (whole(size.x * density), whole(size.y * density))
+    if canvas.width != width { canvas.width = width }
+    if canvas.height != height { canvas.height = height }
+    pen.set_transform(density, 0, 0, density, 0, 0)
+    pen.clear_rect(0, 0, size.x, size.y)
+    if width > 0 and height > 0 { paint(pen, size) }
+    _ = await Window.next_frame()
+  }
+}
+
+fn whole(pixels: F64) -> Int { pixels.round().to_int_clamped(0, 16_384) }
+
+pub fn trace_path(pen: Pen, points: [Point]) {
+  pen.begin_path()
+  for point in points { pen.line_to(point.x, point.y) }
+}
+
+pub fn polygon(pen: Pen, corners: [Point], fill: Str) {
+  trace_path(pen, corners)
+  pen.fill_style = fill
+  pen.fill()
+}
+
+pub fn line(pen: Pen, points: [Point], stroke: Str, width: F64 = 1.0, dash: F64 = 0.0) {
+  trace_path(pen, points)
+  stroke_path(pen, stroke, width, dash)
+}
+
+pub fn disc(pen: Pen, center: Point, radius: F64, fill: Str) {
+  trace_circle(pen, center, radius)
+  pen.fill_style = fill
+  pen.fill()
+}
+
+pub fn ring(pen: Pen, center: Point, radius: F64, stroke: Str, width: F64 = 1.0, dash: F64 = 0.0) {
+  trace_circle(pen, center, radius)
+  stroke_path(pen, stroke, width, dash)
+}
+
+// A soft light that fades to nothing at `radius`.
+pub fn glow(pen: Pen, center: Point, radius: F64, tint: Color, opacity: F64) {
+  fade = pen.create_radial_gradient(center.x, center.y, 0, center.x, center.y, radius)
+  for stop in [0.0, 0.15, 0.35, 0.65, 1.0] {
+    fade.add_color_stop(stop, tint.css(opacity: opacity * (1.0 - stop).powi(3)))
+  }
+
+  trace_circle(pen, center, radius)
+  pen.fill_style = fade
+  pen.fill()
+}
+
+pub fn label(pen: Pen, text: Str, at: Point, fill: Str, align: CanvasTextAlign = :center) {
+  pen.font = "500 11px system-ui, sans-serif"
+  pen.text_align = align
+  pen.text_baseline = :middle
+  pen.fill_style = fill
+  pen.fill_text(text, at.x, at.y)
+}
+
+// Sets the pen to fill with a blend of two colors.
+pub fn load_blend(pen: Pen, from: Point, first: Str, to: Point, last: Str) {
+  blend = pen.create_linear_gradient(from.x, from.y, to.x, to.y)
+  blend.add_color_stop(0, first)
+  blend.add_color_stop(1, last)
+  pen.fill_style = blend
+}
+
+fn trace_circle(pen: Pen, center: Point, radius: F64) {
+  pen.begin_path()
+  pen.arc(center.x, center.y, radius, 0, tau)
+}
+
+fn stroke_path(pen: Pen, stroke: Str, width: F64, dash: F64) {
+  pen.stroke_style = stroke
+  pen.line_width = width
+  pen.line_cap = :round
+  pen.line_join = :round
+  pen.set_line_dash([dash, dash * 1.4])
+  pen.stroke()
+}

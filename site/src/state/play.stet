@@ -1,0 +1,5 @@
+// The game that's being played.
+import ../rules/game { Game }
+import ../rules/moons { Moon }
+
+pub var game = Game(Moon(1))

@@ -1,0 +1,15 @@
+// The buttons under the stage.
+import icons { Icon }
+import ../state/spin
+
+pub view Toolbar() {
+  <div class="toolbar">
+    <button class="ghost" on.click={spin.toggle()}>
+      if spin.is_paused {
+        <Icon name={icons.play}/>"Spin"
+      } else {
+        <Icon name={icons.pause}/>"Pause"
+      }
+    </button>
+  </div>
+}
