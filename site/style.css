@@ -6,6 +6,9 @@
 :root {
   --space: #070914;
   --sunlight: #ffd682;
+  --fits: #68e2ae;
+  --too-bright: #ff7d70;
+  --too-dim: #70b0ff;
 
   --panel: #11152a;
   --hairline: #252b4a;
@@ -53,3 +56,5 @@ main {
 }
 
 .toolbar { grid-area: tools; display: flex; gap: 2px }
+
+.record { grid-area: record; display: flex; flex-direction: column; gap: 10px; min-height: 0 }

@@ -1,6 +1,8 @@
 // Chisel a Passing Moon. The rules are in rules/, the page's vars are in state/, what's drawn on
 // the canvases is in paint/, and the markup is in views/.
 import ./views/bench { Bench }
+import ./views/nights { Nights }
+import ./views/scoreboard { Scoreboard }
 import ./views/toolbar { Toolbar }
 
 view Page() {
@@ -9,6 +11,7 @@ view Page() {
     <main>
       <Bench/>
       <Toolbar/>
+      <div class="record"><Scoreboard/><Nights/></div>
     </main>
   </div>
 }

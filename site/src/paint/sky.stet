@@ -41,7 +41,7 @@ pub fn paint_backdrop(pen: Pen, stage: Stage) {
 // Each night's telescope points at the stone, and has the night's number beside it.
 pub fn paint_telescope(pen: Pen, stage: Stage, at: Bearing, night: Int, is_watching: Bool) {
   place = stage.in_sky(at, telescope_radii)
-  shade = color.space.mix(color.starlight, if is_watching { 1.0 } else { 0.42 }).css()
+  shade = color.starlight.css(opacity: if is_watching { 1.0 } else { 0.45 })
   unit = (stage.radius() / 190.0).clamp(0.7, 1.1)
 
   pen.save()

@@ -72,3 +72,17 @@ pub fn glints(stone: Shape, view: View) -> List<Glint> {
 
   found
 }
+
+pub const degrees_between_samples = 5
+
+// The brightness through one whole turn.
+pub fn curve(stone: Shape, telescope: Bearing) -> List<Int> {
+  claim result.size * degrees_between_samples == 360
+  claim every i, sample in result {
+    sample == brightness(stone, View { telescope, turn: i * degrees_between_samples })
+  }
+
+  List.filled_by(360 / degrees_between_samples, i => {
+    brightness(stone, View { telescope, turn: i * degrees_between_samples })
+  })
+}

@@ -76,6 +76,10 @@ pub fn Moon.new(number: Number) -> Moon {
   Moon { number, name: plan.name, note: plan.note, asteroid, nights, readings }
 }
 
+pub fn Moon.readings_on(self, night: Int) -> List<Reading> {
+  @readings.filter(reading => reading.night == night)
+}
+
 pub fn name_of(number: Number) -> Text { plan_for(number).name }
 
 fn plan_for(number: Number) -> Plan { plans.get(number - 1) else stray(number) }

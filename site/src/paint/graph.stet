@@ -1,0 +1,75 @@
+// A night's graph: the telescope's readings, and the model's curve over them.
+import browser
+import ../rules/bearing { Point }
+import ../rules/light
+import ../rules/record { Reading }
+import ../rules/shape { Shape }
+import ./color
+import ./ink { Pen }
+import ./plot { Plot, first_degree, left_gutter }
+
+pub fn paint_axes(pen: Pen, plot: Plot) {
+  (faint, lettering) = (color.starlight.css(opacity: 0.07), color.starlight.css(opacity: 0.6))
+  step = if plot.range.high - plot.range.low > 0.45 * F64(light.full) { 25 } else { 10 }
+  for percent in 0..=150 by step {
+    brightness = light.full * percent / 100
+    y = plot.y(brightness)
+    if not (6.0 < y < plot.bottom() - 4.0) { continue }
+    ink.line(pen, [Point { x: left_gutter, y }, Point { x: plot.size.x, y }], faint)
+    ink.label(pen, "{percent}%", Point { x: left_gutter - 6.0, y }, lettering, align: :right)
+  }
+
+  for degrees in 0..360 by 90 {
+    x = plot.x(F64(degrees))
+    ink.line(pen, [Point { x, y: 0.0 }, Point { x, y: plot.bottom() }], faint)
+    ink.label(pen, "{degrees}°", Point { x, y: plot.bottom() + 10.0 }, lettering)
+  }
+}
+
+// A reading is a bar as tall as its margin. If the model misses the bar, a stalk leads from it to
+// the curve, and its mark is an arrowhead that points the way that the curve has to go.
+pub fn paint_reading(pen: Pen, plot: Plot, reading: Reading, model: Shape) {
+  verdict = reading.judge(model)
+  tint = color.of(verdict)
+  middle = plot.place(reading.view.turn, reading.brightness)
+  top = plot.y(reading.brightness + reading.margin)
+  bottom = plot.y(reading.brightness - reading.margin)
+  half = min(plot.column_width() * 0.3, 6.0)
+
+  pen.begin_path()
+  pen.round_rect(middle.x - half, top, 2.0 * half, bottom - top, 2.0)
+  pen.fill_style = tint.css(opacity: 0.3)
+  pen.fill()
+  if verdict == :fits { return ink.disc(pen, middle, half * 0.55, tint.css()) }
+
+  modeled = plot.place(reading.view.turn, light.brightness(model, reading.view))
+  ink.line(pen, [middle, modeled], tint.css(opacity: 0.45))
+  tip = Point { x: 0.0, y: if verdict == :too_bright { half } else { -half } } * 0.75
+  wing = Point { x: half * 0.8, y: 0.0 }
+  ink.polygon(pen, [middle + tip, middle - tip + wing, middle - tip - wing], tint.css())
+}
+
+pub fn paint_curve(pen: Pen, plot: Plot, curve: [Int]) {
+  ink.line(pen, points_of(plot, curve), color.sunlight.css(), width: 2.25)
+}
+
+// The curve repeats, so the samples just before 360° are drawn just before 0°.
+fn points_of(plot: Plot, curve: [Int]) -> List<Point> {
+  early = record.degrees_between_readings / 2 / light.degrees_between_samples
+  List.filled_by(curve.size, i => {
+    sample = i - early
+    plot.place(sample * light.degrees_between_samples, curve[sample.floor_mod(curve.size)])
+  })
+}
+
+// Marks how far the model has turned, and how bright it is there.
+pub fn paint_playhead(pen: Pen, plot: Plot, turn: F64, brightness: Int, is_watched: Bool) {
+  x = plot.x((turn - first_degree).floor_mod(360.0) + first_degree)
+  shade = color.sunlight.css(opacity: if is_watched { 0.4 } else { 0.14 })
+  ink.line(pen, [Point { x, y: 0.0 }, Point { x, y: plot.bottom() }], shade)
+  if is_watched {
+    spot = Point { x, y: plot.y(brightness) }
+    ink.glow(pen, spot, 20.0, color.sunlight, 0.8)
+    ink.disc(pen, spot, 3.5, "white")
+  }
+}

@@ -1,0 +1,57 @@
+// Where things are on a night's graph.
+import ../rules/bearing { Point }
+import ../rules/light
+import ../rules/record { Reading }
+import ../rules/shape
+
+// These are in pixels. The gutters hold the axes' labels.
+pub const left_gutter = 38.0
+const bottom_gutter = 18.0
+
+// Each reading stands in the middle of a column of its own, so the graph begins half a column
+// before 0° and ends half a column before 360°.
+const column_degrees = F64(record.degrees_between_readings)
+pub const first_degree = -column_degrees / 2.0
+
+// The brightnesses at the bottom and the top of a graph.
+pub data Range { low: F64, high: F64 }
+
+pub data Plot { size: Point, range: Range }
+
+// It has room for every margin and for the uncut blank, and doesn't change as the model is cut.
+pub fn range_for(readings: [Reading]) -> Range {
+  blank = shape.blank()
+  var low = F64.infinity(), high = 0.0
+  for reading in readings {
+    uncut = light.brightness(blank, reading.view)
+    low = min(low, F64(min(reading.brightness - reading.margin, uncut)))
+    high = max(high, F64(max(reading.brightness + reading.margin, uncut)))
+  }
+
+  spare = (high - low) * 0.1
+  Range { low: low - spare, high: high + spare }
+}
+
+pub fn Plot.bottom(self) -> F64 { @size.y - bottom_gutter }
+
+pub fn Plot.column_width(self) -> F64 { @x(column_degrees) - @x(0.0) }
+
+pub fn Plot.x(self, degrees: F64) -> F64 {
+  left_gutter + (degrees - first_degree) / 360.0 * (@size.x - left_gutter)
+}
+
+// A model that's far too dim or bright runs along the edge, where it can still be seen.
+pub fn Plot.y(self, brightness: Int) -> F64 {
+  share = (F64(brightness) - @range.low) / (@range.high - @range.low)
+  @bottom() * (1.0 - share.clamp(0.01, 0.99))
+}
+
+pub fn Plot.place(self, degrees: Int, brightness: Int) -> Point {
+  Point { x: @x(F64(degrees)), y: @y(brightness) }
+}
+
+test "a plot runs from half a column before 0°, and is brighter toward the top" {
+  plot = Plot { size: Point { x: 758.0, y: 118.0 }, range: Range { low: 100.0, high: 500.0 } }
+  expect plot.place(0, 200) == Point { x: 53.0, y: 75.0 }
+  expect plot.x(345.0).is_near(743.0, 0.001) and plot.y(9000).is_near(1.0, 0.001)
+}

@@ -1,0 +1,34 @@
+.night {
+  display: grid;
+  flex: 1 1 0;
+  grid-template: auto minmax(0, 1fr) / minmax(0, 1fr);
+  gap: 4px;
+  min-height: 0;
+  padding: 9px 12px 4px;
+  border: 1px solid var(--hairline);
+  border-radius: 14px;
+  transition: border-color 0.2s;
+}
+
+.seen { background: var(--panel) }
+.watched { border-color: #5d5a63 }
+.awaited { border-style: dashed; color: var(--soft-text) }
+.awaited > div { display: grid; place-content: center; justify-items: center; gap: 8px; text-align: center }
+
+header { display: flex; align-items: baseline; gap: 8px; white-space: nowrap }
+h3 { margin: 0; font: 600 0.9rem var(--font-sans) }
+small { overflow: hidden; color: var(--soft-text); text-overflow: ellipsis }
+p { margin: 0; font-size: 0.85rem }
+
+.count { margin-inline-start: auto; font-variant-numeric: tabular-nums }
+.count.fits { color: var(--fits) }
+
+canvas { width: 100%; height: 100% }
+
+@media (prefers-reduced-motion: no-preference) {
+  .seen { animation: arrive 0.9s ease-out }
+}
+
+@keyframes arrive {
+  from { opacity: 0; border-color: var(--sunlight) }
+}
