@@ -53,7 +53,13 @@ main {
   border-radius: 14px;
   background: var(--space);
   box-shadow: 0 0 0 1px var(--hairline);
+  cursor: crosshair;
+  touch-action: none;
+  user-select: none;
 }
+
+.bench.over-handle { cursor: grab }
+.bench.cutting { cursor: grabbing }
 
 .toolbar { grid-area: tools; display: flex; gap: 2px }
 

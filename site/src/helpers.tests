@@ -2,6 +2,7 @@
 import test_tabs { BrowserTab, TestColor, css, open_blank_tab, wait }
 import ./paint/color { Color }
 import ./paint/plot { Plot }
+import ./paint/stage { Stage }
 import ./rules/bearing { Point }
 import ./rules/moons { Moon }
 
@@ -17,6 +18,38 @@ pub fn open_still() -> BrowserTab {
 
 // Gives the canvases time to be painted.
 pub fn settle() { wait(200ms) }
+
+pub fn bench() -> Text { css(".bench") }
+
+// The pixel of the stage that's toward a bearing, at a share of the blank's radius.
+pub fn pixel_at(tab: BrowserTab, degrees: F64, radii: F64) -> Point {
+  box = tab.bounding_box(bench())
+  stage = Stage { size: Point { x: box.width, y: box.height }, turn: 0.0 }
+  stage.center() + bearing.toward(degrees, distance: radii * stage.radius())
+}
+
+pub fn aim(tab: BrowserTab, degrees: F64, radii: F64) {
+  at = pixel_at(tab, degrees, radii)
+  tab.point_at(bench(), at.x, at.y)
+}
+
+// Presses outside the rim, drags inward and lets go.
+pub fn slice(tab: BrowserTab, degrees: F64, radii: F64) {
+  aim(tab, degrees, 1.1)
+  tab.pointer_down()
+  aim(tab, degrees, radii)
+  tab.pointer_up()
+}
+
+pub fn color_at(tab: BrowserTab, degrees: F64, radii: F64) -> TestColor {
+  at = pixel_at(tab, degrees, radii)
+  tab.color_at(bench(), at.x, at.y)
+}
+
+pub fn has_handle(tab: BrowserTab, degrees: F64, radii: F64) -> Bool {
+  settle()
+  color_at(tab, degrees, radii) == TestColor { r: 255, g: 255, b: 255, a: 255 }
+}
 
 pub fn graph(night: Int) -> Text { css(".night:nth-of-type({night + 1}) canvas") }
 

@@ -53,6 +53,11 @@ pub fn paint_curve(pen: Pen, plot: Plot, curve: [Int]) {
   ink.line(pen, points_of(plot, curve), color.sunlight.css(), width: 2.25)
 }
 
+// The curve that the model would have if the chisel cut where it's aimed.
+pub fn paint_ghost(pen: Pen, plot: Plot, curve: [Int]) {
+  ink.line(pen, points_of(plot, curve), color.starlight.css(opacity: 0.9), width: 1.5, dash: 4.0)
+}
+
 // The curve repeats, so the samples just before 360° are drawn just before 0°.
 fn points_of(plot: Plot, curve: [Int]) -> List<Point> {
   early = record.degrees_between_readings / 2 / light.degrees_between_samples

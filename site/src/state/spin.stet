@@ -1,13 +1,20 @@
 // Which moment of which night the stage shows.
 import ../rules/bearing
 import ../rules/light { View }
+import ./chisel
 import ./play
 
 const degrees_a_second = 24.0
 
+// After the stone is let go, it waits this long and then takes a second to get up to speed. That
+// leaves time to look at a slice, or to move from a graph to the stone.
+const seconds_of_rest = 1.0
+
 // In degrees clockwise.
 pub var turn = 0.0
 pub var is_paused = Window.matches_media("(prefers-reduced-motion: reduce)")
+
+var seconds_left_alone = seconds_of_rest + 1.0
 
 pub live night = play.game.nights_seen - 1
 
@@ -30,7 +37,11 @@ task keep_turning {
 }
 
 fn advance(seconds: F64) {
-  if not @is_paused {
-    @turn = (@turn + degrees_a_second * seconds).floor_mod(360.0)
+  if chisel.pose != :away {
+    @seconds_left_alone = 0.0
+  } else if not @is_paused {
+    @seconds_left_alone += seconds
+    speed = degrees_a_second * (@seconds_left_alone - seconds_of_rest).clamp(0.0, 1.0)
+    @turn = (@turn + speed * seconds).floor_mod(360.0)
   }
 }

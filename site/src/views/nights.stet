@@ -7,6 +7,7 @@ import ../paint/plot { Plot }
 import ../rules/bearing { Point }
 import ../rules/light { View }
 import ../rules/record
+import ../state/chisel
 import ../state/play
 import ../state/spin
 
@@ -22,7 +23,7 @@ pub view Nights() {
 
 view SeenNight(night: Int) {
   live readings = play.game.moon.readings_on(night)
-  live score = record.score(play.game.model, @readings, play.game.nights_seen)
+  live score = record.score(chisel.shown_model, @readings, play.game.nights_seen)
 
   <section class="night seen" class.watched={night == spin.night}>
     <header>
@@ -60,14 +61,16 @@ view Graph(night: Int) {
   live telescope = play.game.moon.nights[night].telescope
   live readings = play.game.moon.readings_on(night)
   live range = plot.range_for(@readings)
-  live curve = light.curve(play.game.model, @telescope)
+  live curve = light.curve(chisel.shown_model, @telescope)
+  live ghost_curve = chisel.ghost.map(ghost => light.curve(ghost, @telescope))
 
   fn paint(pen: Pen, size: Point) {
     frame = Plot { size, range: @range }
     graph.paint_axes(pen, frame)
-    for reading in @readings { graph.paint_reading(pen, frame, reading, play.game.model) }
+    for reading in @readings { graph.paint_reading(pen, frame, reading, chisel.shown_model) }
     graph.paint_curve(pen, frame, @curve)
-    now = light.brightness(play.game.model, View { ..spin.moment, telescope: @telescope })
+    if @ghost_curve is some(ghost_curve) { graph.paint_ghost(pen, frame, ghost_curve) }
+    now = light.brightness(chisel.shown_model, View { ..spin.moment, telescope: @telescope })
     graph.paint_playhead(pen, frame, spin.turn, now, night == spin.night)
   }
 

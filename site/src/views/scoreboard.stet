@@ -1,5 +1,6 @@
 // The moon's name, and the score, which has one pip for each reading.
 import ../rules/record { Score }
+import ../state/chisel
 import ../state/play
 
 // The parts of the score. Every reading is in just one of them.
@@ -18,7 +19,7 @@ table count_of(score: Score, part: Part) -> Int {
 }
 
 pub view Scoreboard() {
-  live score = play.game.score()
+  live score = record.score(chisel.shown_model, play.game.moon.readings, play.game.nights_seen)
 
   <section class="scoreboard">
     <header>

@@ -1,0 +1,116 @@
+// The chisel. It makes a new slice or moves an old one, and the game only changes when it's let go.
+import ../paint/stage { Stage }
+import ../rules/bearing { Point }
+import ../rules/shape { Cut, Shape }
+import ./play
+
+// How near a pointer has to come to a slice's handle, in pixels.
+const mouse_grip = 15.0
+const finger_grip = 26.0
+
+// The chisel follows a pointer that's within this many of the blank's radii from the axle.
+const bench_radii = 1.15
+
+// `offset` leads from the pointer to the blade, so that a handle doesn't jump when it's gripped.
+pub data Stroke { blade: Cut, replaces: Cut?, pointer: Int, offset: Point = Point.zero() }
+
+pub type Pose = away | aiming(Cut) | over_handle(Cut) | cutting(Stroke)
+
+pub var pose = Pose.away
+
+// The model as it would be if the chisel cut now.
+pub live trial: Shape? = match @pose {
+  :aiming(blade) => shape.carve(cuts_with(blade, none))
+  :cutting(stroke) => shape.carve(cuts_with(stroke.blade, stroke.replaces))
+  else => none
+}
+
+// During a stroke, the whole page shows its result. Before one, that's only a ghost on the graphs.
+pub live shown_model = if @pose is :cutting(_) {
+  @trial else play.game.model
+} else {
+  play.game.model
+}
+
+pub live ghost: Shape? = if @pose is :aiming(_) and @trial != play.game.model {
+  @trial
+} else {
+  none
+}
+
+fn cuts_with(blade: Cut, replaces: Cut?) -> List<Cut> {
+  play.game.model.cuts().filter(cut => cut != replaces) + [blade]
+}
+
+pub fn put_down() { @pose = :away }
+
+// A button that's let go in another window may never be reported.
+task put_down_on_blur {
+  loop {
+    await Window.wait_for(["blur"])
+    put_down()
+  }
+}
+
+pub fn press(event: PointerEvent, stage: Stage) {
+  if event.button != 0 or is_held_by_another(event) { return }
+  point = point_under(event, stage)
+  @pose = :cutting(match handle_under(event, stage) {
+    some(cut) => Stroke { blade: cut, replaces: cut, pointer: event.id, offset: cut.foot() - point }
+    none => Stroke { blade: Cut.through(point), replaces: none, pointer: event.id }
+  })
+}
+
+pub fn move(event: PointerEvent, stage: Stage) {
+  if is_held_by_another(event) { return }
+  if edit @pose is :cutting(stroke) {
+    stroke.blade = Cut.through(point_under(event, stage) + stroke.offset)
+  } else {
+    hover(event, stage)
+  }
+}
+
+pub fn release(event: PointerEvent, stage: Stage) {
+  if is_held_by_another(event) { return }
+  strike()
+  hover(event, stage)
+}
+
+// The pointer has left the stage. A stroke goes on, since the pointer is followed wherever it goes.
+pub fn leave() {
+  if @pose is not :cutting(_) { put_down() }
+}
+
+pub fn cancel(event: PointerEvent) {
+  if not is_held_by_another(event) { put_down() }
+}
+
+fn strike() {
+  :cutting(stroke) = @pose else return
+  play.recut(cuts_with(stroke.blade, stroke.replaces))
+  put_down()
+}
+
+fn hover(event: PointerEvent, stage: Stage) {
+  point = point_under(event, stage)
+  if event.touch or point.length() > bench_radii * F64(shape.radius) { return put_down() }
+  @pose = match handle_under(event, stage) {
+    some(cut) => :over_handle(cut)
+    none => :aiming(Cut.through(point))
+  }
+}
+
+fn is_held_by_another(event: PointerEvent) -> Bool {
+  @pose is :cutting(stroke) and stroke.pointer != event.id
+}
+
+fn point_under(event: PointerEvent, stage: Stage) -> Point {
+  stage.point_under(Point { x: event.x, y: event.y })
+}
+
+fn handle_under(event: PointerEvent, stage: Stage) -> Cut? {
+  point = point_under(event, stage)
+  grip = (if event.touch { finger_grip } else { mouse_grip }) / stage.scale()
+  near = play.game.model.cuts().filter(cut => (cut.foot() - point).length() <= grip)
+  near.min_by(cut => (cut.foot() - point).length())
+}
