@@ -1,6 +1,7 @@
 // Chisel a Passing Moon. The rules are in rules/, the page's vars are in state/, what's drawn on
 // the canvases is in paint/, and the markup is in views/.
 import ./views/bench { Bench }
+import ./views/coach { Coach }
 import ./views/nights { Nights }
 import ./views/scoreboard { Scoreboard }
 import ./views/toolbar { Toolbar }
@@ -10,6 +11,7 @@ view Page() {
     <header><h1>"Chisel a Passing Moon"</h1></header>
     <main>
       <Bench/>
+      <Coach/>
       <Toolbar/>
       <div class="record"><Scoreboard/><Nights/></div>
     </main>

@@ -61,6 +61,12 @@ pub fn plot_of(tab: BrowserTab, moon: Moon, night: Int) -> Plot {
   }
 }
 
+pub fn point_at_reading(tab: BrowserTab, moon: Moon, night: Int, degrees: F64) {
+  tab.point_at(graph(night), plot_of(tab, moon, night).x(degrees), 40.0)
+}
+
+pub fn coach(tab: BrowserTab) -> List<Text> { tab.texts(css(".coach :is(h3, p)")) }
+
 pub fn legend(tab: BrowserTab) -> Text { tab.texts(css(".legend li:not(.curve)")).join(", ") }
 
 pub fn is_like(pixel: TestColor, tint: Color) -> Bool {

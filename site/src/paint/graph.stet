@@ -26,6 +26,17 @@ pub fn paint_axes(pen: Pen, plot: Plot) {
   }
 }
 
+pub fn paint_column(pen: Pen, plot: Plot, reading: Reading, is_pinned: Bool) {
+  left = plot.x(F64(reading.view.turn)) - plot.column_width() / 2.0
+  pen.begin_path()
+  pen.round_rect(left, 1.0, plot.column_width(), plot.bottom() - 1.0, 4.0)
+  pen.fill_style = color.starlight.css(opacity: 0.09)
+  pen.fill()
+  if is_pinned {
+    ink.stroke_path(pen, color.starlight.css(opacity: 0.7), 1.0, 0.0)
+  }
+}
+
 // A reading is a bar as tall as its margin. If the model misses the bar, a stalk leads from it to
 // the curve, and its mark is an arrowhead that points the way that the curve has to go.
 pub fn paint_reading(pen: Pen, plot: Plot, reading: Reading, model: Shape) {

@@ -84,7 +84,7 @@ fn trace_circle(pen: Pen, center: Point, radius: F64) {
   pen.arc(center.x, center.y, radius, 0, tau)
 }
 
-fn stroke_path(pen: Pen, stroke: Str, width: F64, dash: F64) {
+pub fn stroke_path(pen: Pen, stroke: Str, width: F64, dash: F64) {
   pen.stroke_style = stroke
   pen.line_width = width
   pen.line_cap = :round

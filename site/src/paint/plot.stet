@@ -40,6 +40,12 @@ pub fn Plot.x(self, degrees: F64) -> F64 {
   left_gutter + (degrees - first_degree) / 360.0 * (@size.x - left_gutter)
 }
 
+// Which of a night's readings has the column that a pixel is in, or is nearest to.
+pub fn column_at(x: F64, width: F64) -> Int {
+  share = (x - left_gutter) / (width - left_gutter)
+  (share * F64(record.readings_a_night)).floor().to_int_clamped(0, record.readings_a_night - 1)
+}
+
 // A model that's far too dim or bright runs along the edge, where it can still be seen.
 pub fn Plot.y(self, brightness: Int) -> F64 {
   share = (F64(brightness) - @range.low) / (@range.high - @range.low)

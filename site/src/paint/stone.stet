@@ -89,7 +89,7 @@ fn paint_crater(pen: Pen, center: Point, radius: F64) {
 pub fn paint_glints(pen: Pen, stage: Stage, glints: [Glint], telescope: Bearing, tint: Color) {
   paint_beams(pen, stage, glints, telescope, tint)
   for glint in glints {
-    ink.polygon(pen, bevel(stage, glint.facet), tint.css(opacity: 0.2 + 0.65 * strength(glint)))
+    ink.polygon(pen, bevel(stage, glint.facet), tint.css(opacity: 0.42 + 0.48 * strength(glint)))
   }
 
   for glint in glints {

@@ -3,6 +3,7 @@ import ../rules/bearing
 import ../rules/light { View }
 import ./chisel
 import ./play
+import ./pointing
 
 const degrees_a_second = 24.0
 
@@ -12,18 +13,21 @@ const seconds_of_rest = 1.0
 
 // In degrees clockwise.
 pub var turn = 0.0
-pub var is_paused = Window.matches_media("(prefers-reduced-motion: reduce)")
+var is_paused = Window.matches_media("(prefers-reduced-motion: reduce)")
 
 var seconds_left_alone = seconds_of_rest + 1.0
 
-pub live night = play.game.nights_seen - 1
+pub live whole_turn = bearing.wrap(@turn.round().to_int_clamped(0, 360))
+pub live is_stopped = @is_paused or pointing.pinned is not none
 
-pub live moment = View {
-  telescope: play.game.moon.nights[@night].telescope,
-  turn: bearing.wrap(@turn.round().to_int_clamped(0, 360)),
+pub live moment = pointing.reading?.view
+  else View { telescope: play.game.moon.nights[pointing.night].telescope, turn: @whole_turn }
+
+pub fn toggle() {
+  @is_paused = not @is_stopped
+  @seconds_left_alone = seconds_of_rest + 1.0
+  pointing.clear()
 }
-
-pub fn toggle() { @is_paused = not @is_paused }
 
 task keep_turning {
   var last_frame = await Window.next_frame()
@@ -37,11 +41,21 @@ task keep_turning {
 }
 
 fn advance(seconds: F64) {
-  if chisel.pose != :away {
+  if pointing.reading is some(reading) {
+    @seconds_left_alone = 0.0
+    swing_toward(F64(reading.view.turn), seconds)
+  } else if chisel.pose != :away {
     @seconds_left_alone = 0.0
   } else if not @is_paused {
     @seconds_left_alone += seconds
     speed = degrees_a_second * (@seconds_left_alone - seconds_of_rest).clamp(0.0, 1.0)
     @turn = (@turn + speed * seconds).floor_mod(360.0)
   }
+}
+
+// Goes the short way round, and slows as it arrives.
+fn swing_toward(target: F64, seconds: F64) {
+  to_go = (target - @turn + 180.0).floor_mod(360.0) - 180.0
+  left = to_go * (-16.0 * seconds).exp()
+  @turn = (target - if left.abs() < 0.05 { 0.0 } else { left }).floor_mod(360.0)
 }

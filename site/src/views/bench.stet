@@ -10,6 +10,7 @@ import ../rules/bearing { Point }
 import ../rules/light
 import ../state/chisel
 import ../state/play
+import ../state/pointing
 import ../state/spin
 
 pub view Bench() {
@@ -38,9 +39,10 @@ fn paint(pen: Pen, size: Point) {
   sky.paint_backdrop(pen, stage)
   stone.paint(pen, stage, model)
   glints = light.glints(model, spin.moment)
-  stone.paint_glints(pen, stage, glints, spin.moment.telescope, color.sunlight)
+  tint = pointing.reading.map(reading => color.of(reading.judge(model))) else color.sunlight
+  stone.paint_glints(pen, stage, glints, spin.moment.telescope, tint)
   for i, night in play.game.moon.nights[..play.game.nights_seen] {
-    sky.paint_telescope(pen, stage, night.telescope, i, i == spin.night)
+    sky.paint_telescope(pen, stage, night.telescope, i, i == pointing.night)
   }
 
   paint_chisel(pen, stage)

@@ -23,7 +23,7 @@ p { margin: 0; font-size: 0.85rem }
 .count { margin-inline-start: auto; font-variant-numeric: tabular-nums }
 .count.fits { color: var(--fits) }
 
-canvas { width: 100%; height: 100% }
+.night :global(canvas) { width: 100%; height: 100%; border-radius: 6px; cursor: pointer; touch-action: pan-y }
 
 @media (prefers-reduced-motion: no-preference) {
   .seen { animation: arrive 0.9s ease-out }

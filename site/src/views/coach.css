@@ -1,0 +1,21 @@
+/* The height is fixed, so that the stage never changes size under the pointer. */
+.coach {
+  grid-area: coach;
+  display: grid;
+  align-content: center;
+  gap: 2px 16px;
+  box-sizing: border-box;
+  height: 6.25rem;
+  overflow: auto;
+  padding: 6px 16px;
+  border: 1px solid var(--hairline);
+  border-radius: 14px;
+  background: var(--panel);
+}
+
+h3 { margin: 0; font: 600 1rem / 1.35 var(--font-sans) }
+p { margin: 0; color: var(--soft-text); line-height: 1.35; font-variant-numeric: tabular-nums }
+
+.verdict-fits { color: var(--fits) }
+.verdict-too_bright { color: var(--too-bright) }
+.verdict-too_dim { color: var(--too-dim) }

@@ -1,0 +1,58 @@
+// The panel under the stage, which says what's going on and what to try.
+import ../rules/record { Reading }
+import ../state/chisel { Stroke }
+import ../state/play
+import ../state/pointing
+import ./words
+
+pub view Coach() {
+  <section class="coach">
+    if pointing.reading is some(reading) {
+      <ReadingNotes reading={reading}/>
+    } else if chisel.pose is :cutting(stroke) {
+      <StrokeNotes stroke={stroke}/>
+    } else {
+      <NextStep/>
+    }
+  </section>
+}
+
+view ReadingNotes(reading: Reading) {
+  <h3 class="verdict-{reading.judge(chisel.shown_model).name}">
+    {words.headline(reading, chisel.shown_model)}
+  </h3>
+  <p>{words.figures(reading, chisel.shown_model)}</p>
+  <p>
+    {words.advice(reading, chisel.shown_model)}
+    if pointing.pinned != reading { " Click to hold this view." }
+  </p>
+}
+
+view StrokeNotes(stroke: Stroke) {
+  if chisel.shown_model.cuts().has(stroke.blade) {
+    <h3>"Let go to slice here"</h3>
+    <p>"Move round the stone to slide the curve's dips along, and inward to deepen them."</p>
+  } else if stroke.replaces is none {
+    <h3>"Drag inward to reach the stone"</h3>
+    <p>"If you let go here, nothing is cut."</p>
+  } else {
+    <h3>"Let go to remove this slice"</h3>
+    <p>"The stone grows back where it was."</p>
+  }
+}
+
+view NextStep() {
+  if play.game.model.cuts().is_empty() {
+    <h3>"Cut the stone until its gold curve runs through every bar"</h3>
+    <p>"Point at a red reading to see which facets are responsible."</p>
+    <p>"To slice, press on the stone, drag to aim, and let go."</p>
+  } else if play.game.nights_seen == 1 {
+    <h3>"Keep going until every bar is green"</h3>
+    <p>"Drag a white handle to move its slice, or drag it off the stone to remove it."</p>
+  } else {
+    <h3>"Night {play.game.nights_seen} sees the stone from the side"</h3>
+    <p>
+      "A flat face now flashes as a peak. On the first night a slice looked much like its opposite, so one of yours may belong across the stone."
+    </p>
+  }
+}

@@ -1,0 +1,110 @@
+import test_tabs { BrowserTab, css, wait }
+import ../helpers { aim, coach, color_at, graph, has_handle, open_still, point_at_reading, slice }
+import ../rules/moons { Moon }
+
+with test_tabs
+
+// Reads the rim's color every 30°, clockwise from 15°: red, green or blue if it glows, or else a
+// dot.
+fn glow(tab: BrowserTab) -> Text {
+  wait(800ms)
+  List
+    .filled_by(12, i => {
+      pixel = color_at(tab, 15.0 + 30.0 * F64(i), 0.95)
+      if pixel.r > pixel.g + 30 { return "R" }
+      if pixel.g > pixel.r + 25 and pixel.g > pixel.b { return "G" }
+      if pixel.b > pixel.r + 40 { "B" } else { "." }
+    })
+    .join("")
+}
+
+fn click_reading(tab: BrowserTab, degrees: F64) {
+  point_at_reading(tab, Moon(1), 1, degrees)
+  tab.pointer_down()
+  tab.pointer_up()
+}
+
+test "pointing at a mismatch lights the facets that face both the sun and that night's telescope" {
+  tab = open_still()
+  tab.click("Look now")
+
+  // The sun is at 270°, and lights 180° to 360°. Night 1's telescope at 262° sees nearly all that.
+  point_at_reading(tab, Moon(1), 1, 60.0)
+  expect glow(tab) == "......RRRRRR"
+
+  // Night 2's is at 200°, and sees only as far as 290°.
+  point_at_reading(tab, Moon(1), 2, 120.0)
+  expect glow(tab) == "......BBBB.."
+  point_at_reading(tab, Moon(1), 2, 300.0)
+  expect glow(tab) == "......GGGG.."
+}
+
+test "pointing at a reading turns the stone to that moment" {
+  tab = open_still()
+  slice(tab, 30.0, 0.6)
+  point_at_reading(tab, Moon(1), 1, 60.0)
+  wait(1s)
+  expect has_handle(tab, 90.0, 0.6)
+}
+
+test "the coach gives a reading's figures, and what to try" {
+  // Of the blank's facets, those from 185° to 350° shine on night 1, and up to 285° on night 2.
+  tab = open_still()
+  point_at_reading(tab, Moon(1), 1, 60.0)
+  expect coach(tab) == [
+    "Night 1 at 60°: your model is too bright",
+    "The telescope read 74.9% ± 7.0. Yours gives 98.4%, from 34 glowing facets.",
+    "Try slicing off one end of the glow. Click to hold this view.",
+  ]
+  tab.click("Look now")
+  point_at_reading(tab, Moon(1), 2, 120.0)
+  expect coach(tab)[0] == "Night 2 at 120°: your model is too dim"
+  expect coach(tab)[1].ends_with("Yours gives 53.5%, from 21 glowing facets.")
+  expect coach(tab)[2].starts_with("Try a flat face across the middle")
+}
+
+test "a graph's two edges are its first and last readings" {
+  tab = open_still()
+  tab.point_at(graph(1), 5.0, 40.0)
+  expect coach(tab)[0] == "Night 1 at 0°: your model fits"
+  point_at_reading(tab, Moon(1), 1, 351.0)
+  expect coach(tab)[0] == "Night 1 at 345°: your model fits"
+}
+
+test "a click holds a reading while the pointer is elsewhere, until it's clicked again" {
+  tab = open_still()
+  click_reading(tab, 60.0)
+  point_at_reading(tab, Moon(1), 1, 0.0)
+  expect coach(tab)[0] == "Night 1 at 0°: your model fits"
+  tab.hover(css("h1"))
+  expect coach(tab)[0] == "Night 1 at 60°: your model is too bright"
+
+  click_reading(tab, 60.0)
+  tab.hover(css("h1"))
+  expect coach(tab)[0].starts_with("Cut the stone")
+}
+
+test "a held reading follows the stroke, and is let go when the next night comes" {
+  tab = open_still()
+  click_reading(tab, 60.0)
+  wait(1s)
+
+  // This is the end of the glow that's across from Pip's flat side.
+  aim(tab, 356.0, 0.56)
+  tab.pointer_down()
+  expect coach(tab)[0] == "Night 1 at 60°: your model fits"
+  tab.pointer_up()
+  expect coach(tab)[0] == "Night 2 sees the stone from the side"
+}
+
+test "the arrow keys step through a night's readings and wrap round, and Spin lets go" {
+  tab = open_still()
+  for (key, degrees) in [("right", 0), ("left", 345), ("right", 0), ("right", 15)] {
+    tab.press_in(graph(1), key)
+    expect coach(tab)[0] == "Night 1 at {degrees}°: your model fits"
+    expect tab.attribute(graph(1), "aria-valuenow") == "{degrees}"
+  }
+
+  tab.click("Spin")
+  expect coach(tab)[0].starts_with("Cut the stone") and tab.is_visible("Pause")
+}

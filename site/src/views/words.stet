@@ -1,0 +1,37 @@
+// How the page describes a reading.
+import ../rules/bearing
+import ../rules/light
+import ../rules/record { Reading, Verdict }
+import ../rules/shape { Shape }
+
+// From here on, the sun is far enough to the side for a flat face to flash.
+const wide_sidelight = 45
+
+table phrase(verdict: Verdict) -> Str {
+  :fits       => "fits"
+  :too_bright => "is too bright"
+  :too_dim    => "is too dim"
+}
+
+pub fn headline(reading: Reading, model: Shape) -> Text {
+  "Night {reading.night + 1} at {reading.view.turn}°: your model {phrase(reading.judge(model))}"
+}
+
+pub fn figures(reading: Reading, model: Shape) -> Text {
+  facets = light.glints(model, reading.view).size.with_noun("glowing facet", "glowing facets")
+  "The telescope read {percent(reading.brightness)}% ± {percent(reading.margin)}."
+    + " Yours gives {percent(light.brightness(model, reading.view))}%, from {facets}."
+}
+
+pub fn advice(reading: Reading, model: Shape) -> Str {
+  match reading.judge(model) {
+    :fits => "Nothing needs mending here."
+    :too_bright => "Try slicing off one end of the glow."
+    :too_dim if bearing.gap(light.sun, reading.view.telescope) >= wide_sidelight => {
+      "Try a flat face across the middle of the glow, or ease back a slice at its end."
+    }
+    :too_dim => "Try easing back a slice at one end of the glow."
+  }
+}
+
+fn percent(brightness: Int) -> Text { (100.0 * F64(brightness) / F64(light.full)).to_fixed(1) }
