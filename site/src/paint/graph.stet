@@ -1,14 +1,45 @@
 // A night's graph: the telescope's readings, and the model's curve over them.
 import browser
 import ../rules/bearing { Point }
-import ../rules/light
+import ../rules/light { View }
 import ../rules/record { Reading }
 import ../rules/shape { Shape }
 import ./color
 import ./ink { Pen }
-import ./plot { Plot, first_degree, left_gutter }
+import ./plot { Plot, Range, first_degree, left_gutter }
 
-pub fn paint_axes(pen: Pen, plot: Plot) {
+pub data Graph {
+  readings: List<Reading>,
+  range: Range,
+  model: Shape,
+  curve: List<Int>,
+  // The curve that the model would have if the chisel cut where it's aimed.
+  ghost_curve: List<Int>?,
+  pointed: Reading?,
+  pinned: Reading?,
+  turn: F64,
+  // The moment that's on the stage, if it's from this night.
+  watched: View?,
+}
+
+pub fn paint(pen: Pen, size: Point, graph: Graph) {
+  frame = Plot { size, range: graph.range }
+  paint_axes(pen, frame)
+  for reading in graph.readings {
+    is_pinned = reading == graph.pinned
+    if is_pinned or reading == graph.pointed { paint_column(pen, frame, reading, is_pinned) }
+    paint_reading(pen, frame, reading, graph.model)
+  }
+
+  ink.line(pen, points_of(frame, graph.curve), color.sunlight.css(), width: 2.25)
+  if graph.ghost_curve is some(ghost) {
+    ink.line(pen, points_of(frame, ghost), color.starlight.css(), width: 1.5, dash: 4.0)
+  }
+
+  paint_playhead(pen, frame, graph)
+}
+
+fn paint_axes(pen: Pen, plot: Plot) {
   (faint, lettering) = (color.starlight.css(opacity: 0.07), color.starlight.css(opacity: 0.6))
   step = if plot.range.high - plot.range.low > 0.45 * F64(light.full) { 25 } else { 10 }
   for percent in 0..=150 by step {
@@ -26,7 +57,7 @@ pub fn paint_axes(pen: Pen, plot: Plot) {
   }
 }
 
-pub fn paint_column(pen: Pen, plot: Plot, reading: Reading, is_pinned: Bool) {
+fn paint_column(pen: Pen, plot: Plot, reading: Reading, is_pinned: Bool) {
   left = plot.x(F64(reading.view.turn)) - plot.column_width() / 2.0
   pen.begin_path()
   pen.round_rect(left, 1.0, plot.column_width(), plot.bottom() - 1.0, 4.0)
@@ -39,7 +70,7 @@ pub fn paint_column(pen: Pen, plot: Plot, reading: Reading, is_pinned: Bool) {
 
 // A reading is a bar as tall as its margin. If the model misses the bar, a stalk leads from it to
 // the curve, and its mark is an arrowhead that points the way that the curve has to go.
-pub fn paint_reading(pen: Pen, plot: Plot, reading: Reading, model: Shape) {
+fn paint_reading(pen: Pen, plot: Plot, reading: Reading, model: Shape) {
   verdict = reading.judge(model)
   tint = color.of(verdict)
   middle = plot.place(reading.view.turn, reading.brightness)
@@ -60,15 +91,6 @@ pub fn paint_reading(pen: Pen, plot: Plot, reading: Reading, model: Shape) {
   ink.polygon(pen, [middle + tip, middle - tip + wing, middle - tip - wing], tint.css())
 }
 
-pub fn paint_curve(pen: Pen, plot: Plot, curve: [Int]) {
-  ink.line(pen, points_of(plot, curve), color.sunlight.css(), width: 2.25)
-}
-
-// The curve that the model would have if the chisel cut where it's aimed.
-pub fn paint_ghost(pen: Pen, plot: Plot, curve: [Int]) {
-  ink.line(pen, points_of(plot, curve), color.starlight.css(opacity: 0.9), width: 1.5, dash: 4.0)
-}
-
 // The curve repeats, so the samples just before 360° are drawn just before 0°.
 fn points_of(plot: Plot, curve: [Int]) -> List<Point> {
   early = record.degrees_between_readings / 2 / light.degrees_between_samples
@@ -79,12 +101,12 @@ fn points_of(plot: Plot, curve: [Int]) -> List<Point> {
 }
 
 // Marks how far the model has turned, and how bright it is there.
-pub fn paint_playhead(pen: Pen, plot: Plot, turn: F64, brightness: Int, is_watched: Bool) {
-  x = plot.x((turn - first_degree).floor_mod(360.0) + first_degree)
-  shade = color.sunlight.css(opacity: if is_watched { 0.4 } else { 0.14 })
+fn paint_playhead(pen: Pen, plot: Plot, graph: Graph) {
+  x = plot.x((graph.turn - first_degree).floor_mod(360.0) + first_degree)
+  shade = color.sunlight.css(opacity: if graph.watched is none { 0.14 } else { 0.4 })
   ink.line(pen, [Point { x, y: 0.0 }, Point { x, y: plot.bottom() }], shade)
-  if is_watched {
-    spot = Point { x, y: plot.y(brightness) }
+  if graph.watched is some(moment) {
+    spot = Point { x, y: plot.y(light.brightness(graph.model, moment)) }
     ink.glow(pen, spot, 20.0, color.sunlight, 0.8)
     ink.disc(pen, spot, 3.5, "white")
   }

@@ -6,20 +6,36 @@ import ./color { Color }
 
 pub type Pen = CanvasRenderingContext2D
 
-// Paints a canvas afresh on every frame, sharply at any size. `paint` works in CSS pixels.
-pub fn keep_painting(canvas: HTMLCanvasElement, paint: fn(Pen, Point)) {
+// Paints a canvas on each frame in which its size or its picture has changed. `paint` works in CSS
+// pixels.
+pub fn keep_painting<Picture: Equal + Owned>(
+  canvas: HTMLCanvasElement,
+  describe: fn() -> Picture,
+  paint: fn(Pen, Point, Picture),
+) {
   pen = canvas.get_context("2d") else return
+  var painted: Picture? = none
   loop {
     size = Point { x: F64(canvas.client_width), y: F64(canvas.client_height) }
-    density = window.device_pixel_ratio
-    (width, height) = (whole(size.x * density), whole(size.y * density))
-    if canvas.width != width { canvas.width = width }
-    if canvas.height != height { canvas.height = height }
-    pen.set_transform(density, 0, 0, density, 0, 0)
-    pen.clear_rect(0, 0, size.x, size.y)
-    if width > 0 and height > 0 { paint(pen, size) }
+    picture = describe()
+    if fit_to_screen(canvas, size) or painted != picture {
+      pen.set_transform(window.device_pixel_ratio, 0, 0, window.device_pixel_ratio, 0, 0)
+      pen.clear_rect(0, 0, size.x, size.y)
+      if size.x > 0.0 and size.y > 0.0 { paint(pen, size, picture) }
+      painted = picture
+    }
+
     _ = await Window.next_frame()
   }
+}
+
+// Gives the canvas a pixel for each of the screen's, and returns whether that wiped it.
+fn fit_to_screen(canvas: HTMLCanvasElement, size: Point) -> Bool {
+  pixels = size * window.device_pixel_ratio
+  if canvas.width == whole(pixels.x) and canvas.height == whole(pixels.y) { return false }
+  canvas.width = whole(pixels.x)
+  canvas.height = whole(pixels.y)
+  true
 }
 
 fn whole(pixels: F64) -> Int { pixels.round().to_int_clamped(0, 16_384) }

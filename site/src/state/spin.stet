@@ -17,11 +17,12 @@ var is_paused = Window.matches_media("(prefers-reduced-motion: reduce)")
 
 var seconds_left_alone = seconds_of_rest + 1.0
 
-pub live whole_turn = bearing.wrap(@turn.round().to_int_clamped(0, 360))
 pub live is_stopped = @is_paused or pointing.pinned is not none
 
-pub live moment = pointing.reading?.view
-  else View { telescope: play.game.moon.nights[pointing.night].telescope, turn: @whole_turn }
+pub live moment = pointing.reading?.view else View {
+  telescope: play.game.moon.nights[pointing.night].telescope,
+  turn: bearing.wrap(@turn.round().to_int_clamped(0, 360)),
+}
 
 pub fn toggle() {
   @is_paused = not @is_stopped

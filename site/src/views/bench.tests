@@ -4,6 +4,7 @@ import ../helpers {
   slice,
 }
 import ../rules/moons { Moon }
+import ../rules/light
 
 with test_tabs
 

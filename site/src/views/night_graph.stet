@@ -1,10 +1,9 @@
 // One night's graph. To a keyboard or a screen reader, it's a slider over that night's readings.
 import browser
-import ../paint/graph
-import ../paint/ink { Pen }
-import ../paint/plot { Plot }
-import ../rules/bearing { Point }
-import ../rules/light { View }
+import ../paint/graph { Graph }
+import ../paint/ink
+import ../paint/plot
+import ../rules/light
 import ../rules/record { Reading }
 import ../state/chisel
 import ../state/play
@@ -30,26 +29,18 @@ pub view NightGraph(night: Int) {
     pointing.pin(@readings[column.floor_mod(@readings.size)])
   }
 
-  fn paint(pen: Pen, size: Point) {
-    frame = Plot { size, range: @range }
-    graph.paint_axes(pen, frame)
-    for reading in @readings {
-      is_pinned = reading == pointing.pinned
-      if is_pinned or reading == pointing.reading {
-        graph.paint_column(pen, frame, reading, is_pinned)
-      }
-
-      graph.paint_reading(pen, frame, reading, chisel.shown_model)
+  fn describe() -> Graph {
+    Graph {
+      readings: @readings,
+      range: @range,
+      model: chisel.shown_model,
+      curve: @curve,
+      ghost_curve: @ghost_curve,
+      pointed: pointing.reading,
+      pinned: pointing.pinned,
+      turn: spin.turn,
+      watched: if night == pointing.night { spin.moment } else { none },
     }
-
-    graph.paint_curve(pen, frame, @curve)
-    if @ghost_curve is some(ghost_curve) { graph.paint_ghost(pen, frame, ghost_curve) }
-    now = light.brightness(chisel.shown_model, View {
-      telescope: @telescope,
-      turn: spin.whole_turn,
-    })
-
-    graph.paint_playhead(pen, frame, spin.turn, now, night == pointing.night)
   }
 
   <canvas
@@ -60,7 +51,7 @@ pub view NightGraph(night: Int) {
     aria-valuemax={360 - record.degrees_between_readings}
     aria-valuenow={@spoken.view.turn}
     aria-valuetext="{words.headline(@spoken, play.game.model)}. {words.figures(@spoken, play.game.model)}"
-    on.mount={await ink.keep_painting(element, (pen, size) => paint(pen, size))}
+    on.mount={await ink.keep_painting(element, () => describe(), graph.paint)}
     on.pointermove={pointing.hover(reading_under(event))}
     on.pointerleave={pointing.leave()}
     on.click={pointing.toggle_pin(reading_under(event))}

@@ -1,0 +1,51 @@
+// The whole picture on the stage.
+import browser
+import ../rules/bearing { Point }
+import ../rules/light { View }
+import ../rules/record { Night }
+import ../rules/shape { Shape }
+import ../state/chisel { Pose }
+import ./color { Color }
+import ./ink { Pen }
+import ./marks
+import ./sky
+import ./stage { Stage }
+import ./stone
+
+pub data Scene {
+  model: Shape,
+  turn: F64,
+  nights: List<Night>,
+  moment: View,
+  glow: Color,
+  chisel: Pose,
+}
+
+pub fn paint(pen: Pen, size: Point, scene: Scene) {
+  stage = Stage { size, turn: scene.turn }
+  sky.paint_backdrop(pen, stage)
+  stone.paint(pen, stage, scene.model)
+  glints = light.glints(scene.model, scene.moment)
+  stone.paint_glints(pen, stage, glints, scene.moment.telescope, scene.glow)
+  for i, night in scene.nights {
+    sky.paint_telescope(pen, stage, night.telescope, i, night.telescope == scene.moment.telescope)
+  }
+
+  paint_chisel(pen, stage, scene)
+}
+
+fn paint_chisel(pen: Pen, stage: Stage, scene: Scene) {
+  for cut in scene.model.cuts() { marks.paint_handle(pen, stage, cut, false) }
+  match scene.chisel {
+    :away => {}
+    :over_handle(cut) => marks.paint_handle(pen, stage, cut, true)
+    :aiming(blade) => {
+      marks.paint_waste(pen, stage, scene.model, blade)
+      marks.paint_blade(pen, stage, blade, false)
+    }
+    :cutting(stroke) => {
+      marks.paint_blade(pen, stage, stroke.blade, true)
+      marks.paint_handle(pen, stage, stroke.blade, true)
+    }
+  }
+}
