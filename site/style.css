@@ -61,6 +61,7 @@ main {
 .bench.over-handle { cursor: grab }
 .bench.cutting { cursor: grabbing }
 
-.toolbar { grid-area: tools; display: flex; gap: 2px }
+.toolbar { grid-area: tools; display: flex; align-items: center; gap: 2px }
+.slices { margin: 0; margin-inline: auto 12px; white-space: nowrap }
 
 .record { grid-area: record; display: flex; flex-direction: column; gap: 10px; min-height: 0 }

@@ -19,6 +19,12 @@ pub fn open_still() -> BrowserTab {
 // Gives the canvases time to be painted.
 pub fn settle() { wait(200ms) }
 
+// The legend for Pip, before any slice and once it's won.
+pub const uncut = "18 fit, 6 too bright, 0 too dim, 24 to come"
+pub const solved = "48 fit, 0 too bright, 0 too dim, 0 to come"
+
+pub fn slices(tab: BrowserTab) -> Text { tab.texts(css(".slices")).join("") }
+
 pub fn bench() -> Text { css(".bench") }
 
 // The pixel of the stage that's toward a bearing, at a share of the blank's radius.

@@ -31,6 +31,11 @@ pub fn Cut.through(point: Point) -> Cut {
   Cut { facing: bearing.of(point), reach: point.length().round().to_int_clamped(core, radius) }
 }
 
+// The cut moved clockwise and outward, as far as the core and the rim allow.
+pub fn Cut.nudged(self, degrees: Int, outward: Int) -> Cut {
+  Cut { facing: bearing.wrap(@facing + degrees), reach: (@reach + outward).clamp(core, radius) }
+}
+
 pub fn carve(cuts: [Cut]) -> Shape {
   lines = deepest_lines(cuts)
   Shape { facets: lines.filter_map(line => facet_on(line, lines)) }

@@ -1,6 +1,6 @@
 // The chisel. It makes a new slice or moves an old one, and the game only changes when it's let go.
 import ../paint/stage { Stage }
-import ../rules/bearing { Point }
+import ../rules/bearing { Bearing, Point }
 import ../rules/shape { Cut, Shape }
 import ./play
 
@@ -8,11 +8,15 @@ import ./play
 const mouse_grip = 15.0
 const finger_grip = 26.0
 
+// How far an arrow key moves the blade in or out.
+const key_depth = shape.radius / 100
+
 // The chisel follows a pointer that's within this many of the blank's radii from the axle.
 const bench_radii = 1.15
 
-// `offset` leads from the pointer to the blade, so that a handle doesn't jump when it's gripped.
-pub data Stroke { blade: Cut, replaces: Cut?, pointer: Int, offset: Point = Point.zero() }
+// The pointer is none for a stroke that the keyboard makes. `offset` leads from the pointer to the
+// blade, so that a handle doesn't jump when it's gripped.
+pub data Stroke { blade: Cut, replaces: Cut?, pointer: Int?, offset: Point = Point.zero() }
 
 pub type Pose = away | aiming(Cut) | over_handle(Cut) | cutting(Stroke)
 
@@ -53,7 +57,9 @@ task put_down_on_blur {
 }
 
 pub fn press(event: PointerEvent, stage: Stage) {
-  if event.button != 0 or is_held_by_another(event) { return }
+  if event.button != 0 { return }
+  put_down_keys()
+  if is_held_by_another(event) { return }
   point = point_under(event, stage)
   @pose = :cutting(match handle_under(event, stage) {
     some(cut) => Stroke { blade: cut, replaces: cut, pointer: event.id, offset: cut.foot() - point }
@@ -85,10 +91,57 @@ pub fn cancel(event: PointerEvent) {
   if not is_held_by_another(event) { put_down() }
 }
 
+// An arrow key begins a stroke near the top of the stage, and then steers it.
+pub fn press_key(event: KeyEvent, turn: Bearing) {
+  if event.ctrl or event.meta or event.alt { return }
+  if @pose is :cutting(stroke) and stroke.pointer is not none { return }
+  size = if event.shift { 10 } else { 1 }
+  match event.key {
+    "ArrowLeft" => steer(-size, 0, turn)
+    "ArrowRight" => steer(size, 0, turn)
+    "ArrowUp" => steer(0, size * key_depth, turn)
+    "ArrowDown" => steer(0, -size * key_depth, turn)
+    "Enter" => strike()
+    "n" => grip_next()
+    "Delete" | "Backspace" => remove_gripped()
+    else => return
+  }
+
+  event.prevent_default()
+}
+
+pub fn put_down_keys() {
+  if @pose is :cutting(stroke) and stroke.pointer is none { put_down() }
+}
+
+fn steer(degrees: Int, outward: Int, turn: Bearing) {
+  if edit @pose is :cutting(stroke) {
+    stroke.blade = stroke.blade.nudged(degrees, outward)
+  } else {
+    blade = Cut { facing: bearing.wrap(-turn), reach: shape.radius - 10 * key_depth }
+    @pose = :cutting(Stroke { blade, replaces: none, pointer: none })
+  }
+}
+
+fn gripped() -> Cut? {
+  if @pose is :cutting(stroke) { stroke.replaces } else { none }
+}
+
+fn grip_next() {
+  cuts = play.game.model.cuts()
+  after = cuts.find_where(cut => cut == gripped()) else -1
+  next = cuts.get(after + 1) else cuts.first() else return
+  @pose = :cutting(Stroke { blade: next, replaces: next, pointer: none })
+}
+
+fn remove_gripped() {
+  unwanted = gripped() else return
+  play.recut(play.game.model.cuts().filter(cut => cut != unwanted))
+}
+
 fn strike() {
   :cutting(stroke) = @pose else return
   play.recut(cuts_with(stroke.blade, stroke.replaces))
-  put_down()
 }
 
 fn hover(event: PointerEvent, stage: Stage) {

@@ -15,14 +15,17 @@ pub view Bench() {
     class="bench"
     class.over-handle={chisel.pose is :over_handle(_)}
     class.cutting={chisel.pose is :cutting(_)}
-    role="img"
-    aria-label="Your model"
+    role="application"
+    tabindex="0"
+    aria-label="Your model. The arrow keys aim a slice, and Enter cuts."
     on.mount={await ink.keep_painting(element, describe, scene.paint)}
     on.pointerdown={chisel.press(event, stage_of(event))}
     on.pointermove={chisel.move(event, stage_of(event))}
     on.pointerup={chisel.release(event, stage_of(event))}
     on.pointercancel={chisel.cancel(event)}
     on.pointerleave={chisel.leave()}
+    on.keydown={chisel.press_key(event, spin.moment.turn)}
+    on.blur={chisel.put_down_keys()}
   ></canvas>
 }
 

@@ -1,15 +1,12 @@
 import test_tabs { BrowserTab, css, open_blank_tab, wait }
 import ../helpers {
   aim, bench, color_at, graph, has_handle, is_like, legend, open_still, pixel_at, plot_of, settle,
-  slice,
+  slice, solved, uncut,
 }
 import ../rules/moons { Moon }
 import ../rules/light
 
 with test_tabs
-
-const uncut = "18 fit, 6 too bright, 0 too dim, 24 to come"
-const solved = "48 fit, 0 too bright, 0 too dim, 0 to come"
 
 test "a slice takes off the stone beyond it, and the curve dips to match" {
   tab = open_still()

@@ -29,7 +29,12 @@ view ReadingNotes(reading: Reading) {
 }
 
 view StrokeNotes(stroke: Stroke) {
-  if chisel.shown_model.cuts().has(stroke.blade) {
+  if stroke.pointer is none {
+    <h3>"Press Enter to slice here"</h3>
+    <p>
+      "Left and Right move round the stone, Down cuts deeper and Up eases back. Hold Shift to go faster."
+    </p>
+  } else if chisel.shown_model.cuts().has(stroke.blade) {
     <h3>"Let go to slice here"</h3>
     <p>"Move round the stone to slide the curve's dips along, and inward to deepen them."</p>
   } else if stroke.replaces is none {

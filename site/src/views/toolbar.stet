@@ -1,15 +1,25 @@
 // The buttons under the stage.
 import icons { Icon }
+import ../state/play
 import ../state/spin
 
 pub view Toolbar() {
   <div class="toolbar">
     <button class="ghost" on.click={spin.toggle()}>
-      if spin.is_stopped {
-        <Icon name={icons.play}/>"Spin"
-      } else {
-        <Icon name={icons.pause}/>"Pause"
-      }
+      <Icon name={if spin.is_stopped { icons.play } else { icons.pause }}/>
+      <span>
+        if spin.is_stopped { "Spin" } else { "Pause" }
+      </span>
     </button>
+    <button class="ghost" disabled={not play.can_undo} on.click={play.step_back()}>
+      <Icon name={icons.undo_2}/><span>"Undo"</span>
+    </button>
+    <button class="ghost" disabled={not play.can_redo} on.click={play.step_forward()}>
+      <Icon name={icons.redo_2}/><span>"Redo"</span>
+    </button>
+    <button class="ghost" disabled={play.game.model.cuts().is_empty()} on.click={play.recut([])}>
+      <Icon name={icons.circle}/><span>"Fresh stone"</span>
+    </button>
+    <p class="end muted slices">{play.game.model.cuts().size.with_noun("slice", "slices")}</p>
   </div>
 }

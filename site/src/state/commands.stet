@@ -1,0 +1,27 @@
+// What the page's keyboard shortcuts do.
+import widgets/shortcuts { Command }
+import ./chisel
+import ./play
+import ./pointing
+import ./spin
+
+pub type Action = undo | redo | spin | let_go
+
+pub const all: List<Command<Action>> = [
+  Command { id: :undo, label: "Undo", keys: "mod+z" },
+  Command { id: :redo, label: "Redo", keys: "mod+shift+z" },
+  Command { id: :spin, label: "Pause or spin", keys: "p" },
+  Command { id: :let_go, label: "Drop the stroke, or the held reading", keys: "escape" },
+]
+
+var listener = shortcuts.Listener()
+
+pub fn hear(key: KeyEvent) {
+  chosen = @listener.press(key, all) else return
+  match chosen {
+    :undo => play.step_back()
+    :redo => play.step_forward()
+    :spin => spin.toggle()
+    :let_go => if chisel.pose is :cutting(_) { chisel.put_down() } else { pointing.clear() }
+  }
+}

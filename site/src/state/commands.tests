@@ -1,0 +1,97 @@
+import test_tabs { BrowserTab, css }
+import ../helpers {
+  aim, bench, coach, has_handle, legend, open_still, slice, slices, solved, uncut,
+}
+
+with test_tabs
+
+fn press_all(tab: BrowserTab, keys: [(Str, Int)]) {
+  for (key, times) in keys {
+    for _ in 0..times { tab.press(key) }
+  }
+}
+
+test "Undo and Redo go through slices and a fresh stone, and a night that has come stays" {
+  tab = open_still()
+  expect tab.is_disabled("Undo") and tab.is_disabled("Redo") and tab.is_disabled("Fresh stone")
+  slice(tab, 120.0, 0.56)
+  slice(tab, 0.0, 0.7)
+  expect slices(tab) == "2 slices"
+  tab.click("Fresh stone")
+  expect slices(tab) == "0 slices" and legend(tab) == "33 fit, 12 too bright, 3 too dim, 0 to come"
+  tab.click("Undo")
+  tab.press("ctrl+z")
+  expect slices(tab) == "1 slice" and legend(tab) == solved
+  tab.press("ctrl+shift+z")
+  expect slices(tab) == "2 slices"
+  tab.click("Redo")
+  expect slices(tab) == "0 slices" and tab.is_disabled("Redo")
+}
+
+test "a stroke that misses, or a click on a handle, isn't a step to undo" {
+  tab = open_still()
+  slice(tab, 90.0, 0.6)
+  tab.pointer_down()
+  tab.pointer_up()
+  slice(tab, 90.0, 0.8)
+  slice(tab, 200.0, 1.05)
+  expect slices(tab) == "1 slice"
+  tab.click("Undo")
+  expect slices(tab) == "0 slices" and tab.is_disabled("Undo")
+}
+
+test "Escape drops a stroke, so letting go afterward cuts nothing" {
+  tab = open_still()
+  aim(tab, 120.0, 0.56)
+  tab.pointer_down()
+  expect coach(tab)[0] == "Let go to slice here"
+  tab.press("escape")
+  aim(tab, 121.0, 0.56)
+  tab.pointer_up()
+  expect legend(tab) == uncut and slices(tab) == "0 slices"
+}
+
+test "undoing a slice while its handle is held doesn't bring it back" {
+  tab = open_still()
+  slice(tab, 90.0, 0.6)
+  tab.pointer_down()
+  aim(tab, 90.0, 1.1)
+  expect coach(tab)[0] == "Let go to remove this slice"
+  aim(tab, 80.0, 0.6)
+  tab.press("ctrl+z")
+  tab.pointer_up()
+  expect slices(tab) == "0 slices" and tab.is_enabled("Redo")
+}
+
+test "a moon can be won with the keyboard alone" {
+  tab = open_still()
+  tab.focus(bench())
+
+  // The first press puts the blade at 0°, nine tenths of the way out.
+  press_all(tab, [("down", 5), ("shift+down", 3), ("shift+right", 12), ("right", 1), ("left", 1)])
+  expect coach(tab)[0] == "Press Enter to slice here"
+  tab.press("enter")
+  expect legend(tab) == solved and has_handle(tab, 120.0, 0.56)
+}
+
+test "N grips each slice in turn, to move it or delete it" {
+  tab = open_still()
+  slice(tab, 90.0, 0.6)
+  slice(tab, 270.0, 0.6)
+  tab.focus(bench())
+  press_all(tab, [("n", 2), ("shift+up", 2), ("enter", 1), ("n", 3), ("delete", 1)])
+  expect slices(tab) == "1 slice" and has_handle(tab, 270.0, 0.8)
+}
+
+test "a keyboard's stroke ends when the focus leaves, or when the mouse takes over" {
+  tab = open_still()
+  tab.focus(bench())
+  press_all(tab, [("shift+down", 4)])
+  expect legend(tab) != uncut
+  tab.press("tab")
+  expect legend(tab) == uncut
+
+  tab.press_in(bench(), "down")
+  slice(tab, 120.0, 0.56)
+  expect slices(tab) == "1 slice" and legend(tab) == solved
+}
