@@ -6,6 +6,7 @@
 :root {
   --space: #070914;
   --sunlight: #ffd682;
+  --truth: #cda5ff;
   --fits: #68e2ae;
   --too-bright: #ff7d70;
   --too-dim: #70b0ff;

@@ -41,3 +41,10 @@ pub fn paint_waste(pen: Pen, stage: Stage, model: Shape, blade: Cut) {
   ink.polygon(pen, edge + [edge[1] + outward, edge[0] + outward], color.space.css(opacity: 0.55))
   pen.restore()
 }
+
+// A true face, with a ring where a slice's handle would go to match it.
+pub fn paint_echo(pen: Pen, stage: Stage, face: Cut) {
+  ink.line(pen, line_of(stage, face), color.truth.css(opacity: 0.18), width: 9.0)
+  ink.line(pen, line_of(stage, face), color.truth.css(), width: 1.5)
+  ink.ring(pen, stage.place(face.foot()), 12.0, color.truth.css(), width: 2.5)
+}

@@ -3,7 +3,7 @@ import browser
 import ../rules/bearing { Point }
 import ../rules/light { View }
 import ../rules/record { Night }
-import ../rules/shape { Shape }
+import ../rules/shape { Cut, Shape }
 import ../state/chisel { Pose }
 import ./color { Color }
 import ./ink { Pen }
@@ -19,6 +19,7 @@ pub data Scene {
   moment: View,
   glow: Color,
   chisel: Pose,
+  echoes: List<Cut>,
 }
 
 pub fn paint(pen: Pen, size: Point, scene: Scene) {
@@ -31,6 +32,7 @@ pub fn paint(pen: Pen, size: Point, scene: Scene) {
     sky.paint_telescope(pen, stage, night.telescope, i, night.telescope == scene.moment.telescope)
   }
 
+  for echo in scene.echoes { marks.paint_echo(pen, stage, echo) }
   paint_chisel(pen, stage, scene)
 }
 

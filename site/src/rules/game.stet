@@ -1,19 +1,27 @@
 // One attempt at one moon: the model, and how many nights of the record have come in.
 import ./moons { Moon }
+import ./radar
 import ./record { Score, is_within_margin }
 import ./shape { Cut, Shape }
 
-pub type Game { pub readonly moon: Moon, pub readonly model: Shape, pub readonly nights_seen: Int }
+pub type Game {
+  pub readonly moon: Moon,
+  pub readonly model: Shape,
+  pub readonly nights_seen: Int,
+  pub readonly echoes: List<Cut>,
+}
   claim 0 <= @nights_seen <= @moon.nights.size
   // The player always has a mismatch to work on, unless the whole record is in.
   claim @nights_seen == @moon.nights.size
     or (any reading in @moon.readings {
       reading.night < @nights_seen and not is_within_margin(@model, reading)
     })
+  // A hint is never false.
+  claim every echo in @echoes { @moon.asteroid.cuts().has(echo) }
 
 pub fn Game.new(take moon: Moon, cuts: [Cut] = [], nights_seen: Int = 1) -> Game {
   model = shape.carve(cuts)
-  Game { nights_seen: nights_due(moon, model, nights_seen), moon, model }
+  Game { nights_seen: nights_due(moon, model, nights_seen), moon, model, echoes: [] }
 }
 
 // Once the model fits all the readings so far, the next night comes by itself.
@@ -41,6 +49,12 @@ pub fn Game.wait_a_night(edit self) {
   claim identical(self, Game { ..old self, nights_seen: @nights_seen })
 
   @nights_seen = min(@nights_seen + 1, @moon.nights.size)
+}
+
+pub fn Game.next_echo(self) -> Cut? { radar.next_echo(@moon.asteroid, @model, @echoes) }
+
+pub fn Game.ping(edit self) {
+  if @next_echo() is some(echo) { @echoes.push(echo) }
 }
 
 pub fn Game.score(self) -> Score { record.score(@model, @moon.readings, @nights_seen) }

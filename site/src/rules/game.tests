@@ -46,3 +46,10 @@ test "a shape that differs from the hidden one wins if it fits" {
   game = Game(Moon(1), cuts: cuts)
   expect game.model.cuts() == cuts and game.is_won()
 }
+
+test "cutting along every echo wins" (number: moons.Number) {
+  var game = Game(Moon(number))
+  while game.next_echo() is not none { game.ping() }
+  game.recut(game.echoes)
+  expect game.is_won()
+}

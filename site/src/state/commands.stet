@@ -5,11 +5,12 @@ import ./play
 import ./pointing
 import ./spin
 
-pub type Action = undo | redo | spin | let_go
+pub type Action = undo | redo | radar | spin | let_go
 
 pub const all: List<Command<Action>> = [
   Command { id: :undo, label: "Undo", keys: "mod+z" },
   Command { id: :redo, label: "Redo", keys: "mod+shift+z" },
+  Command { id: :radar, label: "Radar hint", keys: "r" },
   Command { id: :spin, label: "Pause or spin", keys: "p" },
   Command { id: :let_go, label: "Drop the stroke, or the held reading", keys: "escape" },
 ]
@@ -21,6 +22,7 @@ pub fn hear(key: KeyEvent) {
   match chosen {
     :undo => play.step_back()
     :redo => play.step_forward()
+    :radar => play.ping()
     :spin => spin.toggle()
     :let_go => if chisel.pose is :cutting(_) { chisel.put_down() } else { pointing.clear() }
   }

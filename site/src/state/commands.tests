@@ -1,7 +1,9 @@
 import test_tabs { BrowserTab, css }
 import ../helpers {
-  aim, bench, coach, has_handle, legend, open_still, slice, slices, solved, uncut,
+  aim, bench, coach, color_at, is_like, settle, has_handle, legend, open_still, slice, slices,
+  solved, uncut,
 }
+import ../paint/color
 
 with test_tabs
 
@@ -94,4 +96,15 @@ test "a keyboard's stroke ends when the focus leaves, or when the mouse takes ov
   tab.press_in(bench(), "down")
   slice(tab, 120.0, 0.56)
   expect slices(tab) == "1 slice" and legend(tab) == solved
+}
+
+test "radar marks a true face without cutting it, and runs out" {
+  tab = open_still()
+  expect not is_like(color_at(tab, 120.0, 0.56), color.truth)
+  tab.click("Radar hint")
+  settle()
+  expect is_like(color_at(tab, 120.0, 0.56), color.truth)
+  expect legend(tab) == uncut and tab.is_disabled("Radar hint")
+  tab.press("r")
+  expect coach(tab)[0] == "Radar has found 1 of 1 flat face"
 }

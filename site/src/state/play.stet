@@ -10,6 +10,8 @@ pub var game = Game(Moon(1))
 // Only the cuts are undone. A night that has come stays.
 var history = undo.History<List<Cut>>.new()
 
+pub live is_won = @game.is_won()
+pub live can_ping = not @is_won and @game.next_echo() is not none
 pub live can_undo = @history.can_undo()
 pub live can_redo = @history.can_redo()
 
@@ -31,6 +33,10 @@ pub fn step_forward() {
 }
 
 pub fn wait_a_night() { @game.wait_a_night() }
+
+pub fn ping() {
+  if @can_ping { @game.ping() }
+}
 
 // The chisel is put down, since the slice that it held may be gone.
 fn apply(cuts: [Cut]) {

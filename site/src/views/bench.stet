@@ -42,5 +42,6 @@ fn describe() -> Scene {
     moment: spin.moment,
     glow: pointing.reading.map(reading => color.of(reading.judge(model))) else color.sunlight,
     chisel: chisel.pose,
+    echoes: play.game.echoes,
   }
 }

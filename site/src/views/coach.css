@@ -19,3 +19,4 @@ p { margin: 0; color: var(--soft-text); line-height: 1.35; font-variant-numeric:
 .verdict-fits { color: var(--fits) }
 .verdict-too_bright { color: var(--too-bright) }
 .verdict-too_dim { color: var(--too-dim) }
+.truth { color: var(--truth) }

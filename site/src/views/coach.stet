@@ -47,7 +47,11 @@ view StrokeNotes(stroke: Stroke) {
 }
 
 view NextStep() {
-  if play.game.model.cuts().is_empty() {
+  if not play.game.echoes.is_empty() {
+    faces = play.game.moon.asteroid.cuts().size
+    <h3 class="truth">"Radar has found {play.game.echoes.size} of {faces.with_noun("flat face", "flat faces")}"</h3>
+    <p>"Slice at each violet ring, or drag a handle onto it. To remove a slice that doesn't belong, drag it off the stone."</p>
+  } else if play.game.model.cuts().is_empty() {
     <h3>"Cut the stone until its gold curve runs through every bar"</h3>
     <p>"Point at a red reading to see which facets are responsible."</p>
     <p>"To slice, press on the stone, drag to aim, and let go."</p>

@@ -20,6 +20,9 @@ pub view Toolbar() {
     <button class="ghost" disabled={play.game.model.cuts().is_empty()} on.click={play.recut([])}>
       <Icon name={icons.circle}/><span>"Fresh stone"</span>
     </button>
+    <button class="ghost" disabled={not play.can_ping} on.click={play.ping()}>
+      <Icon name={icons.radar}/><span>"Radar hint"</span>
+    </button>
     <p class="end muted slices">{play.game.model.cuts().size.with_noun("slice", "slices")}</p>
   </div>
 }
