@@ -48,3 +48,10 @@ pub fn paint_echo(pen: Pen, stage: Stage, face: Cut) {
   ink.line(pen, line_of(stage, face), color.truth.css(), width: 1.5)
   ink.ring(pen, stage.place(face.foot()), 12.0, color.truth.css(), width: 2.5)
 }
+
+pub fn paint_truth(pen: Pen, stage: Stage, outline: [Point]) {
+  ink.trace_path(pen, outline.map(corner => stage.place(corner)))
+  pen.close_path()
+  ink.stroke_path(pen, color.truth.css(opacity: 0.2), 10.0, 0.0)
+  ink.stroke_path(pen, color.truth.css(), 2.5, 0.0)
+}

@@ -20,6 +20,8 @@ pub data Scene {
   glow: Color,
   chisel: Pose,
   echoes: List<Cut>,
+  // The hidden asteroid's outline, once the game is won.
+  truth: List<Point>?,
 }
 
 pub fn paint(pen: Pen, size: Point, scene: Scene) {
@@ -32,7 +34,11 @@ pub fn paint(pen: Pen, size: Point, scene: Scene) {
     sky.paint_telescope(pen, stage, night.telescope, i, night.telescope == scene.moment.telescope)
   }
 
-  for echo in scene.echoes { marks.paint_echo(pen, stage, echo) }
+  match scene.truth {
+    some(outline) => marks.paint_truth(pen, stage, outline)
+    none => for echo in scene.echoes { marks.paint_echo(pen, stage, echo) }
+  }
+
   paint_chisel(pen, stage, scene)
 }
 

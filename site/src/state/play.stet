@@ -15,6 +15,12 @@ pub live can_ping = not @is_won and @game.next_echo() is not none
 pub live can_undo = @history.can_undo()
 pub live can_redo = @history.can_redo()
 
+pub fn open(number: moons.Number) {
+  chisel.put_down()
+  @history.clear()
+  @game = Game(Moon(number))
+}
+
 // A change that leaves the stone as it was isn't a step to undo.
 pub fn recut(cuts: [Cut]) {
   before = @game.model.cuts()

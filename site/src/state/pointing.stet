@@ -33,8 +33,9 @@ pub fn clear() {
   @pinned = none
 }
 
+// News would be hidden behind a pinned reading, so it lets go of that.
 task watch_the_newest_night {
-  restart on play.game.moon.number, play.game.nights_seen
+  restart on play.game.moon.number, play.game.nights_seen, play.is_won
 
   clear()
   @latest_night = play.game.nights_seen - 1

@@ -5,10 +5,17 @@ import ../paint/ink
 import ../paint/scene { Scene }
 import ../paint/stage { Stage }
 import ../rules/bearing { Point }
+import ../rules/likeness
 import ../state/chisel
 import ../state/play
 import ../state/pointing
 import ../state/spin
+
+live truth: List<Point>? = if play.is_won {
+  likeness.overlay(play.game.moon.asteroid, play.game.model)
+} else {
+  none
+}
 
 pub view Bench() {
   <canvas
@@ -43,5 +50,6 @@ fn describe() -> Scene {
     glow: pointing.reading.map(reading => color.of(reading.judge(model))) else color.sunlight,
     chisel: chisel.pose,
     echoes: play.game.echoes,
+    truth: @truth,
   }
 }

@@ -3,6 +3,7 @@ import ../rules/record { Reading }
 import ../state/chisel { Stroke }
 import ../state/play
 import ../state/pointing
+import ./victory { Victory }
 import ./words
 
 pub view Coach() {
@@ -11,6 +12,8 @@ pub view Coach() {
       <ReadingNotes reading={reading}/>
     } else if chisel.pose is :cutting(stroke) {
       <StrokeNotes stroke={stroke}/>
+    } else if play.is_won {
+      <Victory/>
     } else {
       <NextStep/>
     }
@@ -49,8 +52,12 @@ view StrokeNotes(stroke: Stroke) {
 view NextStep() {
   if not play.game.echoes.is_empty() {
     faces = play.game.moon.asteroid.cuts().size
-    <h3 class="truth">"Radar has found {play.game.echoes.size} of {faces.with_noun("flat face", "flat faces")}"</h3>
-    <p>"Slice at each violet ring, or drag a handle onto it. To remove a slice that doesn't belong, drag it off the stone."</p>
+    <h3 class="truth">
+      "Radar has found {play.game.echoes.size} of {faces.with_noun("flat face", "flat faces")}"
+    </h3>
+    <p>
+      "Slice at each violet ring, or drag a handle onto it. To remove a slice that doesn't belong, drag it off the stone."
+    </p>
   } else if play.game.model.cuts().is_empty() {
     <h3>"Cut the stone until its gold curve runs through every bar"</h3>
     <p>"Point at a red reading to see which facets are responsible."</p>
