@@ -19,9 +19,15 @@ pub type Game {
   // A hint is never false.
   claim every echo in @echoes { @moon.asteroid.cuts().has(echo) }
 
-pub fn Game.new(take moon: Moon, cuts: [Cut] = [], nights_seen: Int = 1) -> Game {
+pub fn Game.new(
+  take moon: Moon,
+  cuts: [Cut] = [],
+  nights_seen: Int = 1,
+  echoes: [Cut] = [],
+) -> Game {
   model = shape.carve(cuts)
-  Game { nights_seen: nights_due(moon, model, nights_seen), moon, model, echoes: [] }
+  true_echoes = moon.asteroid.cuts().filter(face => echoes.has(face))
+  Game { nights_seen: nights_due(moon, model, nights_seen), moon, model, echoes: true_echoes }
 }
 
 // Once the model fits all the readings so far, the next night comes by itself.
@@ -53,8 +59,10 @@ pub fn Game.wait_a_night(edit self) {
 
 pub fn Game.next_echo(self) -> Cut? { radar.next_echo(@moon.asteroid, @model, @echoes) }
 
+// The echoes stay in the asteroid's order, as they are in a game that's resumed.
 pub fn Game.ping(edit self) {
-  if @next_echo() is some(echo) { @echoes.push(echo) }
+  echo = @next_echo() else return
+  @echoes = @moon.asteroid.cuts().filter(face => face == echo or @echoes.has(face))
 }
 
 pub fn Game.score(self) -> Score { record.score(@model, @moon.readings, @nights_seen) }

@@ -94,7 +94,7 @@ fn night_at(sidelight: Int, percent: Int) -> Night {
   }
 }
 
-// A stray depends on its number alone, so two people can try the same one.
+// A stray depends on its number alone, so it's the same whenever it's resumed.
 fn stray(number: Number) -> Plan {
   var rng = random.new(number), cuts = List<Cut>()
   count = rng.between(3, 5)

@@ -1,4 +1,5 @@
 // A flat stone: the rounded blank, less whatever straight cuts have taken off it.
+import json { Json }
 import ./bearing { Bearing, Point }
 
 // The blank's radius, which is the unit that every length here is a part of.
@@ -16,6 +17,7 @@ pub type Length = Int where 1 <= it <= 3 * radius
 // A straight slice. It takes off all that lies more than `reach` from the axle, toward `facing`.
 // One that reaches the full radius takes off nothing, not even the tip of a corner of the blank.
 pub data Cut { facing: Bearing, reach: Reach }
+pub Cut is Json
 
 // The part of a cut's line that's on the stone's outline. It runs clockwise from `start` to `end`.
 pub data Facet { cut: Cut, length: Length, start: Point, end: Point }

@@ -1,13 +1,18 @@
-// The game that's being played, and its Undo.
+// The game that's being played, its Undo, and the logbook that it's saved in.
+import storage
 import extra/undo
 import ../rules/game { Game }
-import ../rules/moons { Moon }
+import ../rules/logbook { Logbook }
+import ../rules/moons
 import ../rules/shape { Cut }
 import ./chisel
 
-pub var game = Game(Moon(1))
+live saved = storage.slot("chisel-logbook", Logbook {}, on.outside_change: follow_other_tab())
+pub live logbook = @saved.value
 
-// Only the cuts are undone. A night that has come stays.
+pub var game = @logbook.resume(@logbook.current)
+
+// Only the cuts are undone. A night or an echo that has come stays.
 var history = undo.History<List<Cut>>.new()
 
 pub live is_won = @game.is_won()
@@ -16,9 +21,9 @@ pub live can_undo = @history.can_undo()
 pub live can_redo = @history.can_redo()
 
 pub fn open(number: moons.Number) {
-  chisel.put_down()
-  @history.clear()
-  @game = Game(Moon(number))
+  if number == @game.moon.number { return }
+  switch_to(@logbook.resume(number))
+  save()
 }
 
 // A change that leaves the stone as it was isn't a step to undo.
@@ -38,14 +43,37 @@ pub fn step_forward() {
   if @history.redo(edit cuts) { apply(cuts) }
 }
 
-pub fn wait_a_night() { @game.wait_a_night() }
+pub fn wait_a_night() {
+  @game.wait_a_night()
+  save()
+}
 
 pub fn ping() {
-  if @can_ping { @game.ping() }
+  if not @can_ping { return }
+  @game.ping()
+  save()
 }
 
 // The chisel is put down, since the slice that it held may be gone.
 fn apply(cuts: [Cut]) {
   chisel.put_down()
   @game.recut(cuts)
+  save()
+}
+
+fn switch_to(take next: Game) {
+  chisel.put_down()
+  @history.clear()
+  @game = next
+}
+
+fn save() {
+  latest = @game
+  @saved.change(book => book.write(latest))
+}
+
+// Each tab keeps to its own moon, but takes up what another tab has done to that one.
+fn follow_other_tab() {
+  theirs = @logbook.resume(@game.moon.number)
+  if theirs != @game { switch_to(theirs) }
 }
