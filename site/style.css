@@ -66,3 +66,7 @@ main {
 .slices { margin: 0; margin-inline: auto 12px; white-space: nowrap }
 
 .record { grid-area: record; display: flex; flex-direction: column; gap: 10px; min-height: 0 }
+
+dialog { border: 1px solid var(--hairline); background: var(--panel) }
+dialog header { display: flex; justify-content: space-between; align-items: center }
+dialog h2 { margin: 0; font: 500 1.5rem var(--font-heading) }

@@ -1,20 +1,37 @@
 // Chisel a Passing Moon. The rules are in rules/, the page's vars are in state/, what's drawn on
 // the canvases is in paint/, and the markup is in views/.
+import icons { Icon }
 import ./state/commands
 import ./views/bench { Bench }
 import ./views/coach { Coach }
+import ./views/help { Help }
 import ./views/nights { Nights }
 import ./views/scoreboard { Scoreboard }
+import ./views/shelf { Shelf }
 import ./views/toolbar { Toolbar }
 
+type Overlay = shelf | help
+
 view Page() {
+  var overlay: Overlay? = none
+
   <div class="page dark" on.keydown={commands.hear(event)}>
-    <header><h1>"Chisel a Passing Moon"</h1></header>
+    <header>
+      <h1>"Chisel a Passing Moon"</h1>
+      <button class="ghost" on.click={@overlay = :shelf}>
+        <Icon name={icons.orbit}/><span>"Moons"</span>
+      </button>
+      <button class="ghost" on.click={@overlay = :help}>
+        <Icon name={icons.circle_question_mark}/><span>"How to play"</span>
+      </button>
+    </header>
     <main>
       <Bench/>
       <Coach/>
       <Toolbar/>
       <div class="record"><Scoreboard/><Nights/></div>
     </main>
+    if @overlay == :shelf { <Shelf on.close={@overlay = none}/> }
+    if @overlay == :help { <Help on.close={@overlay = none}/> }
   </div>
 }

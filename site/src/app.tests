@@ -59,3 +59,12 @@ test "the blank's curve is level, at the height that each night's sidelight give
     }
   }
 }
+
+test "the help opens and closes, and the game's keys do nothing behind it" {
+  tab = open_still()
+  tab.click("How to play")
+  expect tab.has_text(role(:dialog), "faces both the sun and the telescope")
+  tab.press("r")
+  tab.press("escape")
+  expect tab.count(role(:dialog)) == 0 and tab.is_enabled("Radar hint")
+}

@@ -47,6 +47,7 @@ pub fn paint_echo(pen: Pen, stage: Stage, face: Cut) {
   ink.line(pen, line_of(stage, face), color.truth.css(opacity: 0.18), width: 9.0)
   ink.line(pen, line_of(stage, face), color.truth.css(), width: 1.5)
   ink.ring(pen, stage.place(face.foot()), 12.0, color.truth.css(), width: 2.5)
+  ink.disc(pen, stage.place(face.foot()), 3.0, color.truth.css())
 }
 
 pub fn paint_truth(pen: Pen, stage: Stage, outline: [Point]) {

@@ -2,7 +2,7 @@
 
 header { display: flex; justify-content: space-between; align-items: start; gap: 16px }
 hgroup { gap: 0 }
-h2 { margin: 0; font-size: 1.75rem; font-weight: 500; line-height: 1.15 }
+h2 { margin: 0; font: 500 1.75rem / 1.15 var(--font-heading) }
 p { margin: 0; color: var(--soft-text) }
 
 .score { white-space: nowrap; font-variant-numeric: tabular-nums }

@@ -15,7 +15,7 @@ pub view Victory() {
       <p>
         "All {@moon.readings.size} readings fit, with {@slices}. "
         <span class="truth">"The real one is outlined in violet,"</span>
-        " and yours is a {@shared}% likeness."
+        " and yours is {@shared}% like it."
       </p>
     </div>
     if moons.Number.of(@moon.number + 1) is some(next) {

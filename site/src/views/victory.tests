@@ -18,7 +18,7 @@ test "a win names the moon, and shows the hidden asteroid only then" {
   expect is_like(color_at(tab, 60.0, 1.0), color.truth)
   expect coach(tab) == [
     "You've carved Pip!",
-    "All 48 readings fit, with 1 slice. The real one is outlined in violet, and yours is a 100% likeness.",
+    "All 48 readings fit, with 1 slice. The real one is outlined in violet, and yours is 100% like it.",
   ]
   expect tab.is_disabled("Radar hint")
 }
@@ -29,7 +29,7 @@ test "a shape that differs from the hidden one wins too" {
   slice(tab, 300.0, 0.965)
   slice(tab, 120.0, 0.525)
   expect coach(tab)[1].starts_with("All 48 readings fit, with 2 slices.")
-  expect coach(tab)[1].ends_with("a 97% likeness.")
+  expect coach(tab)[1].ends_with("is 97% like it.")
 }
 
 test "a win isn't hidden behind a held reading, and doesn't outlast a slice that spoils it" {

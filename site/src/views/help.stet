@@ -1,0 +1,45 @@
+// The dialog that explains the game.
+import icons { Icon }
+import widgets/dialog
+import widgets/shortcuts
+import ../state/commands
+
+pub view Help(on.close) {
+  <dialog.Dialog class="help" aria-label="How to play" on.close={on.close()}>
+    <header>
+      <h2>"How to play"</h2>
+      <button class="ghost icon" aria-label="Close" on.click={on.close()}>
+        <Icon name={icons.x}/>
+      </button>
+    </header>
+    <p>
+      "A small asteroid is circling Earth for a few months. It's too far off to be more than a dot, "
+      "but the dot brightens and fades as it spins. Your job is to find a shape that does the same."
+    </p>
+    <ol>
+      <li>
+        <strong>"Read the record. "</strong>
+        "Each bar is one reading, as tall as its margin, and 100% is the uncut stone in full sun. "
+        "The gold curve is your model through one turn."
+      </li>
+      <li>
+        <strong>"Point at a mismatch. "</strong>
+        "The facets responsible light up. A facet shines only while it faces both the sun and the telescope."
+      </li>
+      <li>
+        <strong>"Slice. "</strong>
+        "Press on the stone, drag to aim, and let go. Drag a handle to move its slice, or off the stone to remove it."
+      </li>
+      <li>
+        <strong>"Fit every night. "</strong>
+        "Later nights look from other angles. Any shape that fits all the readings wins, even if it isn't the real one."
+      </li>
+    </ol>
+    <h3>"Keys"</h3>
+    <p>
+      "On the stone, the arrows aim a slice, Enter cuts, N grips the next slice and Delete removes it. "
+      "On a graph, Left and Right step through the readings."
+    </p>
+    <shortcuts.Sheet commands={commands.all}/>
+  </dialog.Dialog>
+}
