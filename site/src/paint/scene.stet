@@ -6,6 +6,7 @@ import ../rules/record { Night }
 import ../rules/shape { Cut, Shape }
 import ../state/chisel { Pose }
 import ./color { Color }
+import ./eyepiece
 import ./ink { Pen }
 import ./marks
 import ./sky
@@ -17,6 +18,7 @@ pub data Scene {
   turn: F64,
   nights: List<Night>,
   moment: View,
+  asteroid_brightness: Int,
   glow: Color,
   chisel: Pose,
   echoes: List<Cut>,
@@ -34,6 +36,7 @@ pub fn paint(pen: Pen, size: Point, scene: Scene) {
     sky.paint_telescope(pen, stage, night.telescope, i, night.telescope == scene.moment.telescope)
   }
 
+  eyepiece.paint(pen, stage, scene.asteroid_brightness, light.brightness(scene.model, scene.moment))
   match scene.truth {
     some(outline) => marks.paint_truth(pen, stage, outline)
     none => for echo in scene.echoes { marks.paint_echo(pen, stage, echo) }

@@ -5,6 +5,7 @@ import ../paint/ink
 import ../paint/scene { Scene }
 import ../paint/stage { Stage }
 import ../rules/bearing { Point }
+import ../rules/light
 import ../rules/likeness
 import ../state/chisel
 import ../state/play
@@ -47,6 +48,7 @@ fn describe() -> Scene {
     turn: spin.turn,
     nights: play.game.moon.nights[..play.game.nights_seen],
     moment: spin.moment,
+    asteroid_brightness: light.brightness(play.game.moon.asteroid, spin.moment),
     glow: pointing.reading.map(reading => color.of(reading.judge(model))) else color.sunlight,
     chisel: chisel.pose,
     echoes: play.game.echoes,

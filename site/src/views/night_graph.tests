@@ -1,5 +1,7 @@
 import test_tabs { BrowserTab, css, wait }
-import ../helpers { aim, coach, color_at, graph, has_handle, open_still, point_at_reading, slice }
+import ../helpers {
+  aim, bench, coach, color_at, graph, has_handle, open_still, point_at_reading, slice,
+}
 import ../rules/moons { Moon }
 
 with test_tabs
@@ -107,4 +109,16 @@ test "the arrow keys step through a night's readings and wrap round, and Spin le
 
   tab.click("Spin")
   expect coach(tab)[0].starts_with("Cut the stone") and tab.is_visible("Pause")
+}
+
+test "in the eyepieces, the asteroid fades at a dip that the blank doesn't have" {
+  tab = open_still()
+  right = tab.bounding_box(bench()).width
+  halos = [0.0, 60.0].map(degrees => {
+    point_at_reading(tab, Moon(1), 1, degrees)
+    wait(500ms)
+    (tab.color_at(bench(), right - 113.0, 47.0).r, tab.color_at(bench(), right - 42.0, 47.0).r)
+  })
+
+  expect halos[1].0 < halos[0].0 - 20 and halos[1].1 == halos[0].1
 }
