@@ -2,6 +2,9 @@
 // the canvases is in paint/, and the markup is in views/.
 import icons { Icon }
 import ./state/commands
+import ./state/fanfare
+import ./state/sound
+import ./state/spin
 import ./views/bench { Bench }
 import ./views/coach { Coach }
 import ./views/help { Help }
@@ -11,6 +14,19 @@ import ./views/shelf { Shelf }
 import ./views/toolbar { Toolbar }
 
 type Overlay = shelf | help
+
+task animate {
+  var last_frame = await Window.next_frame()
+  loop {
+    now = await Window.next_frame()
+
+    // A hidden tab gets no frames, so a long gap counts as a short one.
+    seconds = min(now - last_frame, 100.0) / 1000.0
+    last_frame = now
+    spin.advance(seconds)
+    fanfare.advance(seconds)
+  }
+}
 
 view Page() {
   var overlay: Overlay? = none
@@ -23,6 +39,13 @@ view Page() {
       </button>
       <button class="ghost" on.click={@overlay = :help}>
         <Icon name={icons.circle_question_mark}/><span>"How to play"</span>
+      </button>
+      <button
+        class="ghost icon"
+        aria-label={if sound.is_muted { "Unmute" } else { "Mute" }}
+        on.click={sound.toggle()}
+      >
+        <Icon name={if sound.is_muted { icons.volume_x } else { icons.volume_2 }}/>
       </button>
     </header>
     <main>

@@ -68,3 +68,11 @@ test "the help opens and closes, and the game's keys do nothing behind it" {
   tab.press("escape")
   expect tab.count(role(:dialog)) == 0 and tab.is_enabled("Radar hint")
 }
+
+test "muting lasts through a reload" {
+  tab = open_still()
+  tab.click("Mute")
+  tab.reload()
+  tab.click("Unmute")
+  expect tab.is_visible("Mute")
+}

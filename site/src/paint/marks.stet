@@ -31,14 +31,19 @@ pub fn paint_blade(pen: Pen, stage: Stage, blade: Cut, is_cutting: Bool) {
   ink.line(pen, edge, "white", width: 1.75, dash: if is_cutting { 0.0 } else { 5.0 })
 }
 
+// A box that holds all that a cut takes off.
+pub fn beyond(stage: Stage, cut: Cut) -> List<Point> {
+  edge = line_of(stage, cut)
+  outward = bearing.toward(F64(cut.facing) + stage.turn, distance: stage.radius())
+  edge + [edge[1] + outward, edge[0] + outward]
+}
+
 // Darkens the part of the stone that the blade would take off.
 pub fn paint_waste(pen: Pen, stage: Stage, model: Shape, blade: Cut) {
-  edge = line_of(stage, blade)
-  outward = bearing.toward(F64(blade.facing) + stage.turn, distance: stage.radius())
   pen.save()
   ink.trace_path(pen, stage.outline(model))
   pen.clip()
-  ink.polygon(pen, edge + [edge[1] + outward, edge[0] + outward], color.space.css(opacity: 0.55))
+  ink.polygon(pen, beyond(stage, blade), color.space.css(opacity: 0.55))
   pen.restore()
 }
 

@@ -7,6 +7,7 @@ import ../rules/shape { Cut, Shape }
 import ../state/chisel { Pose }
 import ./color { Color }
 import ./eyepiece
+import ./flourish { Flourish }
 import ./ink { Pen }
 import ./marks
 import ./sky
@@ -21,6 +22,7 @@ pub data Scene {
   asteroid_brightness: Int,
   glow: Color,
   chisel: Pose,
+  flourishes: List<Flourish>,
   echoes: List<Cut>,
   // The hidden asteroid's outline, once the game is won.
   truth: List<Point>?,
@@ -42,6 +44,7 @@ pub fn paint(pen: Pen, size: Point, scene: Scene) {
     none => for echo in scene.echoes { marks.paint_echo(pen, stage, echo) }
   }
 
+  for each in scene.flourishes { flourish.paint(pen, stage, each) }
   paint_chisel(pen, stage, scene)
 }
 

@@ -33,10 +33,14 @@ fn scatter_craters() -> List<Crater> {
 pub fn paint(pen: Pen, stage: Stage, model: Shape) {
   paint_shadow(pen, stage, model)
   ink.ring(pen, stage.center(), stage.radius(), color.starlight.css(opacity: 0.22), dash: 3.0)
+  paint_slab(pen, stage, model)
+  ink.disc(pen, stage.center(), 2.5, color.space.css(opacity: 0.7))
+}
+
+pub fn paint_slab(pen: Pen, stage: Stage, model: Shape) {
   ink.polygon(pen, stage.outline(model), color.shadowed_rock.css())
   for facet in model.facets { paint_bevel(pen, stage, facet) }
   paint_top(pen, stage, model)
-  ink.disc(pen, stage.center(), 2.5, color.space.css(opacity: 0.7))
 }
 
 fn paint_shadow(pen: Pen, stage: Stage, model: Shape) {

@@ -2,6 +2,7 @@
 import ../paint/stage { Stage }
 import ../rules/bearing { Bearing, Point }
 import ../rules/shape { Cut, Shape }
+import ./fanfare
 import ./play
 
 // How near a pointer has to come to a slice's handle, in pixels.
@@ -141,6 +142,10 @@ fn remove_gripped() {
 
 fn strike() {
   :cutting(stroke) = @pose else return
+  if @shown_model.cuts().has(stroke.blade) and @shown_model != play.game.model {
+    fanfare.chip(play.game.model, stroke.blade)
+  }
+
   play.recut(cuts_with(stroke.blade, stroke.replaces))
 }
 

@@ -6,6 +6,7 @@ import ../rules/logbook { Logbook }
 import ../rules/moons
 import ../rules/shape { Cut }
 import ./chisel
+import ./fanfare
 
 live saved = storage.slot("chisel-logbook", Logbook {}, on.outside_change: follow_other_tab())
 pub live logbook = @saved.value
@@ -28,9 +29,15 @@ pub fn open(number: moons.Number) {
 
 // A change that leaves the stone as it was isn't a step to undo.
 pub fn recut(cuts: [Cut]) {
-  before = @game.model.cuts()
+  before = @game
   apply(cuts)
-  if @game.model.cuts() != before { @history.record(before) }
+  if @game.model == before.model { return }
+  @history.record(before.model.cuts())
+  if @is_won and not before.is_won() {
+    fanfare.cheer_win()
+  } else if @game.nights_seen > before.nights_seen {
+    fanfare.cheer_night()
+  }
 }
 
 pub fn step_back() {

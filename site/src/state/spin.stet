@@ -30,18 +30,7 @@ pub fn toggle() {
   pointing.clear()
 }
 
-task keep_turning {
-  var last_frame = await Window.next_frame()
-  loop {
-    now = await Window.next_frame()
-
-    // A hidden tab gets no frames, so a long gap counts as a short one.
-    advance(min(now - last_frame, 100.0) / 1000.0)
-    last_frame = now
-  }
-}
-
-fn advance(seconds: F64) {
+pub fn advance(seconds: F64) {
   if pointing.reading is some(reading) {
     @seconds_left_alone = 0.0
     swing_toward(F64(reading.view.turn), seconds)

@@ -8,6 +8,7 @@ import ../rules/bearing { Point }
 import ../rules/light
 import ../rules/likeness
 import ../state/chisel
+import ../state/fanfare
 import ../state/play
 import ../state/pointing
 import ../state/spin
@@ -51,6 +52,7 @@ fn describe() -> Scene {
     asteroid_brightness: light.brightness(play.game.moon.asteroid, spin.moment),
     glow: pointing.reading.map(reading => color.of(reading.judge(model))) else color.sunlight,
     chisel: chisel.pose,
+    flourishes: fanfare.playing,
     echoes: play.game.echoes,
     truth: @truth,
   }

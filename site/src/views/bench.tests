@@ -137,3 +137,13 @@ test "a paused stone stays where it is" {
   wait(3s)
   expect not has_handle(tab, 120.0, 0.56)
 }
+
+test "an offcut drifts away from the stone, and then is gone" {
+  tab = open_still()
+  tab.set_reduced_motion(false)
+  slice(tab, 90.0, 0.5)
+  wait(300ms)
+  expect color_at(tab, 92.0, 1.1).r > 20
+  wait(1.5s)
+  expect color_at(tab, 92.0, 1.1).r < 10
+}
