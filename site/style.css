@@ -11,6 +11,7 @@
   --too-bright: #ff7d70;
   --too-dim: #70b0ff;
 
+  --backdrop: #0b0e1d;
   --panel: #11152a;
   --hairline: #252b4a;
   --soft-text: #a3abcf;
@@ -18,7 +19,7 @@
   --font-heading: "Iowan Old Style", "Palatino Linotype", Palatino, Georgia, serif;
 }
 
-body { background: #0b0e1d }
+body { background: var(--backdrop) }
 
 .page {
   display: grid;
@@ -70,3 +71,39 @@ main {
 dialog { border: 1px solid var(--hairline); background: var(--panel) }
 dialog header { display: flex; justify-content: space-between; align-items: center }
 dialog h2 { margin: 0; font: 500 1.5rem var(--font-heading) }
+
+/* Where there's little room, a button whose icon is well known shows only that. */
+@media (max-width: 40rem), (orientation: landscape) and (max-width: 68rem) {
+  .toolbar { font-size: 0.8rem; flex-wrap: wrap }
+  .toolbar button { padding-inline: 8px; font-size: inherit }
+  .slices { margin-inline-end: 0 }
+  .optional { position: absolute; width: 1px; overflow: hidden; clip-path: inset(50%) }
+}
+
+/* On an upright screen, the stage stays in view while the graphs scroll under it. */
+@media (orientation: portrait) {
+  .page { height: auto; gap: 6px; padding: 6px 10px 16px }
+  h1 { font-size: 1.2rem }
+  main { display: flex; flex-direction: column; gap: 6px }
+
+  .bench { position: sticky; top: 0; z-index: 1; height: 38svh }
+  .toolbar { order: 1 }
+  .coach { order: 2 }
+  .record { order: 3 }
+}
+
+/* On a phone that's on its side, the coach moves over and the graphs scroll beside the stage. */
+@media (orientation: landscape) and (max-height: 34rem) {
+  .page { min-height: 0; gap: 4px; padding: 4px 10px }
+  h1 { font-size: 1.2rem }
+
+  main {
+    grid-template:
+      "bench coach" auto
+      "bench record" minmax(0, 1fr)
+      "tools record" auto / minmax(0, 1fr) minmax(0, 1fr);
+    gap: 4px 10px;
+  }
+
+  .record { overflow-y: auto }
+}

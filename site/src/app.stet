@@ -35,10 +35,10 @@ view Page() {
     <header>
       <h1>"Chisel a Passing Moon"</h1>
       <button class="ghost" on.click={@overlay = :shelf}>
-        <Icon name={icons.orbit}/><span>"Moons"</span>
+        <Icon name={icons.orbit}/><span class="optional">"Moons"</span>
       </button>
       <button class="ghost" on.click={@overlay = :help}>
-        <Icon name={icons.circle_question_mark}/><span>"How to play"</span>
+        <Icon name={icons.circle_question_mark}/><span class="optional">"How to play"</span>
       </button>
       <button
         class="ghost icon"

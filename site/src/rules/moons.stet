@@ -48,7 +48,7 @@ const plans: List<Plan> = [
   },
   Plan {
     name: "Masquerade",
-    note: "Its first night is nearly flat. Don't believe it.",
+    note: "Three faces that pass for six.",
     cuts: [cut(20, 6000), cut(140, 6000), cut(260, 6000)],
     sidelights: [-8, 60, -100],
   },

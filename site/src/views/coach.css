@@ -2,7 +2,7 @@
 .coach {
   grid-area: coach;
   display: grid;
-  align-content: center;
+  align-content: safe center;
   gap: 2px 16px;
   box-sizing: border-box;
   height: 6.25rem;
@@ -20,3 +20,12 @@ p { margin: 0; color: var(--soft-text); line-height: 1.35; font-variant-numeric:
 .verdict-too_bright { color: var(--too-bright) }
 .verdict-too_dim { color: var(--too-dim) }
 .truth { color: var(--truth) }
+
+@media (max-width: 68rem) {
+  .coach { padding-inline: 12px; font-size: 0.82rem }
+  h3 { font-size: 0.9rem }
+}
+
+@media (max-width: 30rem) {
+  .coach { height: 7.25rem }
+}

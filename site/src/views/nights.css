@@ -10,9 +10,9 @@
   transition: border-color 0.2s;
 }
 
-.seen { background: var(--panel) }
+.seen { flex-grow: 2; background: var(--panel) }
 .watched { border-color: #5d5a63 }
-.awaited { border-style: dashed; color: var(--soft-text) }
+.awaited { min-height: 6.75rem; border-style: dashed; color: var(--soft-text) }
 .awaited > div { display: grid; place-content: center; justify-items: center; gap: 8px; text-align: center }
 
 header { display: flex; align-items: baseline; gap: 8px; white-space: nowrap }
@@ -31,4 +31,9 @@ p { margin: 0; font-size: 0.85rem }
 
 @keyframes arrive {
   from { opacity: 0; border-color: var(--sunlight) }
+}
+
+@media (orientation: portrait), (max-height: 34rem) {
+  .night { flex: none; padding-inline: 8px }
+  .seen { height: max(9rem, 18svh) }
 }

@@ -33,3 +33,11 @@ p { margin: 0; color: var(--soft-text) }
 .legend li::before { content: ""; width: 9px; height: 9px; background: var(--tint); clip-path: var(--mark) }
 .legend .curve { margin-inline-start: auto }
 .legend .curve::before { width: 18px }
+
+@media (max-width: 68rem) {
+  h2, .score strong { font-size: 1.35rem }
+  p { font-size: 0.82rem }
+  .pips { gap: 1px }
+  .legend { flex-wrap: wrap; gap: 0 10px; font-size: 0.72rem }
+  .legend .curve { display: none }
+}

@@ -7,15 +7,15 @@ pub view Toolbar() {
   <div class="toolbar">
     <button class="ghost" on.click={spin.toggle()}>
       <Icon name={if spin.is_stopped { icons.play } else { icons.pause }}/>
-      <span>
+      <span class="optional">
         if spin.is_stopped { "Spin" } else { "Pause" }
       </span>
     </button>
     <button class="ghost" disabled={not play.can_undo} on.click={play.step_back()}>
-      <Icon name={icons.undo_2}/><span>"Undo"</span>
+      <Icon name={icons.undo_2}/><span class="optional">"Undo"</span>
     </button>
     <button class="ghost" disabled={not play.can_redo} on.click={play.step_forward()}>
-      <Icon name={icons.redo_2}/><span>"Redo"</span>
+      <Icon name={icons.redo_2}/><span class="optional">"Redo"</span>
     </button>
     <button class="ghost" disabled={play.game.model.cuts().is_empty()} on.click={play.recut([])}>
       <Icon name={icons.circle}/><span>"Fresh stone"</span>
