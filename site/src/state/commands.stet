@@ -22,8 +22,8 @@ pub fn hear(key: KeyEvent) {
   match chosen {
     :undo => play.step_back()
     :redo => play.step_forward()
-    :radar => play.ping()
-    :spin => spin.toggle()
+    :radar => if not key.repeat { play.ping() }
+    :spin => if not key.repeat { spin.toggle() }
     :let_go => if chisel.pose is :cutting(_) { chisel.put_down() } else { pointing.clear() }
   }
 }

@@ -108,3 +108,13 @@ test "radar marks a true face without cutting it, and runs out" {
   tab.press("r")
   expect coach(tab)[0] == "Radar has found 1 of 1 flat face"
 }
+
+test "holding R down spends only one hint" {
+  tab = open_still()
+  slice(tab, 120.0, 0.56)
+  tab.click("Next moon")
+  tab.key_down("r")
+  tab.key_repeat("r")
+  tab.key_up("r")
+  expect coach(tab)[0] == "Radar has found 1 of 2 flat faces"
+}

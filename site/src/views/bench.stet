@@ -19,6 +19,7 @@ live truth: List<Point>? = if play.is_won {
   none
 }
 
+// The context menu is turned off, since it would swallow the release that ends a stroke.
 pub view Bench() {
   <canvas
     class="bench"
@@ -33,6 +34,7 @@ pub view Bench() {
     on.pointerup={chisel.release(event, stage_of(event))}
     on.pointercancel={chisel.cancel(event)}
     on.pointerleave={chisel.leave()}
+    on.contextmenu={event.prevent_default()}
     on.keydown={chisel.press_key(event, spin.moment.turn)}
     on.blur={chisel.put_down_keys()}
   ></canvas>

@@ -1,10 +1,10 @@
 import test_tabs { BrowserTab, css, open_blank_tab, wait }
 import ../helpers {
-  aim, bench, color_at, graph, has_handle, is_like, legend, open_still, pixel_at, plot_of, settle,
-  slice, solved, uncut,
+  aim, bench, coach, color_at, graph, has_handle, is_like, legend, open_still, pixel_at, plot_of,
+  settle, slice, solved, uncut,
 }
-import ../rules/moons { Moon }
 import ../rules/light
+import ../rules/moons { Moon }
 
 with test_tabs
 
@@ -28,17 +28,13 @@ test "aiming shows a ghost of the curve, and changes nothing" {
   expect legend(tab) == uncut
 
   // On its way down to the dip, the ghost passes between the readings at 30° and 45°.
-  expect range_of(34, 42).any(degrees => {
-    at = frame.place(degrees, light.brightness(Moon(1).asteroid, light.View {
-      telescope: 262,
-      turn: bearing.wrap(degrees),
-    }))
-
-    is_like(tab.color_at(graph(1), at.x, at.y), color.starlight)
+  on_the_way = List.filled_by(8, i => {
+    view = light.View { telescope: 262, turn: 34 + i }
+    frame.place(view.turn, light.brightness(Moon(1).asteroid, view))
   })
-}
 
-fn range_of(from: Int, to: Int) -> List<Int> { List.filled_by(to - from, i => from + i) }
+  expect on_the_way.any(at => is_like(tab.color_at(graph(1), at.x, at.y), color.starlight))
+}
 
 test "the score follows a stroke, but no night comes until it's let go" {
   tab = open_still()
@@ -106,6 +102,14 @@ test "a second finger neither steers nor ends the first one's stroke" {
   expect legend(tab) == "24 fit, 0 too bright, 0 too dim, 24 to come"
   tab.finger_up()
   expect legend(tab) == solved
+}
+
+test "a tap holds a reading, and a second tap lets it go" {
+  tab = open_touch_screen()
+  tab.tap(graph(1))
+  expect coach(tab)[0].starts_with("Night 1 at 165°")
+  tab.tap(graph(1))
+  expect coach(tab)[0].starts_with("Cut the stone")
 }
 
 test "a touch that's interrupted cuts nothing" {
