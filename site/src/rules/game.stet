@@ -42,7 +42,7 @@ fn nights_due(moon: Moon, model: Shape, at_least: Int) -> Int {
 
 // Replaces the model with the blank less these cuts.
 pub fn Game.recut(edit self, cuts: [Cut]) {
-  claim identical(@moon, old @moon)
+  claim identical(@model, shape.carve(cuts)) and identical(@moon, old @moon)
   claim @nights_seen >= old @nights_seen
 
   @model = shape.carve(cuts)

@@ -53,7 +53,7 @@ pub fn light_from(facet: Facet, view: View) -> Int {
 
 pub fn brightness(stone: Shape, view: View) -> Int {
   claim result
-    == stone.facets.filter(facet => faces_both(facet, view)).sum(x => light_from(x, view))
+    == stone.facets.filter(facet => faces_both(facet, view)).sum(facet => light_from(facet, view))
 
   stone.facets.sum(facet => light_from(facet, view))
 }

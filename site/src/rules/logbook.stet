@@ -25,6 +25,11 @@ pub fn Logbook.resume(self, number: moons.Number) -> Game {
 pub fn Logbook.write(edit self, game: Game) {
   spec number = game.moon.number
 
+  claim @entry(number).cuts == game.model.cuts()
+  claim if game.is_won() {
+    @entry(number).best is some(after) and after.size <= game.model.cuts().size
+  }
+
   // A win is never forgotten, and nor is the work on another moon.
   claim if (old self).entry(number).best is some(before) {
     @entry(number).best is some(after) and after.size <= before.size
