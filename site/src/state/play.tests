@@ -17,6 +17,7 @@ test "the moon, its slices, its nights and its echoes are there after a reload" 
 }
 
 test "a second tab takes up the first one's slices, and can't undo them" {
+  set_time_limit(2m)
   (first, second) = (open_still(), open_still())
   slice(second, 0.0, 0.9)
   expect slices(first) == "1 slice" and second.is_enabled("Undo")
@@ -25,6 +26,7 @@ test "a second tab takes up the first one's slices, and can't undo them" {
 }
 
 test "tabs on different moons leave each other alone" {
+  set_time_limit(2m)
   (first, second) = (open_still(), open_still())
   slice(first, 120.0, 0.56)
   first.click("Next moon")

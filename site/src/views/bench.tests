@@ -36,11 +36,16 @@ test "aiming shows a ghost of the curve, and changes nothing" {
   expect on_the_way.any(at => is_like(tab.color_at(graph(1), at.x, at.y), color.starlight))
 }
 
-test "the score follows a stroke, but no night comes until it's let go" {
+test "the score and the curve follow a stroke, but no night comes until it's let go" {
   tab = open_still()
   aim(tab, 120.0, 0.56)
   tab.pointer_down()
   expect legend(tab) == "24 fit, 0 too bright, 0 too dim, 24 to come"
+  expect tab.texts(css(".count")) == ["24 of 24 fit"]
+  settle()
+  dip = plot_of(tab, Moon(1), 1).place(60, light.full * 742 / 1000)
+  expect is_like(tab.color_at(graph(1), dip.x, dip.y), color.sunlight)
+
   aim(tab, 120.0, 1.1)
   tab.pointer_up()
   expect legend(tab) == uncut

@@ -1,7 +1,8 @@
 import test_tabs { BrowserTab, css, wait }
 import ../helpers {
-  aim, bench, coach, color_at, graph, has_handle, open_still, point_at_reading, slice,
+  aim, bench, coach, color_at, graph, has_handle, open_still, plot_of, point_at_reading, slice,
 }
+import ../rules/light
 import ../rules/moons { Moon }
 
 with test_tabs
@@ -121,4 +122,30 @@ test "in the eyepieces, the asteroid fades at a dip that the blank doesn't have"
   })
 
   expect halos[1].0 < halos[0].0 - 20 and halos[1].1 == halos[0].1
+}
+
+test "a bar is as tall as its margin, and its arrowhead points the way that the curve has to go" {
+  // The reading at 60° is 74.9% ± 7.0, and the blank is brighter.
+  tab = open_still()
+  frame = plot_of(tab, Moon(1), 1)
+  for (thousandths, is_in_bar) in [(672, false), (685, true), (812, true), (826, false)] {
+    at = frame.place(60, light.full * thousandths / 1000)
+    expect (tab.color_at(graph(1), at.x + 4.0, at.y).a > 40) == is_in_bar
+  }
+
+  mark = frame.place(60, light.full * 749 / 1000)
+  expect tab.color_at(graph(1), mark.x + 2.5, mark.y - 3.0).a == 255
+  expect tab.color_at(graph(1), mark.x + 2.5, mark.y + 3.0).a < 128
+}
+
+test "the playhead and the brighter telescope go to the reading that's pointed at" {
+  tab = open_still()
+  tab.click("Look now")
+  for (night, thousandths, watching, idle) in [(1, 984, 262.0, 200.0), (2, 535, 200.0, 262.0)] {
+    point_at_reading(tab, Moon(1), night, 120.0)
+    wait(800ms)
+    spot = plot_of(tab, Moon(1), night).place(120, light.full * thousandths / 1000)
+    expect tab.color_at(graph(night), spot.x, spot.y).b == 255
+    expect color_at(tab, watching, 1.27).b == 255 and color_at(tab, idle, 1.27).b < 200
+  }
 }

@@ -51,3 +51,11 @@ test "the next moon starts from the blank, with its own record and nothing to un
   expect tab.texts(css(".scoreboard h2")) == ["Biscuit"] and slices(tab) == "0 slices"
   expect tab.count(css(".night canvas")) == 1 and tab.is_disabled("Undo")
 }
+
+test "the real outline is drawn center on center with the model" {
+  // Cutting at 0.5 in place of 0.56 moves the center of mass 0.027 radii away from the cut.
+  tab = open_still()
+  slice(tab, 120.0, 0.5)
+  settle()
+  expect is_like(color_at(tab, 300.0, 1.027), color.truth)
+}
