@@ -38,9 +38,13 @@ pub fn Cut.nudged(self, degrees: Int, outward: Int) -> Cut {
   Cut { facing: bearing.wrap(@facing + degrees), reach: (@reach + outward).clamp(core, radius) }
 }
 
+// A cut that's too slight to leave a facet could still shorten its neighbors. So the stone is
+// carved again without it, and is then just what its own `cuts()` would make after a reload.
 pub fn carve(cuts: [Cut]) -> Shape {
   lines = deepest_lines(cuts)
-  Shape { facets: lines.filter_map(line => facet_on(line, lines)) }
+  stone = Shape { facets: lines.filter_map(line => facet_on(line, lines)) }
+  showing = stone.cuts()
+  if showing.size < cuts.size { carve(showing) } else { stone }
 }
 
 pub fn blank() -> Shape { carve([]) }

@@ -58,3 +58,12 @@ test "the outline is closed, and none of it lies beyond a cut or the rim" (cuts:
 test "the order of the cuts doesn't matter" (cuts: List<Cut>) {
   expect carve(cuts.reversed()) == carve(cuts)
 }
+
+test "a stone's own cuts make the same stone" (cuts: List<Cut>) {
+  expect carve(carve(cuts).cuts()) == carve(cuts)
+}
+
+test "a cut that's too slight to leave a facet leaves no mark on its neighbors" {
+  neighbors = [Cut { facing: 0, reach: 3306 }, Cut { facing: 358, reach: 3307 }]
+  expect carve(neighbors + [Cut { facing: 359, reach: 3307 }]) == carve(neighbors)
+}
