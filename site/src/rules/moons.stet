@@ -16,13 +16,21 @@ pub type Moon {
   pub readonly nights: List<Night>,
   pub readonly readings: List<Reading>,
 }
+  // With no readings, any stone would win.
+  claim @nights.size >= 1
   claim every reading in @readings { 0 <= reading.night < @nights.size }
+  claim record.has_each_moment_once(@readings, @nights)
+  // So nothing that the telescope saw can be scored twice.
+  claim every later, b in @readings {
+    every a in @readings[..later] { a.night != b.night or a.view.turn != b.view.turn }
+  }
   // Every moon can be won, since its asteroid was carved from the same blank as the model.
   claim every reading in @readings { record.is_within_margin(@asteroid, reading) }
 
 // Each of `sidelights` is one night's angle from the sun to the telescope, in degrees clockwise.
 // The margin is in hundredths of the blank's full brightness, and is kinder on the first moons.
 data Plan { name: Text, note: Text, cuts: List<Cut>, sidelights: List<Int>, margin: u8 = 4 }
+  where sidelights.size >= 1
 
 const plans: List<Plan> = [
   Plan {
@@ -69,6 +77,8 @@ const plans: List<Plan> = [
 pub const handmade_count = plans.size
 
 pub fn Moon.new(number: Number) -> Moon {
+  claim result.number == number
+
   plan = plan_for(number)
   asteroid = shape.carve(plan.cuts)
   nights = plan.sidelights.map(sidelight => night_at(sidelight, plan.margin))
@@ -76,8 +86,22 @@ pub fn Moon.new(number: Number) -> Moon {
   Moon { number, name: plan.name, note: plan.note, asteroid, nights, readings }
 }
 
+// The nights share out the record: each has the next stretch of it, and there are no others.
 pub fn Moon.readings_on(self, night: Int) -> List<Reading> {
+  spec first = night * record.readings_a_night
+  claim if 0 <= night < @nights.size {
+    result == @readings[first..first + record.readings_a_night]
+  } else {
+    result.is_empty()
+  }
+
   @readings.filter(reading => reading.night == night)
+}
+
+pub proof fn each_reading_is_on_just_one_graph(moon: Moon, night: Int) {
+  claim every reading in moon.readings {
+    moon.readings_on(night).count_of(reading) == if night == reading.night { 1 } else { 0 }
+  }
 }
 
 pub fn name_of(number: Number) -> Text { plan_for(number).name }

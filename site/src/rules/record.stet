@@ -29,6 +29,15 @@ pub spec fn is_within_margin(stone: Shape, reading: Reading) -> Bool {
   (light.brightness(stone, reading.view) - reading.brightness).abs() <= reading.margin
 }
 
+// The record goes night by night, and through each night's turn in order.
+pub spec fn has_each_moment_once(readings: [Reading], nights: [Night]) -> Bool {
+  readings.size == nights.size * readings_a_night and every i, reading in readings {
+    reading.night == i / readings_a_night
+      and reading.view.telescope == nights[reading.night].telescope
+      and reading.view.turn == i % readings_a_night * degrees_between_readings
+  }
+}
+
 pub fn Reading.judge(self, stone: Shape) -> Verdict {
   claim (result == :fits) == is_within_margin(stone, self)
   claim if result == :too_bright { light.brightness(stone, @view) > @brightness }
@@ -45,13 +54,7 @@ pub fn observe(asteroid: Shape, nights: [Night], seed: Int) -> List<Reading> {
   // No record is impossible to fit.
   claim every reading in result { is_within_margin(asteroid, reading) }
 
-  // Each moment of each night is in the record just once.
-  claim result.size == nights.size * readings_a_night
-  claim every i, reading in result {
-    reading.night == i / readings_a_night
-      and reading.view.telescope == nights[reading.night].telescope
-      and reading.view.turn == i % readings_a_night * degrees_between_readings
-  }
+  claim has_each_moment_once(result, nights)
 
   var rng = random.new(seed), readings = List<Reading>()
   for i in 0..nights.size * readings_a_night {
