@@ -10,7 +10,7 @@ pub type Game {
   pub readonly nights_seen: Int,
   pub readonly echoes: List<Cut>,
 }
-  claim 0 <= @nights_seen <= @moon.nights.size
+  claim 1 <= @nights_seen <= @moon.nights.size
   // The player always has a mismatch to work on, unless the whole record is in.
   claim @nights_seen == @moon.nights.size
     or (any reading in @moon.readings {
@@ -18,6 +18,19 @@ pub type Game {
     })
   // A hint is never false.
   claim every echo in @echoes { @moon.asteroid.cuts().has(echo) }
+  // No move changes the puzzle, or takes back a night or a hint.
+  claim every method {
+    identical(@moon, old @moon)
+      and @nights_seen >= old @nights_seen
+      and every echo in old @echoes { @echoes.has(echo) }
+  }
+
+// Each night that has come beyond those that were asked for was earned, by fitting all before it.
+spec fn has_no_night_early(game: Game, asked_for: Int) -> Bool {
+  game.nights_seen <= asked_for or every reading in game.moon.readings {
+    reading.night >= game.nights_seen - 1 or is_within_margin(game.model, reading)
+  }
+}
 
 pub fn Game.new(
   take moon: Moon,
@@ -25,6 +38,11 @@ pub fn Game.new(
   nights_seen: Int = 1,
   echoes: [Cut] = [],
 ) -> Game {
+  claim identical(result.moon, moon) and identical(result.model, shape.carve(cuts))
+  claim result.nights_seen >= min(nights_seen, moon.nights.size)
+  claim has_no_night_early(result, nights_seen)
+  claim every face in moon.asteroid.cuts() { result.echoes.has(face) == echoes.has(face) }
+
   model = shape.carve(cuts)
   true_echoes = moon.asteroid.cuts().filter(face => echoes.has(face))
   Game { nights_seen: nights_due(moon, model, nights_seen), moon, model, echoes: true_echoes }
@@ -42,8 +60,8 @@ fn nights_due(moon: Moon, model: Shape, at_least: Int) -> Int {
 
 // Replaces the model with the blank less these cuts.
 pub fn Game.recut(edit self, cuts: [Cut]) {
-  claim identical(@model, shape.carve(cuts)) and identical(@moon, old @moon)
-  claim @nights_seen >= old @nights_seen
+  claim identical(@model, shape.carve(cuts)) and @echoes == old @echoes
+  claim has_no_night_early(self, old @nights_seen)
 
   @model = shape.carve(cuts)
   @nights_seen = nights_due(@moon, @model, @nights_seen)
@@ -57,15 +75,36 @@ pub fn Game.wait_a_night(edit self) {
   @nights_seen = min(@nights_seen + 1, @moon.nights.size)
 }
 
-pub fn Game.next_echo(self) -> Cut? { radar.next_echo(@moon.asteroid, @model, @echoes) }
+pub fn Game.next_echo(self) -> Cut? {
+  claim if result is some(echo) { @moon.asteroid.cuts().has(echo) and not @echoes.has(echo) }
+  claim (result is none) == (every face in @moon.asteroid.cuts() { @echoes.has(face) })
+
+  radar.next_echo(@moon.asteroid, @model, @echoes)
+}
 
 // The echoes stay in the asteroid's order, as they are in a game that's resumed.
 pub fn Game.ping(edit self) {
+  // It adds one face that hadn't echoed, if there is one, and does nothing else.
+  claim every face: Cut {
+    @echoes.has(face) == ((old @echoes).has(face) or (old self).next_echo() == face)
+  }
+
+  claim identical(self, Game { ..old self, echoes: @echoes })
+
   echo = @next_echo() else return
   @echoes = @moon.asteroid.cuts().filter(face => face == echo or @echoes.has(face))
 }
 
-pub fn Game.score(self) -> Score { record.score(@model, @moon.readings, @nights_seen) }
+pub fn Game.score(self) -> Score {
+  spec seen = @moon.readings[..@nights_seen * record.readings_a_night]
+  claim result.seen() == seen.size and result.awaited == @moon.readings.size - seen.size
+  claim result.fitting == seen.count(reading => is_within_margin(@model, reading))
+  claim result.too_bright == seen.count(reading => reading.judge(@model) == :too_bright)
+  claim result.too_dim == seen.count(reading => reading.judge(@model) == :too_dim)
+
+  proof record.later_nights_only_wait(@model, @moon.readings, @nights_seen, seen.size)
+  record.score(@model, @moon.readings, @nights_seen)
+}
 
 // Only the readings decide. The hidden asteroid's shape has no say.
 pub fn Game.is_won(self) -> Bool {

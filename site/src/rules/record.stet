@@ -107,3 +107,26 @@ pub fn score(stone: Shape, readings: [Reading], nights_seen: Int) -> Score {
 
 // How many readings have come in.
 pub fn Score.seen(self) -> Int { @fitting + @too_bright + @too_dim }
+
+// When the readings that have come are all at the front, the score is theirs alone.
+pub proof fn later_nights_only_wait(stone: Shape, readings: [Reading], nights_seen: Int, end: Int) {
+  require 0 <= end <= readings.size
+  require every i, reading in readings { (reading.night < nights_seen) == (i < end) }
+
+  claim readings.count(it => it.night >= nights_seen) == readings.size - end
+  claim readings.count(it => it.night < nights_seen and is_within_margin(stone, it))
+    == readings[..end].count(it => is_within_margin(stone, it))
+  claim readings.count(it => it.night < nights_seen and it.judge(stone) == :too_bright)
+    == readings[..end].count(it => it.judge(stone) == :too_bright)
+  claim readings.count(it => it.night < nights_seen and it.judge(stone) == :too_dim)
+    == readings[..end].count(it => it.judge(stone) == :too_dim)
+
+  if readings.size > 0 {
+    later_nights_only_wait(
+      stone,
+      readings[..readings.size - 1],
+      nights_seen,
+      min(end, readings.size - 1),
+    )
+  }
+}
