@@ -16,8 +16,9 @@ pub type Game {
     or (any reading in @moon.readings {
       reading.night < @nights_seen and not is_within_margin(@model, reading)
     })
-  // A hint is never false.
+  // A hint is never false, and none is counted twice.
   claim every echo in @echoes { @moon.asteroid.cuts().has(echo) }
+  claim @echoes.strictly_sorted((a, b) => a.facing < b.facing)
   // No move changes the puzzle, or takes back a night or a hint.
   claim every method {
     identical(@moon, old @moon)
@@ -111,4 +112,19 @@ pub fn Game.is_won(self) -> Bool {
   claim result == (every reading in @moon.readings { is_within_margin(@model, reading) })
 
   @score().fitting == @moon.readings.size
+}
+
+pub proof fn every_moon_can_be_won(moon: Moon) {
+  claim Game(moon, cuts: moon.asteroid.cuts()).is_won()
+
+  shape.own_cuts_make_the_same_stone(moon.asteroid)
+}
+
+pub proof fn cutting_along_every_hint_wins(game: Game) {
+  claim if game.next_echo() is none { Game(game.moon, cuts: game.echoes).is_won() }
+
+  if game.next_echo() is none {
+    same_members_sorted(game.echoes, game.moon.asteroid.cuts(), (a, b) => a.facing < b.facing)
+    every_moon_can_be_won(game.moon)
+  }
 }

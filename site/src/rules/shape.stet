@@ -22,8 +22,11 @@ pub Cut is Json
 // The part of a cut's line that's on the stone's outline. It runs clockwise from `start` to `end`.
 pub data Facet { cut: Cut, length: Length, start: Point, end: Point }
 
-// The facets are in clockwise order.
 pub type Shape { pub readonly facets: List<Facet> }
+  // The facets are in clockwise order, so none is there twice.
+  claim @facets.strictly_sorted((a, b) => a.cut.facing < b.cut.facing)
+  // A stone is saved as its cuts, so those alone have to decide it.
+  claim identical(@facets, outline(cuts_among(@facets)))
 
 // The point of the cut's line that's nearest to the axle.
 pub fn Cut.foot(self) -> Point { bearing.toward(F64(@facing), distance: F64(@reach)) }
@@ -41,26 +44,77 @@ pub fn Cut.nudged(self, degrees: Int, outward: Int) -> Cut {
 // A cut that's too slight to leave a facet could still shorten its neighbors. So the stone is
 // carved again without it, and is then just what its own `cuts()` would make after a reload.
 pub fn carve(cuts: [Cut]) -> Shape {
-  lines = deepest_lines(cuts)
-  stone = Shape { facets: lines.filter_map(line => facet_on(line, lines)) }
-  showing = stone.cuts()
-  if showing.size < cuts.size { carve(showing) } else { stone }
+  claim every cut in result.cuts() { cuts.has(cut) }
+  claim if cuts_among(outline(cuts)).size >= cuts.size { identical(result.facets, outline(cuts)) }
+
+  facets = outline(cuts)
+  showing = cuts_among(facets)
+  if showing.size < cuts.size { return carve(showing) }
+
+  proof pigeonhole(showing, cut => cut, cuts)
+  proof same_cuts_make_the_same_outline(showing, cuts)
+  Shape { facets }
+}
+
+pub proof fn own_cuts_make_the_same_stone(stone: Shape) {
+  claim identical(carve(stone.cuts()), stone)
+}
+
+proof fn same_cuts_make_the_same_outline(a: [Cut], b: [Cut]) {
+  require every cut in a { b.has(cut) }
+  require every cut in b { a.has(cut) }
+
+  claim identical(outline(a), outline(b))
+
+  same_members_sorted(deepest_lines(a), deepest_lines(b), (x, y) => x.facing < y.facing)
 }
 
 pub fn blank() -> Shape { carve([]) }
 
 // The cuts that show on the outline. One that missed the stone, or was itself cut away, isn't here.
 pub fn Shape.cuts(self) -> List<Cut> {
-  @facets.map(facet => facet.cut).filter(cut => cut.reach < radius)
+  claim result.strictly_sorted((a, b) => a.facing < b.facing)
+
+  cuts_among(@facets)
+}
+
+fn cuts_among(facets: [Facet]) -> List<Cut> {
+  facets.map(facet => facet.cut).filter(cut => cut.reach < radius)
+}
+
+fn outline(cuts: [Cut]) -> List<Facet> {
+  claim result.strictly_sorted((a, b) => a.cut.facing < b.cut.facing)
+  claim every facet in result { is_deepest_line(facet.cut, cuts) }
+
+  lines = deepest_lines(cuts)
+  lines.filter_map(line => facet_on(line, lines))
+}
+
+// It's one of the cuts or of the rim's lines, and no cut that's parallel to it goes deeper.
+spec fn is_deepest_line(line: Cut, cuts: [Cut]) -> Bool {
+  (if line.reach < radius { cuts.has(line) } else { line.facing % rim_step == 0 })
+    and every cut in cuts { cut.facing != line.facing or cut.reach >= line.reach }
 }
 
 // The rim's lines and the cuts in clockwise order, with only the deepest of those that are
 // parallel.
 fn deepest_lines(cuts: [Cut]) -> List<Cut> {
+  claim result.strictly_sorted((a, b) => a.facing < b.facing)
+  claim every line: Cut { result.has(line) == is_deepest_line(line, cuts) }
+
   var lines = List<Cut>()
   for facing in 0..360 {
+    invariant lines.strictly_sorted((a, b) => a.facing < b.facing)
+    invariant every line in lines { line.facing < facing and is_deepest_line(line, cuts) }
+    invariant every line: Cut {
+      if line.facing < facing and is_deepest_line(line, cuts) { lines.has(line) }
+    }
+
     var reach: Reach = radius
-    for cut in cuts {
+    for at, cut in cuts {
+      invariant reach == radius or cuts.has(Cut { facing, reach })
+      invariant every earlier in cuts[..at] { earlier.facing != facing or earlier.reach >= reach }
+
       if cut.facing == facing and cut.reach < reach { reach = cut.reach }
     }
 
