@@ -128,3 +128,13 @@ pub proof fn cutting_along_every_hint_wins(game: Game) {
     every_moon_can_be_won(game.moon)
   }
 }
+
+// These are all that a logbook has to keep.
+pub proof fn cuts_nights_and_echoes_make_the_same_game(game: Game) {
+  spec again =
+    Game(game.moon, cuts: game.model.cuts(), nights_seen: game.nights_seen, echoes: game.echoes)
+  claim identical(again, game)
+
+  shape.own_cuts_make_the_same_stone(game.model)
+  same_members_sorted(again.echoes, game.echoes, (a, b) => a.facing < b.facing)
+}

@@ -1,7 +1,8 @@
 // What's kept between visits: the work on each moon, and the best win there.
 import json { Json }
-import ./game { Game }
+import ./game { Game, cuts_nights_and_echoes_make_the_same_game }
 import ./moons { Moon }
+import ./record { is_within_margin }
 import ./shape { Cut }
 
 pub data Entry {
@@ -15,17 +16,46 @@ pub data Entry {
 pub data Logbook { current: moons.Number = 1, entries: Map<moons.Number, Entry> = Map() }
 pub Logbook is Json
 
-pub fn Logbook.entry(self, number: moons.Number) -> Entry { @entries.get(number) else Entry {} }
+pub fn Logbook.entry(self, number: moons.Number) -> Entry {
+  claim if @entries.get(number) is some(saved) {
+    result == saved
+  } else {
+    result.cuts.is_empty()
+      and result.nights_seen == 1
+      and result.echoes.is_empty()
+      and result.best is none
+  }
+
+  @entries.get(number) else Entry {}
+}
 
 pub fn Logbook.resume(self, number: moons.Number) -> Game {
+  claim identical(result.moon, Moon(number))
+  claim identical(result.model, shape.carve(@entry(number).cuts))
+
   entry = @entry(number)
   Game(Moon(number), cuts: entry.cuts, nights_seen: entry.nights_seen, echoes: entry.echoes)
+}
+
+// Carved again from these cuts, the stone fits every one of the moon's readings.
+spec fn wins(cuts: [Cut], moon: Moon) -> Bool {
+  every reading in moon.readings { is_within_margin(shape.carve(cuts), reading) }
 }
 
 pub fn Logbook.write(edit self, game: Game) {
   spec number = game.moon.number
 
-  claim @entry(number).cuts == game.model.cuts()
+  // The next visit takes up this game, just as it is.
+  claim @current == number and @entry(number).cuts == game.model.cuts()
+  claim if identical(game.moon, Moon(number)) { identical(@resume(number), game) }
+
+  // The best changes only to the stone that has just won, so it's never a stone that doesn't fit.
+  claim @entry(number).best == (old self).entry(number).best
+    or (game.is_won() and @entry(number).best == game.model.cuts())
+  claim if @entry(number).best is some(after) {
+    wins(after, game.moon) or (old self).entry(number).best == after
+  }
+
   claim if game.is_won() {
     @entry(number).best is some(after) and after.size <= game.model.cuts().size
   }
@@ -35,8 +65,12 @@ pub fn Logbook.write(edit self, game: Game) {
     @entry(number).best is some(after) and after.size <= before.size
   }
 
-  claim every other, entry in old @entries { other == number or @entries.get(other) == entry }
+  claim every other: moons.Number {
+    other == number or @entries.get(other) == (old @entries).get(other)
+  }
 
+  proof shape.own_cuts_make_the_same_stone(game.model)
+  proof cuts_nights_and_echoes_make_the_same_game(game)
   cuts = game.model.cuts()
   var best = @entry(game.moon.number).best
   if game.is_won() and not (best is some(fewest) and fewest.size < cuts.size) { best = cuts }
@@ -52,6 +86,10 @@ pub fn Logbook.write(edit self, game: Game) {
 
 // The handmade moons, the strays as far as the last that was visited, and one more.
 pub fn Logbook.listed(self) -> List<moons.Number> {
+  claim every i, number in result { number == i + 1 }
+  claim result.size > moons.handmade_count
+  claim every visited, _ in @entries { result.size >= min(visited + 1, moons.last_number) }
+
   furthest = max(@entries.keys().max() else 1, moons.handmade_count)
   List.filled_by(furthest + 1, i => i + 1).filter_map(number => moons.Number.of(number))
 }
