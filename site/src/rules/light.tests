@@ -1,3 +1,4 @@
+import ./plain
 import ./shape { Cut }
 
 // It's 12,000 wide and 6,000 high.
@@ -44,4 +45,28 @@ test "with the sun behind the telescope, a stone is as bright as it's wide" (
   corners = stone.facets.map(facet => facet.start.dot(across))
   width = (corners.max() else 0.0) - (corners.min() else 0.0)
   expect (F64(brightness(stone, View { telescope: sun, turn })) / 10_000.0).is_near(width, 15.0)
+}
+
+// The real stone's lengths are whole, which costs up to 5,000 of light a facet. So are its cosines,
+// which costs up to 3 for each of the 31,416 units of a lit side.
+fn expect_the_plain_brightness(cuts: [Cut], telescope: Bearing) {
+  (stone, polygon) = (shape.carve(cuts), plain.carve(cuts))
+  for i, sample in curve(stone, telescope) {
+    view = View { telescope, turn: 5 * i }
+    rounding = 5000 * glints(stone, view).size + 100_000
+    expect (sample - plain.brightness(polygon, view)).abs() <= rounding
+  }
+}
+
+test "any stone's curve is that of a plain polygon" (cuts: List<Cut>, telescope: Bearing) {
+  expect_the_plain_brightness(cuts, telescope)
+}
+
+test "a lopsided stone's is too, from every direction" {
+  cuts = [
+    Cut { facing: 13, reach: 4100 },
+    Cut { facing: 101, reach: 7700 },
+    Cut { facing: 222, reach: 5900 },
+  ]
+  for telescope in 0..360 { expect_the_plain_brightness(cuts, telescope) }
 }

@@ -1,3 +1,5 @@
+import ./plain
+
 fn square(reach: Reach) -> List<Cut> {
   [0, 90, 180, 270].map(facing => Cut { facing: bearing.wrap(facing), reach })
 }
@@ -66,4 +68,26 @@ test "a stone's own cuts make the same stone" (cuts: List<Cut>) {
 test "a cut that's too slight to leave a facet leaves no mark on its neighbors" {
   neighbors = [Cut { facing: 0, reach: 3306 }, Cut { facing: 358, reach: 3307 }]
   expect carve(neighbors + [Cut { facing: 359, reach: 3307 }]) == carve(neighbors)
+}
+
+// A facet that's under half a unit long is dropped. At the sharpest corner that a stone can have,
+// that moves the corner by a little over a unit.
+fn expect_the_plain_corners(cuts: [Cut]) {
+  (real, expected) = (carve(cuts).facets.map(facet => facet.start), plain.carve(cuts))
+  expect real.all(corner => expected.any(other => (corner - other).length() < 1.1))
+  expect expected.all(corner => real.any(other => (corner - other).length() < 1.1))
+}
+
+test "a stone has the corners of a polygon that's clipped by each cut" (cuts: List<Cut>) {
+  expect_the_plain_corners(cuts)
+}
+
+test "a cut that's made twice adds no corner" {
+  expect_the_plain_corners(List.filled(2, Cut { facing: 159, reach: 2503 }))
+}
+
+test "a stone keeps its slices, however many there are" {
+  cuts = List.filled_by(360, facing => Cut { facing: bearing.wrap(facing), reach: 6000 })
+  expect carve(cuts).cuts() == cuts
+  expect_the_plain_corners(cuts)
 }
