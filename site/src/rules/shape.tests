@@ -4,8 +4,8 @@ fn square(reach: Reach) -> List<Cut> {
   [0, 90, 180, 270].map(facing => Cut { facing: bearing.wrap(facing), reach })
 }
 
-fn is_beyond(point: Point, cut: Cut) -> Bool {
-  point.dot(bearing.toward(F64(cut.facing))) > F64(cut.reach) + 0.001
+fn is_beyond(point: Point, cut: Cut, slack: F64) -> Bool {
+  point.dot(bearing.toward(F64(cut.facing))) > F64(cut.reach) + slack
 }
 
 test "the blank is a ring of equal facets, and has no cuts" {
@@ -45,16 +45,34 @@ test "a point gives the cut whose foot it is, outside the core and inside the ri
   expect Cut.through(Point { x: -90_000.0, y: 0.0 }) == Cut { facing: 270, reach: radius }
 }
 
-test "the outline is closed, and none of it lies beyond a cut or the rim" (cuts: List<Cut>) {
-  facets = carve(cuts).facets
-  limits = cuts.filter(cut => cut.reach < radius) + blank().facets.map(facet => facet.cut)
+fn expect_a_closed_outline_inside(cuts: [Cut]) {
+  stone = carve(cuts)
+  facets = stone.facets
+  limits = cuts.filter(cut => stone.cuts().has(cut)) + blank().facets.map(facet => facet.cut)
+
+  // The stone grows back over a cut whose facet is under half a unit long, but by under a unit.
+  forgotten = cuts.filter(cut => cut.reach < radius and not limits.has(cut))
   expect facets.size >= 3
   for i, facet in facets {
     expect (facet.end - facets[(i + 1) % facets.size].start).length() < 2.0
     expect (facet.end - facet.start).length().is_near(F64(facet.length), 0.501)
     expect limits.has(facet.cut)
-    expect not limits.any(cut => is_beyond(facet.start, cut) or is_beyond(facet.end, cut))
+    for corner in [facet.start, facet.end] {
+      expect not limits.any(cut => is_beyond(corner, cut, 0.001))
+      expect not forgotten.any(cut => is_beyond(corner, cut, 1.0))
+    }
   }
+}
+
+test "the outline is closed, and none of it lies beyond a cut or the rim" (cuts: List<Cut>) {
+  expect_a_closed_outline_inside(cuts)
+}
+
+test "a cut that only grazes a corner is forgotten" {
+  // The second would leave a facet 0.17 long.
+  cuts = [Cut { facing: 30, reach: 2999 }, Cut { facing: 100, reach: 9999 }]
+  expect carve(cuts).cuts() == cuts[..1]
+  expect_a_closed_outline_inside(cuts)
 }
 
 test "the order of the cuts doesn't matter" (cuts: List<Cut>) {
