@@ -1,34 +1,15 @@
-import test_tabs { BrowserTab, css, role }
-import ./helpers { bench, graph, is_like, legend, open_still, plot_of, settle }
+import test_tabs { css, role }
+import ./helpers { bench, graph, is_like, legend, open_still, plot_of, settle, verdicts }
 import ./paint/color
 import ./rules/light
 import ./rules/moons { Moon }
 
 with test_tabs
 
-// Reads each reading's color off a night's graph: `.` fits, `v` is too bright and `^` is too dim.
-fn verdicts(tab: BrowserTab, night: Int) -> Text {
-  frame = plot_of(tab, Moon(1), night)
-  Moon(1)
-    .readings_on(night - 1)
-    .map(reading => {
-      // The curve may cross one end of the bar, but not both.
-      pixels = [-1, 1].map(side => {
-        at = frame.place(reading.view.turn, reading.brightness + side * reading.margin * 3 / 4)
-        tab.color_at(graph(night), at.x + 3.0, at.y)
-      })
-
-      if pixels.any(pixel => is_like(pixel, color.of(:fits))) { return "." }
-      if pixels.any(pixel => is_like(pixel, color.of(:too_bright))) { return "v" }
-      if pixels.any(pixel => is_like(pixel, color.of(:too_dim))) { "^" } else { "?" }
-    })
-    .join("")
-}
-
 test "the first night shows the blank too bright whenever Pip's flat side is edge-on" {
   // That side faces 120°, so it's edge-on to the sun after turns of 60° and 240°.
   tab = open_still()
-  expect verdicts(tab, 1) == "...vvv.........vvv......"
+  expect verdicts(tab, Moon(1), 1) == "...vvv.........vvv......"
   expect tab.texts(css(".score")) == ["18 of 48 readings fit"]
   expect legend(tab) == "18 fit, 6 too bright, 0 too dim, 24 to come"
   expect tab.texts(css(".count")) == ["18 of 24 fit"]
@@ -40,7 +21,7 @@ test "looking at the next night adds its graph, and moves its readings into the 
   expect tab.count(graph(2)) == 0
   tab.click("Look now")
   settle()
-  expect verdicts(tab, 2) == "..vvv..^^^.vvv.........."
+  expect verdicts(tab, Moon(1), 2) == "..vvv..^^^.vvv.........."
   expect legend(tab) == "33 fit, 12 too bright, 3 too dim, 0 to come"
   expect tab.texts(css(".count")) == ["18 of 24 fit", "15 of 24 fit"]
   expect tab.has_text(css(".night"), "seen 70° from the sun's direction")

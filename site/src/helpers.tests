@@ -7,8 +7,9 @@ import ./rules/bearing { Point }
 import ./rules/moons { Moon }
 
 // The stone doesn't spin for someone who asks for less motion, so it stays at 0°.
-pub fn open_still() -> BrowserTab {
+pub fn open_still(logbook: Str? = none) -> BrowserTab {
   tab = open_blank_tab()
+  if logbook is some(text) { tab.store(:local, "chisel-logbook", text) }
   tab.set_reduced_motion(true)
   tab.set_frame_rate(10)
   tab.visit("/")
@@ -78,4 +79,37 @@ pub fn legend(tab: BrowserTab) -> Text { tab.texts(css(".legend li:not(.curve)")
 pub fn is_like(pixel: TestColor, tint: Color) -> Bool {
   apart = Color { red: F64(pixel.r), green: F64(pixel.g), blue: F64(pixel.b) } - tint
   pixel.a > 40 and apart.red.abs() + apart.green.abs() + apart.blue.abs() < 75.0
+}
+
+// Reads each reading's color off a night's graph: `.` fits, `v` is too bright and `^` is too dim.
+pub fn verdicts(tab: BrowserTab, moon: Moon, night: Int) -> Text {
+  frame = plot_of(tab, moon, night)
+  moon
+    .readings_on(night - 1)
+    .map(reading => {
+      // The curve may cross one end of the bar, but not both.
+      pixels = [-1, 1].map(side => {
+        at = frame.place(reading.view.turn, reading.brightness + side * reading.margin * 3 / 4)
+        tab.color_at(graph(night), at.x + 3.0, at.y)
+      })
+
+      if pixels.any(pixel => is_like(pixel, color.of(:fits))) { return "." }
+      if pixels.any(pixel => is_like(pixel, color.of(:too_bright))) { return "v" }
+      if pixels.any(pixel => is_like(pixel, color.of(:too_dim))) { "^" } else { "?" }
+    })
+    .join("")
+}
+
+// Reads the rim's color every 30°, clockwise from 15°: red, green or blue if it glows, or else a
+// dot.
+pub fn glow(tab: BrowserTab) -> Text {
+  wait(800ms)
+  List
+    .filled_by(12, i => {
+      pixel = color_at(tab, 15.0 + 30.0 * F64(i), 0.95)
+      if pixel.r > pixel.g + 30 { return "R" }
+      if pixel.g > pixel.r + 25 and pixel.g > pixel.b { return "G" }
+      if pixel.b > pixel.r + 40 { "B" } else { "." }
+    })
+    .join("")
 }

@@ -1,25 +1,12 @@
 import test_tabs { BrowserTab, css, wait }
 import ../helpers {
-  aim, bench, coach, color_at, graph, has_handle, open_still, plot_of, point_at_reading, slice,
+  aim, bench, coach, color_at, glow, graph, has_handle, open_still, plot_of, point_at_reading,
+  slice,
 }
 import ../rules/light
 import ../rules/moons { Moon }
 
 with test_tabs
-
-// Reads the rim's color every 30°, clockwise from 15°: red, green or blue if it glows, or else a
-// dot.
-fn glow(tab: BrowserTab) -> Text {
-  wait(800ms)
-  List
-    .filled_by(12, i => {
-      pixel = color_at(tab, 15.0 + 30.0 * F64(i), 0.95)
-      if pixel.r > pixel.g + 30 { return "R" }
-      if pixel.g > pixel.r + 25 and pixel.g > pixel.b { return "G" }
-      if pixel.b > pixel.r + 40 { "B" } else { "." }
-    })
-    .join("")
-}
 
 fn click_reading(tab: BrowserTab, degrees: F64) {
   point_at_reading(tab, Moon(1), 1, degrees)

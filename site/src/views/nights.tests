@@ -1,0 +1,88 @@
+// Pip has two nights, and nearly every other moon has three. These read all three back. The
+// expected marks and figures come from the plain stone in rules/plain.tests.
+import test_tabs { BrowserTab, css }
+import ../helpers {
+  coach, color_at, glow, graph, is_like, legend, open_still, plot_of, point_at_reading, settle,
+  slice, verdicts,
+}
+import ../paint/color
+import ../rules/bearing
+import ../rules/light { View }
+import ../rules/moons { Moon }
+import ../rules/plain
+import ../rules/shape { Cut }
+
+with test_tabs
+
+// Flint has a third face, at 200°.
+const two_faces = [Cut { facing: 75, reach: 4800 }, Cut { facing: 310, reach: 5200 }]
+
+fn open_flint() -> BrowserTab {
+  tab = open_still(logbook: `{"current": 3}`)
+  slice(tab, 75.0, 0.48)
+  slice(tab, 310.0, 0.52)
+  tab.hover(css("h1"))
+  tab
+}
+
+fn look_at_every_night(tab: BrowserTab) {
+  tab.click("Look now")
+  tab.click("Look now")
+  settle()
+}
+
+test "each of three nights has its own count, and together they make the score" {
+  tab = open_flint()
+  expect tab.texts(css(".count")) == ["22 of 24 fit"]
+  expect legend(tab) == "22 fit, 2 too bright, 0 too dim, 48 to come"
+  tab.click("Look now")
+  expect tab.texts(css(".count")) == ["22 of 24 fit", "21 of 24 fit"]
+  expect legend(tab) == "43 fit, 5 too bright, 0 too dim, 24 to come"
+  tab.click("Look now")
+  expect tab.texts(css(".count")) == ["22 of 24 fit", "21 of 24 fit", "19 of 24 fit"]
+  expect legend(tab) == "62 fit, 7 too bright, 3 too dim, 0 to come"
+  expect tab.texts(css(".score")) == ["62 of 72 readings fit"] and tab.count(css(".fits")) == 0
+  expect tab.count(css(".pips i")) == 72 and tab.count(css(".pips .part-fitting")) == 62
+  expect tab.count(css(".pips .part-too_bright")) == 7
+    and tab.count(css(".pips .part-too_dim")) == 3
+
+  slice(tab, 200.0, 0.74)
+  expect tab.texts(css(".count.fits")) == ["24 of 24 fit", "24 of 24 fit", "24 of 24 fit"]
+  expect coach(tab)[1].starts_with("All 72 readings fit, with 3 slices.")
+}
+
+test "each of three graphs has its own title, readings and curve" {
+  tab = open_flint()
+  look_at_every_night(tab)
+  expect tab.texts(css(".night h3")) == ["Night 1", "Night 2", "Night 3"]
+  expect tab.texts(css(".night small"))
+    == [10, 60, 100].map(degrees => "seen {degrees}° from the sun's direction")
+
+  expect verdicts(tab, Moon(3), 1) == "...........v...........v"
+  expect verdicts(tab, Moon(3), 2) == ".......v..............vv"
+  expect verdicts(tab, Moon(3), 3) == ".....v.^^^.v............"
+
+  // These turns are between the bars.
+  for (night, telescope) in [(1, 280), (2, 210), (3, 10)] {
+    for turn in [20, 130, 250] {
+      view = View { telescope: bearing.wrap(telescope), turn: bearing.wrap(turn) }
+      at = plot_of(tab, Moon(3), night).place(turn, plain.brightness(plain.carve(two_faces), view))
+      expect is_like(tab.color_at(graph(night), at.x, at.y), color.sunlight)
+    }
+  }
+}
+
+test "pointing at the third night gives its figures, its telescope and its glow" {
+  tab = open_still(logbook: `{"current": 3}`)
+  look_at_every_night(tab)
+
+  // The telescope is at 10°, so of the blank's lit side it sees the facets from 285° to 355°.
+  point_at_reading(tab, Moon(3), 3, 15.0)
+  expect coach(tab)[..2] == [
+    "Night 3 at 15°: your model is too dim",
+    "The telescope read 55.2% ± 6.9. Yours gives 30.2%, from 15 glowing facets.",
+  ]
+  expect glow(tab) == ".........BBB"
+  expect tab.texts(css(".watched h3")) == ["Night 3"]
+  expect color_at(tab, 10.0, 1.27).b == 255 and color_at(tab, 210.0, 1.27).b < 200
+}
