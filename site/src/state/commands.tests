@@ -118,3 +118,21 @@ test "holding R down spends only one hint" {
   tab.key_up("r")
   expect coach(tab)[0] == "Radar has found 1 of 2 flat faces"
 }
+
+test "every hint stays on the stage as the nights come in, and slicing at them all wins" {
+  tab = open_still(logbook: `{"current": 3}`)
+  faces = [(75.0, 0.48), (310.0, 0.52), (200.0, 0.74)]
+  for hints in 1..=3 {
+    if hints > 1 { tab.click("Look now") }
+    tab.click("Radar hint")
+    settle()
+    expect coach(tab)[0] == "Radar has found {hints} of 3 flat faces"
+    for i, (degrees, radii) in faces {
+      expect is_like(color_at(tab, degrees, radii), color.truth) == (i < hints)
+    }
+  }
+
+  expect tab.is_disabled("Radar hint")
+  for (degrees, radii) in faces { slice(tab, degrees, radii) }
+  expect coach(tab)[0] == "You've carved Flint!"
+}

@@ -49,3 +49,24 @@ test "the game can be played when nothing can be saved" {
   slice(tab, 120.0, 0.56)
   expect legend(tab) == solved
 }
+
+// This is what the first version of the page saved for a stray, less two slices.
+const old_logbook = """
+  \{"current":7,"entries":[[7,\{
+    "cuts":[\{"facing":44,"reach":6903},\{"facing":125,"reach":7551},\{"facing":201,"reach":7270}],
+    "nights_seen":3,
+    "echoes":[\{"facing":44,"reach":6903}],
+    "best":null
+  }]]}
+  """
+
+test "an old logbook's stray is taken up where it was left, and the same slices win it" {
+  tab = open_still(logbook: old_logbook)
+  expect tab.texts(css(".scoreboard h2")) == ["Stray 7"] and slices(tab) == "3 slices"
+  expect tab.count(css(".night canvas")) == 3
+  expect coach(tab)[0] == "Radar has found 1 of 5 flat faces"
+  slice(tab, 245.0, 0.5271)
+  slice(tab, 328.0, 0.5394)
+  expect legend(tab) == "72 fit, 0 too bright, 0 too dim, 0 to come"
+  expect coach(tab)[1].ends_with("is 100% like it.")
+}

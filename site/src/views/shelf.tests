@@ -44,3 +44,18 @@ test "a reading that's held on a third night is let go for a moon with only two"
   tab.click(css(".shelf li:first-child button"))
   expect coach(tab)[0].starts_with("Cut the stone") and tab.count(css(".night")) == 2
 }
+
+test "the shelf draws the stone that won, and not the one that's being cut" {
+  tab = open_still(logbook: `{"current": 5}`)
+  for (degrees, radii) in [(0.0, 0.44), (115.0, 0.74), (175.0, 0.56), (240.0, 0.76)] {
+    slice(tab, degrees, radii)
+  }
+
+  tab.click("Fresh stone")
+  tab.click("Moons")
+  expect tab.texts(css(".shelf small"))[4] == "Carved in 4 slices"
+
+  // Anvil's top is level, 44 above the axle. Its faces at 115° and 175° meet at this corner.
+  points = tab.attribute(css(".shelf li:nth-child(5) polygon"), "points") else ""
+  expect points.contains(",-44.0") and points.contains("57.8,51.2")
+}
