@@ -1,0 +1,162 @@
+// Plays long sessions on the page and on a plain model of the rules, and compares them after each
+// move. That mixes slices, Undo, nights, hints, reloads and moons in orders that nobody thought of.
+import random
+import test_tabs { BrowserTab, css }
+import ./helpers { coach, legend, open_still, slice, slices }
+import ./rules/moons { Moon }
+import ./rules/plain
+import ./rules/shape { Cut }
+
+with test_tabs
+
+type Move = true_face | nick | gouge | fresh_stone | undo | redo | hint | look | reload | other_moon
+
+// A nick is too slight to spoil a win, and a gouge isn't. Neither takes another slice away.
+data Work {
+  moon: Moon,
+  nick: Cut,
+  gouge: Cut,
+  cuts: List<Cut> = [],
+  nights: Int = 1,
+  hints: Int = 0,
+  fewest: Int? = none,
+}
+
+data Session { work: Work, shelved: Work, past: List<List<Cut>> = [], future: List<List<Cut>> = [] }
+
+fn Work.marks(self, night: Int) -> Text {
+  plain.verdicts(@cuts, @moon.readings.filter(reading => reading.night == night))
+}
+
+fn tally(marks: Str, mark: u8) -> Int { marks.bytes.count(it => it == mark) }
+
+fn Work.fits(self, night: Int) -> Bool { tally(@marks(night), '.') == 24 }
+
+fn Work.is_won(self) -> Bool {
+  List.filled_by(@moon.nights.size, i => @fits(i)).all(it => it)
+}
+
+fn Work.faces(self) -> List<Cut> { @moon.asteroid.cuts() }
+
+fn Work.set_cuts(edit self, cuts: [Cut]) {
+  @cuts = cuts
+  while @nights < @moon.nights.size and List.filled_by(@nights, i => @fits(i)).all(it => it) {
+    @nights += 1
+  }
+
+  if @is_won() { @fewest = min(@fewest else 99, cuts.size) }
+}
+
+fn Session.change_cuts(edit self, cuts: [Cut]) {
+  @past.push(@work.cuts)
+  @future.clear()
+  @work.set_cuts(cuts)
+}
+
+fn Session.slice(edit self, tab: BrowserTab, cut: Cut) {
+  slice(tab, F64(cut.facing), F64(cut.reach) / 10_000.0)
+  if not @work.cuts.has(cut) { @change_cuts(@work.cuts + [cut]) }
+}
+
+// Keys are used where there are any, since they're pressed even when the button is disabled.
+fn Session.play(edit self, tab: BrowserTab, move: Move) {
+  match move {
+    :true_face => {
+      @slice(tab, @work.faces().first_where(face => not @work.cuts.has(face)) else @work.faces()[0])
+    }
+    :nick => @slice(tab, @work.nick)
+    :gouge => @slice(tab, @work.gouge)
+    :fresh_stone => if not @work.cuts.is_empty() {
+      tab.click("Fresh stone")
+      @change_cuts([])
+    }
+    :undo => {
+      tab.press("ctrl+z")
+      earlier = @past.pop() else return
+      @future.push(@work.cuts)
+      @work.set_cuts(earlier)
+    }
+    :redo => {
+      tab.press("ctrl+shift+z")
+      later = @future.pop() else return
+      @past.push(@work.cuts)
+      @work.set_cuts(later)
+    }
+    :hint => {
+      tab.press("r")
+      if not @work.is_won() { @work.hints = min(@work.hints + 1, @work.faces().size) }
+    }
+    :look => if @work.nights < @work.moon.nights.size {
+      tab.click("Look now")
+      @work.nights += 1
+    }
+    :reload => {
+      tab.reload()
+      self = Session { work: @work, shelved: @shelved }
+    }
+    :other_moon => {
+      tab.click("Moons")
+      for work in [@work, @shelved] {
+        label = tab.texts(css(".shelf small"))[work.moon.number - 1].cut(',').0
+        expect label == match work.fewest {
+          some(count) => "Carved in {count} slices"
+          none => if work.cuts.is_empty() { "Uncut" } else { "Under way" }
+        }
+      }
+
+      tab.click(css(".shelf li:nth-child({@shelved.moon.number}) button"))
+      self = Session { work: @shelved, shelved: @work }
+    }
+  }
+}
+
+fn Session.expect_on(self, tab: BrowserTab) {
+  nights = List.filled_by(@work.nights, night => @work.marks(night))
+  (marks, awaited) = (nights.join(""), 24 * (@work.moon.nights.size - @work.nights))
+  expect tab.texts(css(".count")) == nights.map(night => "{tally(night, '.')} of 24 fit")
+  expect legend(tab)
+    == "{tally(marks, '.')} fit, {tally(marks, 'v')} too bright, {tally(marks, '^')} too dim, {awaited} to come"
+  expect slices(tab) == @work.cuts.size.with_noun("slice", "slices")
+  expect tab.is_enabled("Undo") != @past.is_empty() and tab.is_enabled("Redo") != @future.is_empty()
+
+  headline = coach(tab)[0]
+  if @work.is_won() {
+    expect headline == "You've carved {@work.moon.name}!"
+  } else if @work.hints > 0 {
+    expect headline == "Radar has found {@work.hints} of {@work.faces().size} flat faces"
+  } else {
+    expect not headline.starts_with("You've carved") and not headline.starts_with("Radar")
+  }
+}
+
+test "the page agrees with a plain model through a long session" {
+  set_time_limit(5m)
+  var rng = random.new(each(1, 2)), wins = 0
+  var session = Session {
+    work: Work {
+      moon: Moon(3),
+      nick: Cut { facing: 147, reach: 9800 },
+      gouge: Cut { facing: 10, reach: 6000 },
+    },
+    shelved: Work {
+      moon: Moon(2),
+      nick: Cut { facing: 320, reach: 9800 },
+      gouge: Cut { facing: 255, reach: 8000 },
+    },
+  }
+
+  tab = open_still(logbook: `{"current": 3}`)
+
+  // Each round has every move, and enough true faces and Undos that wins come and go.
+  for _ in 0..4 {
+    var moves = Move.all[..] + [Move.true_face, :true_face, :true_face, :undo]
+    rng.shuffle(edit moves)
+    for move in moves {
+      session.play(tab, move)
+      session.expect_on(tab)
+      if session.work.is_won() { wins += 1 }
+    }
+  }
+
+  expect wins > 0
+}
