@@ -3,6 +3,7 @@
 import icons { Icon }
 import ./state/commands
 import ./state/fanfare
+import ./state/play
 import ./state/sound
 import ./state/spin
 import ./views/bench { Bench }
@@ -12,6 +13,9 @@ import ./views/nights { Nights }
 import ./views/scoreboard { Scoreboard }
 import ./views/shelf { Shelf }
 import ./views/toolbar { Toolbar }
+
+// No handler can write to the logbook but by `play.save`, which goes through `Logbook.write`.
+claim never uses Storage.set except [play.save, sound.toggle]
 
 type Overlay = shelf | help
 

@@ -84,8 +84,7 @@ pub fn is_like(pixel: TestColor, tint: Color) -> Bool {
 // Reads each reading's color off a night's graph: `.` fits, `v` is too bright and `^` is too dim.
 pub fn verdicts(tab: BrowserTab, moon: Moon, night: Int) -> Text {
   frame = plot_of(tab, moon, night)
-  moon
-    .readings_on(night - 1)
+  moon.readings_on(night - 1)
     .map(reading => {
       // The curve may cross one end of the bar, but not both.
       pixels = [-1, 1].map(side => {

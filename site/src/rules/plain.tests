@@ -1,5 +1,6 @@
-// A slow, plain stone to check the real one against. It's a polygon that each cut clips in turn, and
-// it's lit with floats. It mustn't call shape, light or bearing, or it would share their mistakes.
+// A slow, plain stone to check the real one against. It's a polygon that each cut clips in turn,
+// and it's lit with floats. It mustn't call shape, light or bearing, or it would share their
+// mistakes.
 import ./bearing { Point }
 import ./light { View }
 import ./record { Reading }
