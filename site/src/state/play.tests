@@ -70,3 +70,26 @@ test "an old logbook's stray is taken up where it was left, and the same slices 
   expect legend(tab) == "72 fit, 0 too bright, 0 too dim, 0 to come"
   expect coach(tab)[1].ends_with("is 100% like it.")
 }
+
+test "choosing a moon is saved by itself, and so is looking at a night" {
+  tab = open_still()
+  tab.click("Moons")
+  tab.click(css(".shelf li:nth-child(7) button"))
+  tab.reload()
+  expect tab.texts(css(".scoreboard h2")) == ["Stray 7"]
+  tab.click("Look now")
+  tab.reload()
+  expect tab.count(css(".night canvas")) == 2
+}
+
+test "a slice in one tab doesn't take away the hint or the night that another tab got" {
+  set_time_limit(2m)
+  (first, second) = (open_still(), open_still())
+  first.click("Radar hint")
+  first.click("Look now")
+  slice(second, 0.0, 0.9)
+  for tab in [first, second] {
+    expect slices(tab) == "1 slice" and tab.count(css(".night canvas")) == 2
+    expect coach(tab)[0] == "Radar has found 1 of 1 flat face"
+  }
+}

@@ -1,8 +1,9 @@
 import test_tabs { BrowserTab, css, wait }
 import ../helpers {
-  aim, bench, coach, color_at, glow, graph, has_handle, open_still, plot_of, point_at_reading,
-  slice,
+  aim, bench, coach, color_at, glow, graph, has_handle, is_like, open_still, plot_of,
+  point_at_reading, slice,
 }
+import ../paint/color
 import ../rules/light
 import ../rules/moons { Moon }
 
@@ -135,4 +136,20 @@ test "the playhead and the brighter telescope go to the reading that's pointed a
     expect tab.color_at(graph(night), spot.x, spot.y).b == 255
     expect color_at(tab, watching, 1.27).b == 255 and color_at(tab, idle, 1.27).b < 200
   }
+}
+
+test "a slice glows only while it's turned to the light, and the rim that it took never does" {
+  // The bevel of this slice runs from 0.54 to 0.6 of the radius. Its handle is in the middle.
+  tab = open_still()
+  slice(tab, 30.0, 0.6)
+  point_at_reading(tab, Moon(1), 1, 240.0)
+  wait(800ms)
+  for degrees in [250.0, 290.0] {
+    expect is_like(color_at(tab, degrees, 0.61), color.of(:too_bright))
+    expect color_at(tab, degrees, 0.95).r < 120
+  }
+
+  point_at_reading(tab, Moon(1), 1, 60.0)
+  expect glow(tab) == "......RRRRRR"
+  expect color_at(tab, 110.0, 0.61).r < 60
 }

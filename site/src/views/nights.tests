@@ -86,3 +86,19 @@ test "pointing at the third night gives its figures, its telescope and its glow"
   expect tab.texts(css(".watched h3")) == ["Night 3"]
   expect color_at(tab, 10.0, 1.27).b == 255 and color_at(tab, 210.0, 1.27).b < 200
 }
+
+test "each night's telescope appears with it, and the stage then watches from there" {
+  tab = open_still(logbook: `{"current": 3}`)
+  expect color_at(tab, 280.0, 1.27).b == 255 and color_at(tab, 10.0, 1.27).b < 100
+  look_at_every_night(tab)
+  expect color_at(tab, 10.0, 1.27).b == 255 and 100 < color_at(tab, 210.0, 1.27).b < 200
+}
+
+test "a screen reader hears the reading of the night that it's on" {
+  tab = open_still(logbook: `{"current": 3}`)
+  look_at_every_night(tab)
+  tab.press_in(graph(3), "right")
+  tab.press("right")
+  expect tab.attribute(graph(3), "aria-valuetext")
+    == "Night 3 at 15°: your model is too dim. The telescope read 55.2% ± 6.9. Yours gives 30.2%, from 15 glowing facets."
+}

@@ -1,8 +1,11 @@
+import json
 import test_tabs { css }
 import ../helpers {
   aim, coach, color_at, is_like, open_still, point_at_reading, settle, slice, slices,
 }
 import ../paint/color
+import ../rules/game { Game }
+import ../rules/logbook { Logbook }
 import ../rules/moons { Moon }
 
 with test_tabs
@@ -58,4 +61,21 @@ test "the real outline is drawn center on center with the model" {
   slice(tab, 120.0, 0.5)
   settle()
   expect is_like(color_at(tab, 300.0, 1.027), color.truth)
+}
+
+fn logbook_with_a_win_on(number: moons.Number) -> Text {
+  var book = Logbook {}
+  book.write(Game(Moon(number), cuts: Moon(number).asteroid.cuts()))
+  json.encode(book)
+}
+
+test "each stray leads to the next" {
+  tab = open_still(logbook: logbook_with_a_win_on(9998))
+  tab.click("Next moon")
+  expect tab.texts(css(".scoreboard h2")) == ["Stray 9999"]
+}
+
+test "the last moon has none after it" {
+  tab = open_still(logbook: logbook_with_a_win_on(9999))
+  expect coach(tab)[0] == "You've carved Stray 9999!" and not tab.is_visible("Next moon")
 }
