@@ -117,6 +117,7 @@ pub fn Game.is_won(self) -> Bool {
 pub proof fn every_moon_can_be_won(moon: Moon) {
   claim Game(moon, cuts: moon.asteroid.cuts()).is_won()
 
+  // Those cuts make the asteroid itself, which fits its own record.
   shape.own_cuts_make_the_same_stone(moon.asteroid)
 }
 
@@ -135,6 +136,5 @@ pub proof fn cuts_nights_and_echoes_make_the_same_game(game: Game) {
     Game(game.moon, cuts: game.model.cuts(), nights_seen: game.nights_seen, echoes: game.echoes)
   claim identical(again, game)
 
-  shape.own_cuts_make_the_same_stone(game.model)
   same_members_sorted(again.echoes, game.echoes, (a, b) => a.facing < b.facing)
 }

@@ -104,8 +104,6 @@ fn deepest_lines(cuts: [Cut]) -> List<Cut> {
 
   var lines = List<Cut>()
   for facing in 0..360 {
-    invariant lines.strictly_sorted((a, b) => a.facing < b.facing)
-    invariant every line in lines { line.facing < facing and is_deepest_line(line, cuts) }
     invariant every line: Cut {
       if line.facing < facing and is_deepest_line(line, cuts) { lines.has(line) }
     }
