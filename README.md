@@ -25,28 +25,40 @@ These are proved for every input, for calls that return.
 | A facet adds brightness when it faces both the sun and the telescope, and never otherwise. Edge-on counts as not facing. | light.stet |
 | The facets that are picked to light up are just those, and their light adds up to the model's brightness. | light.stet |
 | The game is won just when the model fits every reading within its margin, whatever the hidden shape is. The very edge of a margin fits. | game.stet, record.stet |
-| The score counts every reading exactly once, as fitting, too bright, too dim or still to come. A record has each moment of each night once, so 360° doesn't repeat 0°. | record.stet |
-| Every moon's hidden asteroid fits its own record. | moons.stet |
-| Until the last night is in, some reading that you can see doesn't fit. Cutting never takes a night away. | game.stet |
-| A radar hint is always one of the hidden asteroid's cuts. | radar.stet, game.stet |
-| Writing a game in the logbook keeps a win, never replaces it with one of more slices, and leaves the other moons alone. | logbook.stet |
+| Every moon has at least one night, and has each moment of each night once, so 360° doesn't repeat 0°. Each reading is in just one night's share of the record. | moons.stet, record.stet |
+| The score counts every reading exactly once: as fitting, too bright or too dim if its night has come, and otherwise as still to come. | record.stet, game.stet |
+| A game's model is carved from the cuts that it's given. A stone has no facet twice and no slice that wasn't asked for, and its own slices carve the very same stone again. | game.stet, shape.stet |
+| Every moon's hidden asteroid fits its own record, and cutting along all of a moon's hints wins. | moons.stet, game.stet |
+| Until the last night is in, some reading that you can see doesn't fit. A night comes only when you ask for it, or when the model fits all the earlier ones. | game.stet |
+| A radar hint adds one of the hidden asteroid's cuts that you didn't have, until there are none left, and changes nothing else. | radar.stet, game.stet |
+| No move in a game changes its moon, or takes away a night or a hint. | game.stet |
+| A game that's written in the logbook resumes just as it was, and the other moons are left alone. | logbook.stet |
+| Writing a win keeps it as the best, unless the best has fewer slices. The best changes in no other way, and a new best fits every reading when it's carved again. | logbook.stet |
+| The shelf's list has every handmade moon, every moon that was visited, and the one after. | logbook.stet |
+
+The proofs stop at the rules' functions. That the page passes them the right values, and shows their answers, is only tested. The compiler does check that nothing writes to the browser's storage but saving the game and muting.
+
+A saved logbook is checked at run time, as it's read. One with a moon or a cut that's out of range gives a new game, and a hint that's false is dropped. A saved best is taken on trust.
 
 These are only tested.
 
-- **The geometry:** that cuts leave a closed outline with facets of the right lengths. The proofs take a stone's facets as given.
-- **How much light a facet gives,** which follows the Lommel-Seeliger law. It's checked against worked examples, and against the stone's width.
-- **That the puzzles are fair:** the uncut stone never fits the first night, and cutting along every hint wins. That's tried on the first 50 moons and on random later ones.
-- **The likeness** that's shown after a win.
-- **The page itself:** gestures, keys, Undo, saving, two tabs, and what's written and drawn. Page tests read the figures back, and the canvases' pixels.
+- **The geometry:** that a cut takes off what lies beyond it, and leaves a closed outline with facets of the right lengths. The proofs don't say which cuts leave a facet, or how long it is. That's compared with a plain polygon that each cut clips.
+- **How much light a facet gives,** which follows the Lommel-Seeliger law. It's checked against worked examples, the stone's width and the plain polygon.
+- **That a moon's number always gives the same asteroid and record,** without which saved slices and wins would mean nothing. All 9999 are pinned in moons.tests.
+- **That the puzzles are fair:** the uncut stone never fits the first night, and no two nights share a view. That's tried on all 9999 moons.
+- **That a logbook reads back from its saved text,** including one that the first version saved.
+- **Which face a hint picks,** and **the likeness** that's shown after a win.
+- **The page itself:** gestures, keys, Undo, saving, two tabs, and what's written and drawn. Page tests read the figures back, and the canvases' pixels, on moons of two nights and of three. sessions.tests plays long mixed sessions on the page and on a plain model.
 
-No test listens to the sound.
+No test listens to the sound. If two tabs save within a few milliseconds of each other, the browser may lose one's change, and no test tries that.
 
 ## Choices that the brief left open
 
 - The stone is flat, so it spins in the plane of the page, and the sun and the telescope are in that plane too. Directions are whole degrees, so facing is decided exactly.
-- A slice can be moved or removed afterward, so one bad cut never ruins a stone. None can come within a quarter of the radius from the axle, and one that's wholly cut away is forgotten.
+- A slice can be moved or removed afterward, so one bad cut never ruins a stone. None can come within a quarter of the radius from the axle, and one that's wholly cut away, or that only grazes a corner, is forgotten.
 - Margins are wider where the brightness changes fast, on nights that are lit from the side, and on the first three moons.
 - Undo takes back slices, but not nights or hints.
+- The shelf says "with radar" if any hint was taken on that moon, even after the win.
 - The moons and their records are invented.
 
 ## The code
