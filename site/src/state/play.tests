@@ -93,3 +93,10 @@ test "a slice in one tab doesn't take away the hint or the night that another ta
     expect coach(tab)[0] == "Radar has found 1 of 1 flat face"
   }
 }
+
+// No step kills the browser, so this looks in the one area that outlasts that.
+test "a slice is saved where it outlasts a browser that's killed" {
+  tab = open_still()
+  slice(tab, 90.0, 0.7)
+  expect (tab.stored(:unsent, "chisel-logbook") else "").contains(`{"facing":90,"reach":7000}`)
+}
