@@ -1,4 +1,5 @@
-import test_tabs { css, open_blank_tab }
+import json
+import test_tabs { BrowserTab, css, open_blank_tab }
 import ../helpers { coach, has_handle, legend, open_still, slice, slices, solved, uncut }
 
 with test_tabs
@@ -94,9 +95,61 @@ test "a slice in one tab doesn't take away the hint or the night that another ta
   }
 }
 
-// No step kills the browser, so this looks in the one area that outlasts that.
+// No step kills the browser, so these look in the one area that outlasts that.
 test "a slice is saved where it outlasts a browser that's killed" {
   tab = open_still()
   slice(tab, 90.0, 0.7)
   expect (tab.stored(:unsent, "chisel-logbook") else "").contains(`{"facing":90,"reach":7000}`)
+}
+
+// Everything that a player can do to the logbook.
+type Move = slice | fresh_stone | undo | redo | hint | look | other_moon
+
+// Flint has one slice and another that was undone, so every move can be made.
+fn open_under_way() -> BrowserTab {
+  tab = open_still(logbook: `{"current": 3}`)
+  slice(tab, 90.0, 0.7)
+  slice(tab, 270.0, 0.7)
+  tab.click("Undo")
+  tab
+}
+
+fn make(tab: BrowserTab, move: Move) {
+  match move {
+    :slice => slice(tab, 180.0, 0.7)
+    :fresh_stone => tab.click("Fresh stone")
+    :undo => tab.click("Undo")
+    :redo => tab.click("Redo")
+    :hint => tab.click("Radar hint")
+    :look => tab.click("Look now")
+    :other_moon => {
+      tab.click("Moons")
+      tab.click(css(".shelf li:nth-child(2) button"))
+    }
+  }
+}
+
+// The moon's number, and how many slices, nights and hints it has.
+table after(move: Move) -> (Int, Int, Int, Int) {
+  :slice or :redo       => (3, 2, 1, 0)
+  :fresh_stone or :undo => (3, 0, 1, 0)
+  :hint                 => (3, 1, 1, 1)
+  :look                 => (3, 1, 2, 0)
+  :other_moon           => (2, 0, 1, 0)
+}
+
+fn saved_in(tab: BrowserTab) -> Logbook {
+  json.try_decode<Logbook>(tab.stored(:unsent, "chisel-logbook") else "") else Logbook {}
+}
+
+fn progress_in(book: Logbook) -> (Int, Int, Int, Int) {
+  entry = book.entry(book.current)
+  (book.current, entry.cuts.size, entry.nights_seen, entry.echoes.size)
+}
+
+test "every move is saved where it outlasts a browser that's killed" {
+  set_time_limit(3m)
+  (tab, move) = (open_under_way(), each(Move.all))
+  make(tab, move)
+  expect progress_in(saved_in(tab)) == after(move)
 }
