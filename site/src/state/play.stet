@@ -8,7 +8,17 @@ import ../rules/shape { Cut }
 import ./chisel
 import ./fanfare
 
-live saved = storage.slot("chisel-logbook", Logbook {}, on.outside_change: follow_other_tab())
+// The first version saved in `:local`, where a browser that's killed loses the latest saves. That
+// logbook stands in until there's one in `:unsent`, which outlasts a crash.
+live first_saved = storage.slot("chisel-logbook", Logbook {})
+
+live saved = storage.slot(
+  "chisel-logbook",
+  @first_saved.value,
+  area: :unsent,
+  on.outside_change: follow_other_tab(),
+)
+
 pub live logbook = @saved.value
 
 pub var game = @logbook.resume(@logbook.current)

@@ -42,6 +42,9 @@ test "a logbook that can't be read gives a new game" {
   tab.store(:local, "chisel-logbook", `{"current": 0}`)
   tab.visit("/")
   expect legend(tab) == uncut
+  tab.store(:unsent, "chisel-logbook", `{"current": 0}`)
+  tab.reload()
+  expect legend(tab) == uncut
 }
 
 test "the game can be played when nothing can be saved" {
@@ -152,4 +155,12 @@ test "every move is saved where it outlasts a browser that's killed" {
   (tab, move) = (open_under_way(), each(Move.all))
   make(tab, move)
   expect progress_in(saved_in(tab)) == after(move)
+}
+
+test "a logbook that the first version saved is carried over whole" {
+  tab = open_still(logbook: old_logbook)
+  make(tab, :other_moon)
+  expect saved_in(tab).entry(7) == json.decode<Logbook>(old_logbook).entry(7)
+  tab.reload()
+  expect tab.texts(css(".scoreboard h2")) == ["Biscuit"]
 }
