@@ -1,6 +1,7 @@
 import json
 import test_tabs { BrowserTab, css, open_blank_tab }
 import ../helpers { coach, has_handle, legend, open_still, slice, slices, solved, uncut }
+import ../rules/logbook { Entry }
 
 with test_tabs
 
@@ -163,4 +164,33 @@ test "a logbook that the first version saved is carried over whole" {
   expect saved_in(tab).entry(7) == json.decode<Logbook>(old_logbook).entry(7)
   tab.reload()
   expect tab.texts(css(".scoreboard h2")) == ["Biscuit"]
+}
+
+// Two of Flint's faces and one of Biscuit's, each with a hint and a later night.
+const flint_elsewhere = Entry {
+  cuts: [Cut { facing: 75, reach: 4800 }, Cut { facing: 310, reach: 5200 }],
+  nights_seen: 3,
+  echoes: [Cut { facing: 75, reach: 4800 }],
+}
+
+const biscuit_elsewhere = Entry {
+  cuts: [Cut { facing: 40, reach: 6400 }],
+  nights_seen: 2,
+  echoes: [Cut { facing: 40, reach: 6400 }],
+}
+
+// Another tab saves its work, and the news hasn't reached this one.
+fn save_unheard(tab: BrowserTab, number: moons.Number, entry: Entry) {
+  var book = saved_in(tab)
+  book.entries[number] = entry
+  tab.store(:unsent, "chisel-logbook", json.encode(book), is_heard: false)
+}
+
+test "a tab that has missed a save doesn't wipe the slices that were saved" {
+  tab = open_still(logbook: `{"current": 3}`)
+  tab.click("Look now")
+  save_unheard(tab, 3, flint_elsewhere)
+  tab.click("Radar hint")
+  tab.reload()
+  expect slices(tab) == "2 slices"
 }
