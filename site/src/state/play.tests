@@ -194,3 +194,23 @@ test "a tab that has missed a save doesn't wipe the slices that were saved" {
   tab.reload()
   expect slices(tab) == "2 slices"
 }
+
+test "no move loses what another tab has saved, and the page then shows what's saved" {
+  set_time_limit(5m)
+  (tab, move) = (open_under_way(), each(Move.all))
+  (number, theirs) = each((moons.Number(3), flint_elsewhere), (2, biscuit_elsewhere))
+  save_unheard(tab, number, theirs)
+  make(tab, move)
+
+  book = saved_in(tab)
+  expect book.entry(number) == theirs and book.current == after(move).0
+  if book.current != number { expect progress_in(book) == after(move) }
+
+  shown = book.entry(book.current)
+  expect slices(tab) == shown.cuts.size.with_noun("slice", "slices")
+  expect tab.count(css(".night canvas")) == shown.nights_seen
+  expect coach(tab)[0].starts_with("Radar") != shown.echoes.is_empty()
+
+  // Undo would bring back the older stone.
+  if book.current == number { expect tab.is_disabled("Undo") and tab.is_disabled("Redo") }
+}
