@@ -14,8 +14,8 @@ import ./views/scoreboard { Scoreboard }
 import ./views/shelf { Shelf }
 import ./views/toolbar { Toolbar }
 
-// No handler can write to the logbook but by `play.save`, which goes through `Logbook.write`.
-claim never uses Storage.set except [play.save, sound.toggle]
+// No handler can write to the logbook but by `play.move_to`, which goes through `write_move`.
+claim never uses Storage.set except [play.move_to, sound.toggle]
 
 type Overlay = shelf | help
 

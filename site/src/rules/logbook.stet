@@ -42,7 +42,29 @@ spec fn wins(cuts: [Cut], moon: Moon) -> Bool {
   every reading in moon.readings { is_within_margin(shape.carve(cuts), reading) }
 }
 
-pub fn Logbook.write(edit self, game: Game) {
+// Writes a move that led from one game to another. It's refused if the logbook has gone on from
+// `before`, as it has when another tab got there first. Either way, that moon is now the current
+// one.
+pub fn Logbook.write_move(edit self, before: Game, after: Game) -> Bool {
+  spec number = after.moon.number
+  claim result == ((old self).resume(number) == before) and @current == number
+  claim if @resume(number) returns resumed {
+    not result or not identical(after.moon, Moon(number)) or identical(resumed, after)
+  }
+
+  // No work is replaced but the game that the player was looking at.
+  claim every moon: moons.Number {
+    @entries.get(moon) == (old @entries).get(moon)
+      or (moon == number and (old self).resume(moon) == before)
+  }
+
+  @current = after.moon.number
+  if @resume(@current) != before { return false }
+  @write(after)
+  true
+}
+
+fn Logbook.write(edit self, game: Game) {
   spec number = game.moon.number
 
   // The next visit takes up this game, just as it is.

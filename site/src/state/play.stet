@@ -34,14 +34,13 @@ pub live can_redo = @history.can_redo()
 pub fn open(number: moons.Number) {
   if number == @game.moon.number { return }
   switch_to(@logbook.resume(number))
-  save()
+  _ = move_to(@game)
 }
 
 // A change that leaves the stone as it was isn't a step to undo.
 pub fn recut(cuts: [Cut]) {
   before = @game
-  apply(cuts)
-  if @game.model == before.model { return }
+  if not apply(cuts) or @game.model == before.model { return }
   @history.record(before.model.cuts())
   if @is_won and not before.is_won() {
     fanfare.cheer_win()
@@ -52,30 +51,33 @@ pub fn recut(cuts: [Cut]) {
 
 pub fn step_back() {
   var cuts = @game.model.cuts()
-  if @history.undo(edit cuts) { apply(cuts) }
+  if @history.undo(edit cuts) { _ = apply(cuts) }
 }
 
 pub fn step_forward() {
   var cuts = @game.model.cuts()
-  if @history.redo(edit cuts) { apply(cuts) }
+  if @history.redo(edit cuts) { _ = apply(cuts) }
 }
 
 pub fn wait_a_night() {
-  @game.wait_a_night()
-  save()
+  var next = @game
+  next.wait_a_night()
+  _ = move_to(next)
 }
 
 pub fn ping() {
   if not @can_ping { return }
-  @game.ping()
-  save()
+  var next = @game
+  next.ping()
+  _ = move_to(next)
 }
 
 // The chisel is put down, since the slice that it held may be gone.
-fn apply(cuts: [Cut]) {
+fn apply(cuts: [Cut]) -> Bool {
   chisel.put_down()
-  @game.recut(cuts)
-  save()
+  var next = @game
+  next.recut(cuts)
+  move_to(next)
 }
 
 fn switch_to(take next: Game) {
@@ -84,9 +86,14 @@ fn switch_to(take next: Game) {
   @game = next
 }
 
-fn save() {
-  latest = @game
-  @saved.change(book => book.write(latest))
+// Makes a move and saves it. If another tab has changed this moon meanwhile, it takes up that tab's
+// game instead, and returns false. The game changes last, since `change` may be the first to hear
+// of that tab, and `follow_other_tab` would take an unsaved move for a difference.
+fn move_to(take next: Game) -> Bool {
+  before = @game
+  is_made = @saved.change(book => book.write_move(before, next))
+  if is_made { @game = next } else { follow_other_tab() }
+  is_made
 }
 
 // Each tab keeps to its own moon, but takes up what another tab has done to that one.

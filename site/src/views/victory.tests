@@ -65,7 +65,7 @@ test "the real outline is drawn center on center with the model" {
 
 fn logbook_with_a_win_on(number: moons.Number) -> Text {
   var book = Logbook {}
-  book.write(Game(Moon(number), cuts: Moon(number).asteroid.cuts()))
+  _ = book.write_move(Game(Moon(number)), Game(Moon(number), cuts: Moon(number).asteroid.cuts()))
   json.encode(book)
 }
 
