@@ -59,3 +59,12 @@ test "the shelf draws the stone that won, and not the one that's being cut" {
   points = tab.attribute(css(".shelf li:nth-child(5) polygon"), "points") else ""
   expect points.contains(",-44.0") and points.contains("57.8,51.2")
 }
+
+test "a hint that's taken after a win doesn't count against it" {
+  tab = open_still()
+  slice(tab, 120.0, 0.56)
+  tab.click("Fresh stone")
+  tab.click("Radar hint")
+  tab.click("Moons")
+  expect tab.texts(css(".shelf small"))[0] == "Carved in 1 slice"
+}
