@@ -19,7 +19,8 @@ data Work {
   cuts: List<Cut> = [],
   nights: Int = 1,
   hints: Int = 0,
-  fewest: Int? = none,
+  // Each win's slices, and whether a hint came before it.
+  wins: List<(Int, Bool)> = [],
 }
 
 data Session { work: Work, shelved: Work, past: List<List<Cut>> = [], future: List<List<Cut>> = [] }
@@ -44,7 +45,7 @@ fn Work.set_cuts(edit self, cuts: [Cut]) {
     @nights += 1
   }
 
-  if @is_won() { @fewest = min(@fewest else 99, cuts.size) }
+  if @is_won() { @wins.push((cuts.size, @hints > 0)) }
 }
 
 fn Session.change_cuts(edit self, cuts: [Cut]) {
@@ -97,9 +98,10 @@ fn Session.play(edit self, tab: BrowserTab, move: Move) {
     :other_moon => {
       tab.click("Moons")
       for work in [@work, @shelved] {
-        label = tab.texts(css(".shelf small"))[work.moon.number - 1].cut(',').0
-        expect label == match work.fewest {
-          some(count) => "Carved in {count} slices"
+        label = tab.texts(css(".shelf small"))[work.moon.number - 1]
+        expect label == match work.wins.min() {
+          some((count, false)) => "Carved in {count} slices"
+          some((count, true)) => "Carved in {count} slices, with radar"
           none => if work.cuts.is_empty() { "Uncut" } else { "Under way" }
         }
       }

@@ -1,5 +1,9 @@
 import test_tabs { css }
 import ../helpers { coach, legend, open_still, slice, solved }
+import ../rules/game { Game }
+import ../rules/logbook { Logbook }
+import ../rules/moons { Moon }
+import ../rules/shape { Cut }
 
 with test_tabs
 
@@ -67,4 +71,29 @@ test "a hint that's taken after a win doesn't count against it" {
   tab.click("Radar hint")
   tab.click("Moons")
   expect tab.texts(css(".shelf small"))[0] == "Carved in 1 slice"
+}
+
+type Step = win_in_one | win_in_two | fresh_stone | hint
+
+test "the shelf gives the fewest slices, with radar only if every such win came after a hint" {
+  (flat_side, nick) = (Cut { facing: 120, reach: 5600 }, Cut { facing: 250, reach: 9800 })
+  var book = Logbook {}, game = Game(Moon(1)), wins = List<(Int, Bool)>()
+  for step in [each(Step.all), each(Step.all), each(Step.all), each(Step.all)] {
+    before = game
+    match step {
+      :win_in_one => game.recut([flat_side])
+      :win_in_two => game.recut([flat_side, nick])
+      :fresh_stone => game.recut([])
+      :hint => game.ping()
+    }
+
+    expect book.write_move(before, game)
+    if game.is_won() {
+      wins.push((game.model.cuts().size, not game.echoes.is_empty()))
+    }
+
+    (fewest, had_radar) = wins.min() else continue
+    expect progress(book.entry(1))
+      == "Carved in {fewest.with_noun("slice", "slices")}{if had_radar { ", with radar" } else { "" }}"
+  }
 }
