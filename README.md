@@ -58,7 +58,7 @@ No test listens to the sound. If two tabs save within a few milliseconds of each
 - A slice can be moved or removed afterward, so one bad cut never ruins a stone. None can come within a quarter of the radius from the axle, and one that's wholly cut away, or that only grazes a corner, is forgotten.
 - Margins are wider where the brightness changes fast, on nights that are lit from the side, and on the first three moons.
 - Undo takes back slices, but not nights or hints.
-- The shelf says "with radar" if any hint was taken on that moon, even after the win.
+- The shelf says "with radar" if a hint was taken on that moon before its best win. For a win that the first version saved, any hint that was saved with it counts.
 - The moons and their records are invented.
 
 ## The code

@@ -9,8 +9,18 @@ pub data Entry {
   cuts: List<Cut> = [],
   nights_seen: Int = 1,
   echoes: List<Cut> = [],
-  // The win that took the fewest slices.
+  // The win that took the fewest slices. Between equals, it's the one that needed no radar.
   best: List<Cut>? = none,
+  best_had_radar: Bool? = none,
+}
+
+// Whether a hint came before the best win. The first version didn't save that, so in its entries
+// any hint counts.
+pub fn Entry.had_radar(self) -> Bool { @best_had_radar else (not @echoes.is_empty()) }
+
+fn Entry.beats(self, slices: Int, had_radar: Bool) -> Bool {
+  best = @best else return false
+  best.size < slices or (best.size == slices and had_radar and not @had_radar())
 }
 
 pub data Logbook { current: moons.Number = 1, entries: Map<moons.Number, Entry> = Map() }
@@ -82,6 +92,26 @@ fn Logbook.write(edit self, game: Game) {
     @entry(number).best is some(after) and after.size <= game.model.cuts().size
   }
 
+  // A win becomes the best, unless the best has fewer slices, or as few and it alone was unaided.
+  spec slices = game.model.cuts().size
+  spec was = (old self).entry(number)
+  spec is_beaten = was.best is some(before)
+    and (before.size < slices
+      or (before.size == slices and not was.had_radar() and game.echoes.size > 0))
+  claim if game.is_won() and not is_beaten {
+    @entry(number).best == game.model.cuts()
+      and @entry(number).had_radar() == (game.echoes.size > 0)
+  } else {
+    @entry(number).best == was.best and @entry(number).had_radar() == was.had_radar()
+  }
+
+  // No later hint spoils an unaided win, unless it leads to one with fewer slices.
+  claim if was.best is some(before)
+      and @entry(number).best is some(after)
+      and after.size == before.size {
+    was.had_radar() or not @entry(number).had_radar()
+  }
+
   // A win is never forgotten, and nor is the work on another moon.
   claim if (old self).entry(number).best is some(before) {
     @entry(number).best is some(after) and after.size <= before.size
@@ -94,13 +124,14 @@ fn Logbook.write(edit self, game: Game) {
   proof shape.own_cuts_make_the_same_stone(game.model)
   proof cuts_nights_and_echoes_make_the_same_game(game)
   cuts = game.model.cuts()
-  var best = @entry(game.moon.number).best
-  if game.is_won() and not (best is some(fewest) and fewest.size < cuts.size) { best = cuts }
+  (saved, has_radar) = (@entry(game.moon.number), not game.echoes.is_empty())
+  is_best = game.is_won() and not saved.beats(cuts.size, has_radar)
   @entries[game.moon.number] = Entry {
     cuts,
     nights_seen: game.nights_seen,
     echoes: game.echoes,
-    best,
+    best: if is_best { cuts } else { saved.best },
+    best_had_radar: if is_best { has_radar } else { saved.had_radar() },
   }
 
   @current = game.moon.number

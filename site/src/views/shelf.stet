@@ -50,5 +50,5 @@ fn corners(cuts: [Cut]) -> Text {
 fn progress(entry: Entry) -> Text {
   best = entry.best else return if entry.cuts.is_empty() { "Uncut" } else { "Under way" }
   slices = "Carved in {best.size.with_noun("slice", "slices")}"
-  if entry.echoes.is_empty() { slices } else { "{slices}, with radar" }
+  if entry.had_radar() { "{slices}, with radar" } else { slices }
 }

@@ -97,3 +97,17 @@ test "the shelf gives the fewest slices, with radar only if every such win came 
       == "Carved in {fewest.with_noun("slice", "slices")}{if had_radar { ", with radar" } else { "" }}"
   }
 }
+
+const flat_side_text = `{"facing":120,"reach":5600}`
+
+test "a win that the first version saved keeps its label, through a later hint too" {
+  (echoes, label) =
+    each(("", "Carved in 1 slice"), (flat_side_text, "Carved in 1 slice, with radar"))
+  tab = open_still(
+    logbook: `{"entries":[[1,{"echoes":[` + echoes + `],"best":[` + flat_side_text + "]}]]}"
+  )
+  tab.press("r")
+  tab.click("Look now")
+  tab.click("Moons")
+  expect tab.texts(css(".shelf small"))[0] == label
+}
