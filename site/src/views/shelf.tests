@@ -1,5 +1,5 @@
 import test_tabs { css }
-import ../helpers { coach, legend, open_still, slice, solved }
+import ../helpers { coach, legend, open_still, slice, slices, solved }
 import ../rules/game { Game }
 import ../rules/logbook { Logbook }
 import ../rules/moons { Moon }
@@ -110,4 +110,11 @@ test "a win that the first version saved keeps its label, through a later hint t
   tab.click("Look now")
   tab.click("Moons")
   expect tab.texts(css(".shelf small"))[0] == label
+}
+
+test "a double click on a moon opens it, and doesn't cut it" {
+  tab = open_still(logbook: `{"current": 3}`)
+  tab.click("Moons")
+  tab.double_click(css(".shelf li:first-child button"))
+  expect tab.texts(css(".scoreboard h2")) == ["Pip"] and slices(tab) == "0 slices"
 }
