@@ -1,5 +1,7 @@
-import test_tabs { css, role }
-import ./helpers { bench, graph, is_like, legend, open_still, plot_of, settle, verdicts }
+import test_tabs { css, role, wait }
+import ./helpers {
+  bench, graph, is_like, legend, open_still, plot_of, settle, slice, slices, verdicts,
+}
 import ./paint/color
 import ./rules/light
 import ./rules/moons { Moon }
@@ -72,4 +74,30 @@ test "on a phone, either way up, the stage and the first graph are both in view"
 test "random clicks and keys never break the page" {
   set_time_limit(3m)
   open_still().run_random_steps(40)
+}
+
+test "a double click that closes a dialog does nothing to what's behind it" {
+  set_time_limit(3m)
+  tab = open_still(logbook: `{"current": 3}`)
+  slice(tab, 90.0, 0.7)
+  tab.hover(css("h1"))
+  (dialog, untouched) = (each("Moons", "How to play"), tab.screen())
+
+  // These shares of their widths are clear of both dialogs.
+  for (target, share) in [
+    (bench(), 0.3), ("Fresh stone", 0.5), ("Radar hint", 0.5), (graph(1), 0.9),
+  ] {
+    behind = tab.bounding_box(target)
+    tab.click(dialog)
+    front = tab.bounding_box(role(:dialog))
+    x = behind.x + share * behind.width - front.x
+    tab.point_at(role(:dialog), x, behind.y + behind.height / 2.0 - front.y)
+    tab.double_click(role(:dialog))
+    tab.hover(css("h1"))
+    expect tab.screen() == untouched
+    wait(1s)
+  }
+
+  slice(tab, 270.0, 0.7)
+  expect slices(tab) == "2 slices"
 }
