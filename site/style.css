@@ -48,6 +48,8 @@ main {
   padding: 0;
 }
 
+main.shielded { pointer-events: none }
+
 .bench {
   grid-area: bench;
   width: 100%;

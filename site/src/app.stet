@@ -19,6 +19,8 @@ claim never uses Storage.set except [play.move_to, sound.toggle]
 
 type Overlay = shelf | help
 
+const double_click_time = 400ms
+
 task animate {
   var last_frame = await Window.next_frame()
   loop {
@@ -34,6 +36,15 @@ task animate {
 
 view Page() {
   var overlay: Overlay? = none
+
+  // While this runs, the game takes no clicks, or the second half of a double click would land on
+  // it.
+  action close_overlay() {
+    restart if running
+
+    @overlay = none
+    await sleep(double_click_time)
+  }
 
   <div class="page dark" on.keydown={commands.hear(event)}>
     <header>
@@ -52,13 +63,13 @@ view Page() {
         <Icon name={if sound.is_muted { icons.volume_x } else { icons.volume_2 }}/>
       </button>
     </header>
-    <main>
+    <main class.shielded={close_overlay.running}>
       <Bench/>
       <Coach/>
       <Toolbar/>
       <div class="record"><Scoreboard/><Nights/></div>
     </main>
-    if @overlay == :shelf { <Shelf on.close={@overlay = none}/> }
-    if @overlay == :help { <Help on.close={@overlay = none}/> }
+    if @overlay == :shelf { <Shelf on.close={close_overlay()}/> }
+    if @overlay == :help { <Help on.close={close_overlay()}/> }
   </div>
 }

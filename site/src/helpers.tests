@@ -26,6 +26,12 @@ pub const solved = "48 fit, 0 too bright, 0 too dim, 0 to come"
 
 pub fn slices(tab: BrowserTab) -> Text { tab.texts(css(".slices")).join("") }
 
+// The game takes no clicks for a moment after the shelf has closed.
+pub fn choose_moon(tab: BrowserTab, number: Int) {
+  tab.click(css(".shelf li:nth-child({number}) button"))
+  wait(500ms)
+}
+
 pub fn bench() -> Text { css(".bench") }
 
 // The pixel of the stage that's toward a bearing, at a share of the blank's radius.

@@ -2,7 +2,7 @@
 // move. That mixes slices, Undo, nights, hints, reloads and moons in orders that nobody thought of.
 import random
 import test_tabs { BrowserTab, css }
-import ./helpers { coach, legend, open_still, slice, slices }
+import ./helpers { choose_moon, coach, legend, open_still, slice, slices }
 import ./rules/moons { Moon }
 import ./rules/plain
 import ./rules/shape { Cut }
@@ -106,7 +106,7 @@ fn Session.play(edit self, tab: BrowserTab, move: Move) {
         }
       }
 
-      tab.click(css(".shelf li:nth-child({@shelved.moon.number}) button"))
+      choose_moon(tab, @shelved.moon.number)
       self = Session { work: @shelved, shelved: @work }
     }
   }

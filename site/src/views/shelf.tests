@@ -1,5 +1,5 @@
 import test_tabs { css }
-import ../helpers { coach, legend, open_still, slice, slices, solved }
+import ../helpers { choose_moon, coach, legend, open_still, slice, slices, solved }
 import ../rules/game { Game }
 import ../rules/logbook { Logbook }
 import ../rules/moons { Moon }
@@ -39,7 +39,7 @@ test "a win stays on the shelf after a fresh stone" {
 test "a reading that's held on a third night is let go for a moon with only two" {
   tab = open_still()
   tab.click("Moons")
-  tab.click(css(".shelf li:nth-child(3) button"))
+  choose_moon(tab, 3)
   tab.click("Look now")
   tab.click("Look now")
   tab.press_in("Night 3's readings", "right")
