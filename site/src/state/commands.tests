@@ -136,3 +136,12 @@ test "every hint stays on the stage as the nights come in, and slicing at them a
   for (degrees, radii) in faces { slice(tab, degrees, radii) }
   expect coach(tab)[0] == "You've carved Flint!"
 }
+
+test "the coach warns that Enter will remove a slice that's been eased off the stone" {
+  tab = open_still()
+  slice(tab, 90.0, 0.6)
+  press_all(tab, [("n", 1), ("shift+up", 4)])
+  expect coach(tab)[0] == "Press Enter to remove this slice"
+  tab.press("enter")
+  expect slices(tab) == "0 slices"
+}
