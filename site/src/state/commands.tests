@@ -145,3 +145,26 @@ test "the coach warns that Enter will remove a slice that's been eased off the s
   tab.press("enter")
   expect slices(tab) == "0 slices"
 }
+
+test "the coach says what a stroke will do, by keyboard as by mouse" {
+  set_time_limit(3m)
+  (by_keys, is_gripped, is_on_stone) = (each(true, false), each(true, false), each(true, false))
+  tab = open_still()
+  slice(tab, 0.0, 0.6)
+  if by_keys {
+    tab.press(if is_gripped { "n" } else { "down" })
+    press_all(tab, [(if is_on_stone { "shift+right" } else { "shift+up" }, 9)])
+  } else {
+    aim(tab, 0.0, if is_gripped { 0.6 } else { 0.9 })
+    tab.pointer_down()
+    if is_on_stone { aim(tab, 90.0, 0.6) } else { aim(tab, 0.0, 1.1) }
+  }
+
+  promise = coach(tab)[0]
+  if by_keys { tab.press("enter") } else { tab.pointer_up() }
+  tab.hover(css("h1"))
+  expect promise.starts_with("Press Enter") == (by_keys and (is_gripped or is_on_stone))
+  expect promise.ends_with("to slice here")
+    == has_handle(tab, 90.0, if by_keys and not is_gripped { 0.9 } else { 0.6 })
+  expect promise.ends_with("to remove this slice") == (slices(tab) == "0 slices")
+}
