@@ -32,21 +32,31 @@ view ReadingNotes(reading: Reading) {
 }
 
 view StrokeNotes(stroke: Stroke) {
-  if stroke.pointer is none {
-    <h3>"Press Enter to slice here"</h3>
-    <p>
-      "Left and Right move round the stone, Down cuts deeper and Up eases back. Hold Shift to go faster."
-    </p>
-  } else if chisel.shown_model.cuts().has(stroke.blade) {
-    <h3>"Let go to slice here"</h3>
-    <p>"Move round the stone to slide the curve's dips along, and inward to deepen them."</p>
-  } else if stroke.replaces is none {
+  is_by_keys = stroke.pointer is none
+  finish = if is_by_keys { "Press Enter" } else { "Let go" }
+  if chisel.shown_model.cuts().has(stroke.blade) {
+    <h3>"{finish} to slice here"</h3>
+    if is_by_keys {
+      <KeyNotes/>
+    } else {
+      <p>"Move round the stone to slide the curve's dips along, and inward to deepen them."</p>
+    }
+  } else if stroke.replaces is not none {
+    <h3>"{finish} to remove this slice"</h3>
+    <p>"The stone grows back where it was."</p>
+  } else if is_by_keys {
+    <h3>"Press Down to reach the stone"</h3>
+    <KeyNotes/>
+  } else {
     <h3>"Drag inward to reach the stone"</h3>
     <p>"If you let go here, nothing is cut."</p>
-  } else {
-    <h3>"Let go to remove this slice"</h3>
-    <p>"The stone grows back where it was."</p>
   }
+}
+
+view KeyNotes() {
+  <p>
+    "Left and Right move round the stone, Down cuts deeper and Up eases back. Hold Shift to go faster."
+  </p>
 }
 
 view NextStep() {
