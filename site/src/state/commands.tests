@@ -168,3 +168,10 @@ test "the coach says what a stroke will do, by keyboard as by mouse" {
     == has_handle(tab, 90.0, if by_keys and not is_gripped { 0.9 } else { 0.6 })
   expect promise.ends_with("to remove this slice") == (slices(tab) == "0 slices")
 }
+
+test "N grips a slice with Caps Lock or Shift on too" {
+  tab = open_still()
+  slice(tab, 90.0, 0.6)
+  press_all(tab, [("N", 1), ("delete", 1)])
+  expect slices(tab) == "0 slices"
+}
