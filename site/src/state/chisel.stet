@@ -103,7 +103,7 @@ pub fn press_key(event: KeyEvent, turn: Bearing) {
     "ArrowUp" => steer(0, size * key_depth, turn)
     "ArrowDown" => steer(0, -size * key_depth, turn)
     "Enter" => strike()
-    "n" => grip_next()
+    "n" | "N" => grip_next()
     "Delete" | "Backspace" => remove_gripped()
     else => return
   }
