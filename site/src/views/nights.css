@@ -16,11 +16,11 @@
 .awaited > div { display: grid; place-content: center; justify-items: center; gap: 8px; text-align: center }
 
 header { display: flex; align-items: baseline; gap: 8px; white-space: nowrap }
-h3 { margin: 0; font: 600 0.9rem var(--font-sans) }
+h3 { flex: none; margin: 0; font: 600 0.9rem var(--font-sans) }
 small { overflow: hidden; color: var(--soft-text); text-overflow: ellipsis }
 p { margin: 0; font-size: 0.85rem }
 
-.count { margin-inline-start: auto; font-variant-numeric: tabular-nums }
+.count { flex: none; margin-inline-start: auto; font-variant-numeric: tabular-nums }
 .count.fits { color: var(--fits) }
 
 .night :global(canvas) { width: 100%; height: 100%; border-radius: 6px; cursor: pointer; touch-action: pan-y }
