@@ -79,6 +79,10 @@ pub const handmade_count = plans.size
 pub fn Moon.new(number: Number) -> Moon {
   claim result.number == number
 
+  // A logbook keeps only the number. Stet promises that `below` and `float` won't change from one
+  // release to the next, and doesn't promise that of these two.
+  claim random.Rng.between never called and random.Rng.chance never called
+
   plan = plan_for(number)
   asteroid = shape.carve(plan.cuts)
   nights = plan.sidelights.map(sidelight => night_at(sidelight, plan.margin))
