@@ -125,21 +125,21 @@ fn night_at(sidelight: Int, percent: Int) -> Night {
 // A stray depends on its number alone, so it's the same whenever it's resumed.
 fn stray(number: Number) -> Plan {
   var rng = random.new(number), cuts = List<Cut>()
-  count = rng.between(3, 5)
+  count = 3 + rng.below(3)
   first = rng.below(360)
   for i in 0..count {
-    cuts.push(cut(first + i * 360 / count + rng.below(150 / count), rng.between(5000, 7600)))
+    cuts.push(cut(first + i * 360 / count + rng.below(150 / count), 5000 + rng.below(2601)))
   }
 
-  side = if rng.chance(0.5) { 1 } else { -1 }
+  side = if rng.float() < 0.5 { 1 } else { -1 }
   Plan {
     name: "Stray {number}",
     note: "Nobody has named this one. It has {count} flat faces.",
     cuts,
     sidelights: [
-      side * rng.between(8, 16),
-      -side * rng.between(55, 75),
-      side * rng.between(90, 105),
+      side * (8 + rng.below(9)),
+      -side * (55 + rng.below(21)),
+      side * (90 + rng.below(16)),
     ],
   }
 }

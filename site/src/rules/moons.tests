@@ -30,8 +30,7 @@ test "strays follow the handmade moons, and differ from each other" {
 }
 
 // A logbook keeps only a moon's number. If one of the tests below fails, people's saved slices and
-// wins now belong to another puzzle, so mend the code and not the figures. That could also follow
-// an upgrade of Stet, which doesn't promise that `between` and `chance` will stay as they are.
+// wins now belong to another puzzle, so mend the code and not the figures.
 
 fn summary(number: Number) -> Text {
   moon = Moon(number)

@@ -62,7 +62,7 @@ pub fn observe(asteroid: Shape, nights: [Night], seed: Int) -> List<Reading> {
     telescope = nights[night].telescope
     view = View { telescope, turn: i % readings_a_night * degrees_between_readings }
     margin = nights[night].margin + smear(asteroid, view)
-    noise = rng.between(-margin / 4, margin / 4)
+    noise = rng.below(margin / 4 * 2 + 1) - margin / 4
     brightness = light.brightness(asteroid, view) + noise
     readings.push(Reading { night, view, brightness, margin })
   }
