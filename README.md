@@ -16,6 +16,13 @@ It's written in Stet, whose pages are experimental, and it has only been tried i
     stet prove
     stet release        # writes the site to site/dist
 
+## Questions for the owner
+
+- **Should a slice that's been cut away come back when the deeper one is removed?** Today it's forgotten, so one stray click near the axle can take several slices. Only Undo brings them back, and a reload, another moon or another tab's move on this moon empties Undo. The alternative is to keep hidden slices, and not count them.
+- **Should the page say when a logbook can't be read?** Today one value that's out of range hides every moon's work, with no notice. The next save copies the text to "chisel-logbook.unread", which only a developer can get at. The alternative is a notice, or dropping only the bad moon. This page never writes such a logbook.
+- **Should a saved best be checked?** Today it's trusted, so one that's edited by hand can read "Carved in 0 slices", and no real win replaces it. The alternative is to score each best as the shelf opens.
+- **Is it enough that two tabs can't save in the same few milliseconds?** If they do, the browser may lose one's move. Only a player's own move saves, so it takes two hands in two windows. The alternative is a record for each moon, which has to load before the game can start.
+
 ## The rules that it keeps
 
 These are proved for every input, for calls that return.
@@ -28,13 +35,14 @@ These are proved for every input, for calls that return.
 | Every moon has at least one night, and has each moment of each night once, so 360° doesn't repeat 0°. Each reading is in just one night's share of the record. | moons.stet, record.stet |
 | The score counts every reading exactly once: as fitting, too bright or too dim if its night has come, and otherwise as still to come. | record.stet, game.stet |
 | A game's model is carved from the cuts that it's given. A stone has no facet twice and no slice that wasn't asked for, and its own slices carve the very same stone again. | game.stet, shape.stet |
-| Every moon's hidden asteroid fits its own record, and cutting along all of a moon's hints wins. | moons.stet, game.stet |
+| Every moon's hidden asteroid fits its own record, and a stone that's cut along all of a moon's hints, and nowhere else, wins. | moons.stet, game.stet |
 | Until the last night is in, some reading that you can see doesn't fit. A night comes only when you ask for it, or when the model fits all the earlier ones. | game.stet |
 | A radar hint adds one of the hidden asteroid's cuts that you didn't have, until there are none left, and changes nothing else. | radar.stet, game.stet |
 | No move in a game changes its moon, or takes away a night or a hint. | game.stet |
 | A game that's written in the logbook resumes just as it was, and the other moons are left alone. | logbook.stet |
-| Writing a win keeps it as the best, unless the best has fewer slices. The best changes in no other way, and a new best fits every reading when it's carved again. | logbook.stet |
-| The shelf's list has every handmade moon, every moon that was visited, and the one after. | logbook.stet |
+| A move is written just when the logbook still has the game that it was made from. So it never replaces work that the player hasn't seen. | logbook.stet |
+| Writing a win keeps it as the best, unless the best has fewer slices, or as few and only the best was won without radar. The best and its radar mark change in no other way, and a new best fits every reading when it's carved again. | logbook.stet |
+| The shelf's list has every handmade moon, every moon that was visited, and the one after if there is one. | logbook.stet |
 
 The proofs stop at the rules' functions. That the page passes them the right values, and shows their answers, is only tested. The compiler does check that nothing writes to the browser's storage but saving the game and muting.
 
@@ -44,21 +52,24 @@ These are only tested.
 
 - **The geometry:** that a cut takes off what lies beyond it, and leaves a closed outline with facets of the right lengths. The proofs don't say which cuts leave a facet, or how long it is. That's compared with a plain polygon that each cut clips.
 - **How much light a facet gives,** which follows the Lommel-Seeliger law. It's checked against worked examples, the stone's width and the plain polygon.
-- **That a moon's number always gives the same asteroid and record,** without which saved slices and wins would mean nothing. All 9999 are pinned in moons.tests.
+- **That a moon's number always gives the same asteroid and record,** without which saved slices and wins would mean nothing. All 9999 are pinned in moons.tests. It's proved that making one never calls `random`'s `between` or `chance`, which Stet may change.
 - **That the puzzles are fair:** the uncut stone never fits the first night, and no two nights share a view. That's tried on all 9999 moons.
 - **That a logbook reads back from its saved text,** including one that the first version saved.
 - **Which face a hint picks,** and **the likeness** that's shown after a win.
 - **The page itself:** gestures, keys, Undo, saving, two tabs, and what's written and drawn. Page tests read the figures back, and the canvases' pixels, on moons of two nights and of three. sessions.tests plays long mixed sessions on the page and on a plain model.
 
-No test listens to the sound. If two tabs save within a few milliseconds of each other, the browser may lose one's change, and no test tries that.
+No test listens to the sound, kills the browser, or has two tabs save at the same instant. For a crash, the tests only check that every move is saved in the area that Stet copies to disk.
 
 ## Choices that the brief left open
 
 - The stone is flat, so it spins in the plane of the page, and the sun and the telescope are in that plane too. Directions are whole degrees, so facing is decided exactly.
-- A slice can be moved or removed afterward, so one bad cut never ruins a stone. None can come within a quarter of the radius from the axle, and one that's wholly cut away, or that only grazes a corner, is forgotten.
+- A slice can be moved or removed afterward. None can come within a quarter of the radius from the axle, and one that's wholly cut away, or that only grazes a corner, is forgotten.
 - Margins are wider where the brightness changes fast, on nights that are lit from the side, and on the first three moons.
 - Undo takes back slices, but not nights or hints.
 - The shelf says "with radar" if a hint was taken on that moon before its best win. For a win that the first version saved, any hint that was saved with it counts.
+- A move in a tab that hasn't yet heard of another tab's work on that moon is dropped, and the tab shows that work.
+- The game takes no clicks for 400 ms after a dialog closes, so that a double click can't cut the stone.
+- A logbook that the first version saved is carried over by the first move. The old copy stays, and isn't updated.
 - The moons and their records are invented.
 
 ## The code
