@@ -52,6 +52,12 @@ spec fn wins(cuts: [Cut], moon: Moon) -> Bool {
   every reading in moon.readings { is_within_margin(shape.carve(cuts), reading) }
 }
 
+spec fn written(book: Logbook, game: Game) -> Logbook {
+  var after = book
+  after.write(game)
+  after
+}
+
 // Writes a move that led from one game to another. It's refused if the logbook has gone on from
 // `before`, as it has when another tab got there first. Either way, that moon is now the current
 // one.
@@ -60,6 +66,11 @@ pub fn Logbook.write_move(edit self, before: Game, after: Game) -> Bool {
   claim result == ((old self).resume(number) == before) and @current == number
   claim if @resume(number) returns resumed {
     not result or not identical(after.moon, Moon(number)) or identical(resumed, after)
+  }
+
+  // So all that `write` claims of the best holds of a move too.
+  claim if written(old self, after) returns expected {
+    not result or @entry(number) == expected.entry(number)
   }
 
   // No work is replaced but the game that the player was looking at.
