@@ -21,7 +21,7 @@ It's written in Stet, whose pages are experimental, and it has only been tried i
 - **Should a slice that's been cut away come back when the deeper one is removed?** Today it's forgotten, so one stray click near the axle can take several slices. Only Undo brings them back, and a reload, another moon or another tab's move on this moon empties Undo. The alternative is to keep hidden slices, and not count them.
 - **Should the page say when a logbook can't be read?** Today one value that's out of range hides every moon's work, with no notice. The next save copies the text to "chisel-logbook.unread", which only a developer can get at. The alternative is a notice, or dropping only the bad moon. This page never writes such a logbook.
 - **Should a saved best be checked?** Today it's trusted, so one that's edited by hand can read "Carved in 0 slices", and no real win replaces it. The alternative is to score each best as the shelf opens.
-- **Is it enough that two tabs can't save in the same few milliseconds?** If they do, the browser may lose one's move. Only a player's own move saves, so it takes two hands in two windows. The alternative is a record for each moon, which has to load before the game can start.
+- **Does it matter if two tabs save within a few milliseconds?** The browser may then lose one's move. Only a player's own move saves, so it takes moves in two windows at once. The alternative is a record for each moon, which has to load before the game can start.
 
 ## The rules that it keeps
 

@@ -34,6 +34,7 @@ view ReadingNotes(reading: Reading) {
 view StrokeNotes(stroke: Stroke) {
   is_by_keys = stroke.pointer is none
   finish = if is_by_keys { "Press Enter" } else { "Let go" }
+
   if chisel.shown_model.cuts().has(stroke.blade) {
     <h3>"{finish} to slice here"</h3>
     if is_by_keys {
