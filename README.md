@@ -16,13 +16,6 @@ It's written in Stet, whose pages are experimental, and it has only been tried i
     stet prove
     stet release        # writes the site to site/dist
 
-## Questions for the owner
-
-- **Should a slice that's been cut away come back when the deeper one is removed?** Today it's forgotten, so one stray click near the axle can take several slices. Only Undo brings them back, and a reload, another moon or another tab's move on this moon empties Undo. The alternative is to keep hidden slices, and not count them.
-- **Should the page say when a logbook can't be read?** Today one value that's out of range hides every moon's work, with no notice. The next save copies the text to "chisel-logbook.unread", which only a developer can get at. The alternative is a notice, or dropping only the bad moon. This page never writes such a logbook.
-- **Should a saved best be checked?** Today it's trusted, so one that's edited by hand can read "Carved in 0 slices", and no real win replaces it. The alternative is to score each best as the shelf opens.
-- **Does it matter if two tabs save within a few milliseconds?** The browser may then lose one's move. Only a player's own move saves, so it takes moves in two windows at once. The alternative is a record for each moon, which has to load before the game can start.
-
 ## The rules that it keeps
 
 These are proved for every input, for calls that return.
@@ -46,7 +39,7 @@ These are proved for every input, for calls that return.
 
 The proofs stop at the rules' functions. That the page passes them the right values, and shows their answers, is only tested. The compiler does check that nothing writes to the browser's storage but saving the game and muting.
 
-A saved logbook is checked at run time, as it's read. One with a moon or a cut that's out of range gives a new game, and a hint that's false is dropped. A saved best is taken on trust.
+A saved logbook is checked at run time, as it's read. One with a moon or a cut that's out of range gives a new game, and a hint that's false is dropped.
 
 These are only tested.
 
@@ -71,6 +64,12 @@ No test listens to the sound, kills the browser, or has two tabs save at the sam
 - The game takes no clicks for 400 ms after a dialog closes, so that a double click can't cut the stone.
 - A logbook that the first version saved is carried over by the first move. The old copy stays, and isn't updated.
 - The moons and their records are invented.
+
+## Known limits
+
+- A logbook with one value that's out of range, which this page never writes, hides every moon's work with no notice.
+- A saved best is trusted, so one that's edited by hand can read "Carved in 0 slices", and no real win replaces it.
+- If two tabs save within a few milliseconds, which takes moves in two windows at once, one's move may be lost.
 
 ## The code
 
