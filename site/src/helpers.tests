@@ -54,6 +54,12 @@ pub fn slice(tab: BrowserTab, degrees: F64, radii: F64) {
   tab.pointer_up()
 }
 
+pub fn press_all(tab: BrowserTab, keys: [(Str, Int)]) {
+  for (key, times) in keys {
+    for _ in 0..times { tab.press(key) }
+  }
+}
+
 pub fn color_at(tab: BrowserTab, degrees: F64, radii: F64) -> TestColor {
   at = pixel_at(tab, degrees, radii)
   tab.color_at(bench(), at.x, at.y)

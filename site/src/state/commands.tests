@@ -1,17 +1,11 @@
-import test_tabs { BrowserTab, css }
+import test_tabs { css }
 import ../helpers {
-  aim, bench, coach, color_at, is_like, settle, has_handle, legend, open_still, slice, slices,
-  solved, uncut,
+  aim, bench, coach, color_at, is_like, settle, has_handle, legend, open_still, press_all, slice,
+  slices, solved, uncut,
 }
 import ../paint/color
 
 with test_tabs
-
-fn press_all(tab: BrowserTab, keys: [(Str, Int)]) {
-  for (key, times) in keys {
-    for _ in 0..times { tab.press(key) }
-  }
-}
 
 test "Undo and Redo go through slices and a fresh stone, and a night that has come stays" {
   tab = open_still()
