@@ -86,6 +86,11 @@ pub fn point_at_reading(tab: BrowserTab, moon: Moon, night: Int, degrees: F64) {
 
 pub fn coach(tab: BrowserTab) -> List<Text> { tab.texts(css(".coach :is(h3, p)")) }
 
+// All that the coach says of other slices.
+pub fn warnings(tab: BrowserTab) -> List<Text> {
+  coach(tab).filter(line => line.contains("other slice"))
+}
+
 pub fn legend(tab: BrowserTab) -> Text { tab.texts(css(".legend li:not(.curve)")).join(", ") }
 
 pub fn is_like(pixel: TestColor, tint: Color) -> Bool {

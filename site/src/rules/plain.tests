@@ -42,6 +42,14 @@ pub fn carve(cuts: [Cut]) -> List<Point> {
   polygon
 }
 
+// The cuts that leave an edge on the polygon.
+pub fn showing(cuts: [Cut]) -> List<Cut> {
+  polygon = carve(cuts)
+  cuts.filter(cut => {
+    cut.reach < 10_000 and polygon.count(corner => beyond(corner, cut.facing, cut.reach) == 0.0) > 1
+  })
+}
+
 // Turning the stone one way is the same as moving the sun and the telescope the other way.
 pub fn brightness(polygon: [Point], view: View) -> Int {
   var total = 0.0

@@ -1,5 +1,5 @@
 import test_tabs { BrowserTab }
-import ../helpers { aim, coach, has_handle, open_still, slice, slices }
+import ../helpers { aim, coach, has_handle, open_still, slice, slices, warnings }
 
 with test_tabs
 
@@ -11,11 +11,6 @@ fn open_old_tooth() -> BrowserTab {
   tab = open_still(logbook: `{"current": 6}`)
   for (degrees, radii) in four_faces { slice(tab, degrees, radii) }
   tab
-}
-
-// All that the coach says of other slices.
-fn warnings(tab: BrowserTab) -> List<Text> {
-  coach(tab).filter(line => line.contains("other slice"))
 }
 
 test "a click that cuts away a slice says so, until Undo brings it back" {
