@@ -3,7 +3,7 @@
 A small asteroid is circling Earth, too far off to be more than a dot. You have a telescope's record of its brightness, and a flat, rounded stone. Slice the stone until its curve runs through every reading.
 
 - **Point at a reading** to turn the stone to that moment and light up the facets responsible. Click to hold it there.
-- **Press on the stone, drag and let go** to slice. The graphs follow as you drag. Drag a slice's handle to move it, or off the stone to remove it.
+- **Press on the stone, drag and let go** to slice. The graphs follow as you drag. Drag a slice's handle to move it, or off the stone to remove it. If a cut takes other slices with it, the coach says how many, during the stroke and after it.
 - **Fit a night** and the next one arrives, seen from another angle. Fit them all to win, and to see the real shape.
 - **If you're stuck,** look at the next night early, or take a radar hint, which marks one true face.
 
@@ -28,6 +28,7 @@ These are proved for every input, for calls that return.
 | Every moon has at least one night, and has each moment of each night once, so 360° doesn't repeat 0°. Each reading is in just one night's share of the record. | moons.stet, record.stet |
 | The score counts every reading exactly once: as fitting, too bright or too dim if its night has come, and otherwise as still to come. | record.stet, game.stet |
 | A game's model is carved from the cuts that it's given. A stone has no facet twice and no slice that wasn't asked for, and its own slices carve the very same stone again. | game.stet, shape.stet |
+| The count of slices that a cut takes away is just those that you meant to keep and that are gone. Each of the stone's slices is still there, was moved or removed on purpose, or is counted once. | shape.stet |
 | Every moon's hidden asteroid fits its own record, and a stone that's cut along all of a moon's hints, and nowhere else, wins. | moons.stet, game.stet |
 | Until the last night is in, some reading that you can see doesn't fit. A night comes only when you ask for it, or when the model fits all the earlier ones. | game.stet |
 | A radar hint adds one of the hidden asteroid's cuts that you didn't have, until there are none left, and changes nothing else. | radar.stet, game.stet |
@@ -49,7 +50,7 @@ These are only tested.
 - **That the puzzles are fair:** the uncut stone never fits the first night, and no two nights share a view. That's tried on all 9999 moons.
 - **That a logbook reads back from its saved text,** including one that the first version saved.
 - **Which face a hint picks,** and **the likeness** that's shown after a win.
-- **The page itself:** gestures, keys, Undo, saving, two tabs, and what's written and drawn. Page tests read the figures back, and the canvases' pixels, on moons of two nights and of three. sessions.tests plays long mixed sessions on the page and on a plain model.
+- **The page itself:** gestures, keys, Undo, saving, two tabs, and what's written and drawn. Page tests read the figures back, and the canvases' pixels, on moons of two nights and of three. sessions.tests plays long mixed sessions on the page and on a plain model. They cover what the coach says of slices that are cut away, how long it says it, and that one Undo brings them back.
 
 No test listens to the sound, kills the browser, or has two tabs save at the same instant. For a crash, the tests only check that every move is saved in the area that Stet copies to disk.
 
@@ -57,10 +58,12 @@ No test listens to the sound, kills the browser, or has two tabs save at the sam
 
 - The stone is flat, so it spins in the plane of the page, and the sun and the telescope are in that plane too. Directions are whole degrees, so facing is decided exactly.
 - A slice can be moved or removed afterward. None can come within a quarter of the radius from the axle, and one that's wholly cut away, or that only grazes a corner, is forgotten.
+- "That cut away…" stays until the stone changes, you get a hint or ask for a night, or Undo is emptied. A stroke that cuts nothing leaves it, and so does R when no hint is left. If the stone wins, the win shows instead, even if it had won before the cut.
+- While a reading's notes show, a stroke's "This also cuts away…" takes the place of their advice.
 - Margins are wider where the brightness changes fast, on nights that are lit from the side, and on the first three moons.
 - Undo takes back slices, but not nights or hints.
 - The shelf says "with radar" if a hint was taken on that moon before its best win. For a win that the first version saved, any hint that was saved with it counts.
-- A move in a tab that hasn't yet heard of another tab's work on that moon is dropped, and the tab shows that work.
+- A move in a tab that hasn't yet heard of another tab's work on that moon is dropped, and the tab shows that work. That goes for Undo too, even if the coach has offered it.
 - The game takes no clicks for 400 ms after a dialog closes, so that a double click can't cut the stone.
 - A logbook that the first version saved is carried over by the first move. The old copy stays, and isn't updated.
 - The moons and their records are invented.

@@ -78,6 +78,22 @@ pub fn Shape.cuts(self) -> List<Cut> {
   cuts_among(@facets)
 }
 
+// How many slices are lost when this stone is carved again from `cuts`, which gives `after`. One
+// that isn't among those cuts was moved or removed on purpose, and doesn't count.
+pub fn Shape.count_cut_away(self, cuts: [Cut], after: Shape) -> Int {
+  claim result == @cuts().count(cut => cuts.has(cut) and not after.cuts().has(cut))
+
+  left = after.cuts()
+  @cuts().count(cut => cuts.has(cut) and not left.has(cut))
+}
+
+// No slice goes missing untold: each is still there, was taken off on purpose, or is counted once.
+pub proof fn every_slice_is_accounted_for(stone: Shape, cuts: [Cut]) {
+  spec kept = stone.cuts().count(cut => carve(cuts).cuts().has(cut))
+  spec taken_off = stone.cuts().count(cut => not cuts.has(cut))
+  claim kept + taken_off + stone.count_cut_away(cuts, carve(cuts)) == stone.cuts().size
+}
+
 fn cuts_among(facets: [Facet]) -> List<Cut> {
   facets.map(facet => facet.cut).filter(cut => cut.reach < radius)
 }

@@ -37,6 +37,13 @@ pub live shown_model = if @pose is :cutting(_) {
   play.game.model
 }
 
+// How many other slices the stroke would take with it.
+pub live cutting_away = if @pose is :cutting(stroke) {
+  play.game.model.count_cut_away(cuts_with(stroke.blade, stroke.replaces), @shown_model)
+} else {
+  0
+}
+
 pub live ghost: Shape? = if @pose is :aiming(_) and @trial != play.game.model {
   @trial
 } else {

@@ -26,6 +26,10 @@ pub var game = @logbook.resume(@logbook.current)
 // Only the cuts are undone. A night or an echo that has come stays.
 var history = undo.History<List<Cut>>.new()
 
+// How many other slices the latest cut took with it, until the next move. One Undo brings them back.
+pub var cut_away = 0
+tested claim @cut_away == 0 or @can_undo
+
 pub live is_won = @game.is_won()
 pub live can_ping = not @is_won and @game.next_echo() is not none
 pub live can_undo = @history.can_undo()
@@ -42,6 +46,7 @@ pub fn recut(cuts: [Cut]) {
   before = @game
   if not apply(cuts) or @game.model == before.model { return }
   @history.record(before.model.cuts())
+  @cut_away = before.model.count_cut_away(cuts, @game.model)
   if @is_won and not before.is_won() {
     fanfare.cheer_win()
   } else if @game.nights_seen > before.nights_seen {
@@ -83,7 +88,13 @@ fn apply(cuts: [Cut]) -> Bool {
 fn switch_to(take next: Game) {
   chisel.put_down()
   @history.clear()
+  show(next)
+}
+
+// The game changes only here, so news of a cut can't outlast the game that it's about.
+fn show(take next: Game) {
   @game = next
+  @cut_away = 0
 }
 
 // Makes a move and saves it. If another tab has changed this moon meanwhile, it takes up that tab's
@@ -92,7 +103,7 @@ fn switch_to(take next: Game) {
 fn move_to(take next: Game) -> Bool {
   before = @game
   is_made = @saved.change(book => book.write_move(before, next))
-  if is_made { @game = next } else { follow_other_tab() }
+  if not is_made { follow_other_tab() } else if next != @game { show(next) }
   is_made
 }
 

@@ -20,6 +20,7 @@ p { margin: 0; color: var(--soft-text); line-height: 1.35; font-variant-numeric:
 .verdict-too_bright { color: var(--too-bright) }
 .verdict-too_dim { color: var(--too-dim) }
 .truth { color: var(--truth) }
+.loss { color: var(--sunlight) }
 
 @media (max-width: 68rem) {
   .coach { padding-inline: 12px; font-size: 0.82rem }

@@ -14,6 +14,9 @@ pub view Coach() {
       <StrokeNotes stroke={stroke}/>
     } else if play.is_won {
       <Victory/>
+    } else if play.cut_away > 0 {
+      them = if play.cut_away == 1 { "it" } else { "them" }
+      <h3 class="loss">"That cut away {other_slices(play.cut_away)}. Undo brings {them} back."</h3>
     } else {
       <NextStep/>
     }
@@ -25,10 +28,16 @@ view ReadingNotes(reading: Reading) {
     {words.headline(reading, chisel.shown_model)}
   </h3>
   <p>{words.figures(reading, chisel.shown_model)}</p>
-  <p>
-    {words.advice(reading, chisel.shown_model)}
-    if pointing.pinned != reading { " Click to hold this view." }
-  </p>
+
+  // A reading can be held through a stroke, and mustn't hide the warning.
+  if chisel.cutting_away > 0 {
+    <LossWarning/>
+  } else {
+    <p>
+      {words.advice(reading, chisel.shown_model)}
+      if pointing.pinned != reading { " Click to hold this view." }
+    </p>
+  }
 }
 
 view StrokeNotes(stroke: Stroke) {
@@ -52,7 +61,15 @@ view StrokeNotes(stroke: Stroke) {
     <h3>"Drag inward to reach the stone"</h3>
     <p>"If you let go here, nothing is cut."</p>
   }
+
+  if chisel.cutting_away > 0 { <LossWarning/> }
 }
+
+view LossWarning() {
+  <p class="loss">"This also cuts away {other_slices(chisel.cutting_away)}."</p>
+}
+
+fn other_slices(count: Int) -> Text { count.with_noun("other slice", "other slices") }
 
 view KeyNotes() {
   <p>

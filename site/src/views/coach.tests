@@ -1,15 +1,43 @@
-import test_tabs { BrowserTab }
-import ../helpers { aim, coach, has_handle, open_still, slice, slices, warnings }
+import test_tabs { BrowserTab, css }
+import ../helpers {
+  aim, bench, choose_moon, coach, graph, has_handle, open_still, pixel_at, press_all, slice, slices,
+  warnings,
+}
 
 with test_tabs
 
 const took_one = "That cut away 1 other slice. Undo brings it back."
+const took_two = "That cut away 2 other slices. Undo brings them back."
+const takes_one = "This also cuts away 1 other slice."
+const takes_two = "This also cuts away 2 other slices."
 
 const four_faces = [(30.0, 0.72), (95.0, 0.52), (170.0, 0.78), (235.0, 0.56)]
+const three_in_a_row = [(60.0, 0.8), (90.0, 0.75), (120.0, 0.8)]
 
 fn open_old_tooth() -> BrowserTab {
   tab = open_still(logbook: `{"current": 6}`)
   for (degrees, radii) in four_faces { slice(tab, degrees, radii) }
+  tab
+}
+
+fn open_flint() -> BrowserTab {
+  tab = open_still(logbook: `{"current": 3}`)
+  for (degrees, radii) in three_in_a_row { slice(tab, degrees, radii) }
+  tab
+}
+
+// Takes Flint's middle slice deep enough to cut away the other two, and doesn't let go.
+fn drag_the_middle_in(tab: BrowserTab) {
+  aim(tab, 90.0, 0.75)
+  tab.pointer_down()
+  aim(tab, 90.0, 0.3)
+}
+
+fn open_with_two_lost() -> BrowserTab {
+  tab = open_flint()
+  drag_the_middle_in(tab)
+  tab.pointer_up()
+  expect coach(tab) == [took_two]
   tab
 }
 
@@ -24,4 +52,142 @@ test "a click that cuts away a slice says so, until Undo brings it back" {
   expect four_faces.all(((degrees, radii)) => has_handle(tab, degrees, radii))
   tab.click("Redo")
   expect has_handle(tab, 50.0, 0.25) and warnings(tab).is_empty()
+}
+
+test "the warning follows a stroke in and out again" {
+  tab = open_old_tooth()
+  aim(tab, 50.0, 0.4)
+  expect warnings(tab).is_empty()
+  aim(tab, 50.0, 1.1)
+  tab.pointer_down()
+  aim(tab, 50.0, 0.6)
+  expect warnings(tab).is_empty()
+  aim(tab, 50.0, 0.4)
+  expect coach(tab)[0] == "Let go to slice here" and warnings(tab) == [takes_one]
+  aim(tab, 50.0, 0.6)
+  tab.pointer_up()
+  expect slices(tab) == "5 slices" and warnings(tab).is_empty()
+}
+
+type Hand = mouse | finger | keys
+
+test "the slice that's moved isn't counted, by mouse, finger or keys" {
+  set_time_limit(2m)
+  (tab, hand) = (open_flint(), each(Hand.all))
+  match hand {
+    :mouse => drag_the_middle_in(tab)
+    :finger => {
+      (from, to) = (pixel_at(tab, 90.0, 0.75), pixel_at(tab, 90.0, 0.3))
+      tab.finger_down(bench(), from.x, from.y)
+      tab.finger_move(bench(), to.x, to.y)
+    }
+    :keys => press_all(tab, [("n", 2), ("shift+down", 4), ("down", 5)])
+  }
+
+  expect warnings(tab) == [takes_two]
+  match hand {
+    :mouse => tab.pointer_up()
+    :finger => tab.finger_up()
+    :keys => tab.press("enter")
+  }
+
+  expect slices(tab) == "1 slice" and coach(tab) == [took_two]
+  tab.click("Undo")
+  expect three_in_a_row.all(((degrees, radii)) => has_handle(tab, degrees, radii))
+}
+
+test "a held reading doesn't hide the warning, and the message waits behind it" {
+  tab = open_flint()
+  tab.click(graph(1))
+  drag_the_middle_in(tab)
+  expect coach(tab)[0].starts_with("Night 1 at") and warnings(tab) == [takes_two]
+  tab.pointer_up()
+  expect coach(tab)[0].starts_with("Night 1 at") and warnings(tab).is_empty()
+  tab.press("escape")
+  expect coach(tab) == [took_two]
+}
+
+test "the message comes back after a reading, and after a stroke that changes nothing" {
+  tab = open_with_two_lost()
+  tab.hover(graph(1))
+  expect coach(tab)[0].starts_with("Night 1 at") and warnings(tab).is_empty()
+  tab.hover(css("h1"))
+  expect coach(tab) == [took_two]
+
+  // The first misses the stone, and the second is a click on the handle.
+  for radii in [0.8, 0.3] {
+    aim(tab, 90.0, radii)
+    tab.pointer_down()
+    expect warnings(tab).is_empty()
+    tab.pointer_up()
+    expect coach(tab) == [took_two]
+  }
+
+  press_all(tab, [("down", 1), ("escape", 1)])
+  expect coach(tab) == [took_two]
+}
+
+type Interruption = reload | other_moon | other_tab
+
+test "the message goes whenever Undo is emptied" {
+  set_time_limit(2m)
+  tab = open_with_two_lost()
+  match each(Interruption.all) {
+    :reload => tab.reload()
+    :other_moon => for number in [2, 3] {
+      tab.click("Moons")
+      choose_moon(tab, number)
+      expect warnings(tab).is_empty()
+    }
+    :other_tab => slice(open_still(), 270.0, 0.7)
+  }
+
+  expect warnings(tab).is_empty() and tab.is_disabled("Undo")
+}
+
+test "the message and its Undo outlast another tab's work on another moon" {
+  set_time_limit(2m)
+  (tab, other) = (open_with_two_lost(), open_still())
+  other.click("Moons")
+  choose_moon(other, 2)
+  slice(other, 270.0, 0.7)
+  expect coach(tab) == [took_two]
+  tab.click("Undo")
+  expect slices(tab) == "3 slices"
+}
+
+test "Undo keeps the message's promise when nothing can be saved" {
+  tab = open_flint()
+  tab.set_storage_full(true)
+  slice(tab, 270.0, 0.7)
+  drag_the_middle_in(tab)
+  tab.pointer_up()
+  expect coach(tab) == [took_two]
+  tab.press("ctrl+z")
+  expect slices(tab) == "4 slices"
+}
+
+test "a deeper slice cuts away a parallel one, but a win shows instead" {
+  tab = open_still()
+  slice(tab, 0.0, 0.8)
+  slice(tab, 0.0, 0.6)
+  expect coach(tab) == [took_one]
+  tab.click("Fresh stone")
+  slice(tab, 120.0, 0.8)
+  slice(tab, 120.0, 0.56)
+  expect coach(tab)[0] == "You've carved Pip!" and warnings(tab).is_empty()
+}
+
+test "dragging a slice off, Delete and Fresh stone don't speak of other slices" {
+  tab = open_flint()
+  aim(tab, 90.0, 0.75)
+  tab.pointer_down()
+  aim(tab, 90.0, 1.1)
+  expect warnings(tab).is_empty()
+  tab.pointer_up()
+  expect slices(tab) == "2 slices" and warnings(tab).is_empty()
+  press_all(tab, [("n", 1), ("delete", 1)])
+  expect slices(tab) == "1 slice" and warnings(tab).is_empty()
+  tab.click("Fresh stone")
+  expect slices(tab) == "0 slices" and warnings(tab).is_empty()
 }
