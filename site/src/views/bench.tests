@@ -156,3 +156,15 @@ test "an offcut drifts away from the stone, and then is gone" {
   wait(1.5s)
   expect color_at(tab, 92.0, 1.1).r < 10
 }
+
+test "on the smallest phone, the eyepieces don't cover the 3 of Night 3" {
+  tab = open_still(logbook: `{"current": 8}`)
+  tab.click("Look now")
+  tab.click("Look now")
+  tab.resize(320, 568)
+  settle()
+
+  // The stage is 300 by 216, and the digit is in this patch of it.
+  patch = List.filled_by(48, i => tab.color_at(bench(), F64(215 + i % 6), F64(18 + i / 6)))
+  expect patch.count(pixel => pixel.b > 150) >= 5
+}
