@@ -6,15 +6,26 @@ import ./color { Color }
 import ./ink { Pen }
 import ./stage { Stage }
 
-pub fn paint(pen: Pen, stage: Stage, asteroid_brightness: Int, model_brightness: Int) {
+pub data Eyepiece { center: Point, radius: F64 }
+
+// The middle of its name.
+pub fn Eyepiece.caption(self) -> Point { @center + Point { x: 0.0, y: @radius + 11.0 } }
+
+// The asteroid's eyepiece, and the model's.
+pub fn pair(stage: Stage) -> (Eyepiece, Eyepiece) {
   radius = (stage.radius() * 0.14).clamp(16.0, 30.0)
-  right = Point { x: stage.size.x - radius - 14.0, y: radius + 12.0 }
-  left = right - Point { x: 2.0 * radius + 14.0, y: 0.0 }
-  paint_dot(pen, left, radius, "Asteroid", asteroid_brightness, color.starlight)
-  paint_dot(pen, right, radius, "Model", model_brightness, color.sunlight)
+  corner = Eyepiece { center: Point { x: stage.size.x - radius - 14.0, y: radius + 12.0 }, radius }
+  (Eyepiece { center: corner.center - Point { x: 2.0 * radius + 14.0, y: 0.0 }, radius }, corner)
 }
 
-fn paint_dot(pen: Pen, center: Point, radius: F64, name: Str, brightness: Int, tint: Color) {
+pub fn paint(pen: Pen, stage: Stage, asteroid_brightness: Int, model_brightness: Int) {
+  (asteroid, model) = pair(stage)
+  paint_dot(pen, asteroid, "Asteroid", asteroid_brightness, color.starlight)
+  paint_dot(pen, model, "Model", model_brightness, color.sunlight)
+}
+
+fn paint_dot(pen: Pen, eyepiece: Eyepiece, name: Str, brightness: Int, tint: Color) {
+  Eyepiece { center, radius } = eyepiece
   share = min(F64(brightness) / F64(light.full), 1.0)
   ink.disc(pen, center, radius, "black")
   ink.ring(pen, center, radius, color.starlight.css(opacity: 0.25))
@@ -22,6 +33,5 @@ fn paint_dot(pen: Pen, center: Point, radius: F64, name: Str, brightness: Int, t
   // The halo exaggerates the changes, which the eye would otherwise miss.
   ink.glow(pen, center, radius, tint, 0.15 + 0.85 * share * share)
   ink.disc(pen, center, radius * (0.03 + 0.1 * share), tint.css(opacity: 0.4 + 0.6 * share))
-  caption = center + Point { x: 0.0, y: radius + 11.0 }
-  ink.label(pen, name, caption, color.starlight.css(opacity: 0.65))
+  ink.label(pen, name, eyepiece.caption(), color.starlight.css(opacity: 0.65))
 }

@@ -9,6 +9,9 @@ import ./stage { Stage }
 // How many of the blank's radii the telescope is drawn from the axle.
 pub const telescope_radii = 1.27
 
+// The sun's own radius, in the blank's.
+const sun_radii = 0.19
+
 // A star's place is a share of the canvas's width and height.
 data Star { place: Point, strength: F64 }
 
@@ -33,16 +36,20 @@ pub fn paint_backdrop(pen: Pen, stage: Stage) {
   sun = Point { x: -0.05 * stage.radius(), y: stage.center().y }
   ink.glow(pen, sun, stage.size.x * 1.3, color.rgb(70, 84, 170), 0.55)
   ink.glow(pen, sun, stage.radius() * 1.3, color.sunlight, 0.75)
-  ink.disc(pen, sun, stage.radius() * 0.19, color.rgb(255, 244, 214).css())
-  caption = Point { x: 8.0, y: sun.y - stage.radius() * 0.19 - 12.0 }
-  ink.label(pen, "Sun", caption, color.rgb(255, 244, 214).css(), align: :left)
+  ink.disc(pen, sun, stage.radius() * sun_radii, color.rgb(255, 244, 214).css())
+  ink.label(pen, "Sun", sun_label(stage), color.rgb(255, 244, 214).css(), align: :left)
+}
+
+// Where the sun's label begins.
+pub fn sun_label(stage: Stage) -> Point {
+  Point { x: 8.0, y: stage.center().y - stage.radius() * sun_radii - 12.0 }
 }
 
 // Each night's telescope points at the stone, and has the night's number beside it.
 pub fn paint_telescope(pen: Pen, stage: Stage, at: Bearing, night: Int, is_watching: Bool) {
   place = stage.in_sky(at, telescope_radii)
   shade = color.starlight.css(opacity: if is_watching { 1.0 } else { 0.45 })
-  unit = (stage.radius() / 190.0).clamp(0.7, 1.1)
+  unit = telescope_scale(stage)
 
   pen.save()
   pen.translate(place.x, place.y)
@@ -54,9 +61,14 @@ pub fn paint_telescope(pen: Pen, stage: Stage, at: Bearing, night: Int, is_watch
   }
 
   pen.restore()
-
-  // The number goes on the side that's away from the sun.
-  aside = bearing.toward(F64(if 90 < at < 270 { at - 90 } else { at + 90 }), distance: 1.0)
-  gap = 20.0 * unit + 14.0 * aside.x.abs()
-  ink.label(pen, "Night {night + 1}", place + aside * gap, shade)
+  ink.label(pen, "Night {night + 1}", night_label(stage, at), shade)
 }
+
+// The middle of a telescope's label, which goes on the side that's away from the sun.
+pub fn night_label(stage: Stage, at: Bearing) -> Point {
+  aside = bearing.toward(F64(if 90 < at < 270 { at - 90 } else { at + 90 }), distance: 1.0)
+  gap = 20.0 * telescope_scale(stage) + 14.0 * aside.x.abs()
+  stage.in_sky(at, telescope_radii) + aside * gap
+}
+
+fn telescope_scale(stage: Stage) -> F64 { (stage.radius() / 190.0).clamp(0.7, 1.1) }
