@@ -6,6 +6,9 @@ import ./color { Color }
 import ./ink { Pen }
 import ./stage { Stage }
 
+// On a narrower stage, a row would reach a telescope's label, so one goes under the other.
+const width_for_a_row = 400.0
+
 pub data Eyepiece { center: Point, radius: F64 }
 
 // The middle of its name.
@@ -15,7 +18,11 @@ pub fn Eyepiece.caption(self) -> Point { @center + Point { x: 0.0, y: @radius + 
 pub fn pair(stage: Stage) -> (Eyepiece, Eyepiece) {
   radius = (stage.radius() * 0.14).clamp(16.0, 30.0)
   corner = Eyepiece { center: Point { x: stage.size.x - radius - 14.0, y: radius + 12.0 }, radius }
-  (Eyepiece { center: corner.center - Point { x: 2.0 * radius + 14.0, y: 0.0 }, radius }, corner)
+  if stage.size.x < width_for_a_row {
+    (corner, Eyepiece { center: corner.center + Point { x: 0.0, y: 2.0 * radius + 24.0 }, radius })
+  } else {
+    (Eyepiece { center: corner.center - Point { x: 2.0 * radius + 14.0, y: 0.0 }, radius }, corner)
+  }
 }
 
 pub fn paint(pen: Pen, stage: Stage, asteroid_brightness: Int, model_brightness: Int) {

@@ -30,7 +30,7 @@ pub data Scene {
 
 pub fn paint(pen: Pen, size: Point, scene: Scene) {
   stage = Stage { size, turn: scene.turn }
-  sky.paint_backdrop(pen, stage)
+  sky.paint_backdrop(pen, stage, scene.nights[0].telescope)
   stone.paint(pen, stage, scene.model)
   glints = light.glints(scene.model, scene.moment)
   stone.paint_glints(pen, stage, glints, scene.moment.telescope, scene.glow)

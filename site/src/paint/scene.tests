@@ -13,7 +13,7 @@ fn label_box(text: Str, middle: Point) -> BoundingBox {
 }
 
 // What spoils a telescope's label, if anything does.
-fn obstacle(stage: Stage, telescope: Bearing) -> Str? {
+fn obstacle(stage: Stage, first_telescope: Bearing, telescope: Bearing) -> Str? {
   label = label_box("Night 3", sky.night_label(stage, telescope))
   if label.x < 0.0 or label.x + label.width > stage.size.x { return "a side of the stage" }
   if label.y < 0.0 or label.y + label.height > stage.size.y { return "the top or the bottom" }
@@ -27,7 +27,7 @@ fn obstacle(stage: Stage, telescope: Bearing) -> Str? {
     if label.overlaps(label_box(name, it.caption())) { return "an eyepiece's name" }
   }
 
-  sun = label_box("Sun", sky.sun_label(stage) + Point { x: 11.0, y: 0.0 })
+  sun = label_box("Sun", sky.sun_label(stage, first_telescope) + Point { x: 11.0, y: 0.0 })
   if label.overlaps(sun) { "the sun's name" } else { none }
 }
 
@@ -38,17 +38,18 @@ fn lengths_from(least: F64) -> List<F64> {
 
 test "every moon's telescopes have whole labels, clear of all else, on a stage of any size" {
   set_time_limit(3m)
-  var telescopes = Set<Bearing>(), obstacles = Map<Text, Text>()
+  var telescopes = Set<(Bearing, Bearing)>(), obstacles = Map<Text, Text>()
   for number in 1..=moons.last_number {
-    for night in Moon(number).nights { telescopes.add(night.telescope) }
+    nights = Moon(number).nights
+    for night in nights { telescopes.add((nights[0].telescope, night.telescope)) }
   }
 
   // The stage is smallest on a phone of 320 by 568 that's on its side.
   for width in lengths_from(269.0) {
     for height in lengths_from(206.0) {
       stage = Stage { size: Point { x: width, y: height }, turn: 0.0 }
-      for telescope in telescopes {
-        found = obstacle(stage, telescope) else continue
+      for (first, telescope) in telescopes {
+        found = obstacle(stage, first, telescope) else continue
         obstacles[found] = "{telescope}° on {width} by {height}"
       }
     }

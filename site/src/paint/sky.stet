@@ -2,6 +2,7 @@
 import browser
 import random
 import ../rules/bearing { Bearing, Point }
+import ../rules/light
 import ./color
 import ./ink { Pen }
 import ./stage { Stage }
@@ -25,7 +26,7 @@ fn scatter_stars() -> List<Star> {
   })
 }
 
-pub fn paint_backdrop(pen: Pen, stage: Stage) {
+pub fn paint_backdrop(pen: Pen, stage: Stage, first_telescope: Bearing) {
   pen.fill_style = color.space.css()
   pen.fill_rect(0, 0, stage.size.x, stage.size.y)
   for star in stars {
@@ -37,12 +38,15 @@ pub fn paint_backdrop(pen: Pen, stage: Stage) {
   ink.glow(pen, sun, stage.size.x * 1.3, color.rgb(70, 84, 170), 0.55)
   ink.glow(pen, sun, stage.radius() * 1.3, color.sunlight, 0.75)
   ink.disc(pen, sun, stage.radius() * sun_radii, color.rgb(255, 244, 214).css())
-  ink.label(pen, "Sun", sun_label(stage), color.rgb(255, 244, 214).css(), align: :left)
+  caption = sun_label(stage, first_telescope)
+  ink.label(pen, "Sun", caption, color.rgb(255, 244, 214).css(), align: :left)
 }
 
-// Where the sun's label begins.
-pub fn sun_label(stage: Stage) -> Point {
-  Point { x: 8.0, y: stage.center().y - stage.radius() * sun_radii - 12.0 }
+// Where the sun's label begins. The first night's telescope is just above the sun or just below it,
+// so this takes the other side.
+pub fn sun_label(stage: Stage, first_telescope: Bearing) -> Point {
+  gap = stage.radius() * sun_radii + 12.0
+  Point { x: 8.0, y: stage.center().y + if first_telescope > light.sun { gap } else { -gap } }
 }
 
 // Each night's telescope points at the stone, and has the night's number beside it.
