@@ -191,3 +191,20 @@ test "dragging a slice off, Delete and Fresh stone don't speak of other slices" 
   tab.click("Fresh stone")
   expect slices(tab) == "0 slices" and warnings(tab).is_empty()
 }
+
+// Whether every line, and any button, is inside the coach's panel with a little room to spare.
+fn is_whole(tab: BrowserTab) -> Bool {
+  panel = tab.bounding_box(css(".coach"))
+  parts = tab.bounding_boxes(css(".coach :is(h3, p, button)"))
+  parts.all(it => it.y >= panel.y + 4.0 and it.y + it.height <= panel.y + panel.height - 4.0)
+    and not tab.overflows_horizontally(css(".coach"))
+}
+
+test "on the smallest phone, the coach's first words are whole" {
+  tab = open_still(logbook: `{"current": 8}`)
+  tab.click("Look now")
+  tab.click("Look now")
+  tab.hover(css("h1"))
+  tab.resize(320, 568)
+  expect coach(tab)[2].ends_with("and let go.") and is_whole(tab)
+}
