@@ -1,8 +1,11 @@
-import test_tabs { BrowserTab, css }
+import test_tabs { BoundingBox, BrowserTab, css }
 import ../helpers {
-  aim, bench, choose_moon, coach, graph, has_handle, open_still, pixel_at, press_all, slice, slices,
-  warnings,
+  aim, bench, choose_moon, coach, graph, has_handle, open_still, pixel_at, point_at_reading,
+  press_all, slice, slices, warnings,
 }
+import ../rules/moons { Moon }
+import ../rules/record { Verdict }
+import ../rules/shape
 
 with test_tabs
 
@@ -207,4 +210,86 @@ test "on the smallest phone, the coach's first words are whole" {
   tab.hover(css("h1"))
   tab.resize(320, 568)
   expect coach(tab)[2].ends_with("and let go.") and is_whole(tab)
+}
+
+fn expect_whole(tab: BrowserTab, phrase: Str, stage: BoundingBox) {
+  expect tab.has_text(css(".coach"), phrase) and is_whole(tab)
+  expect tab.bounding_box(bench()) == stage
+}
+
+// Goes through all that the coach can say, on the moon that has the longest name.
+fn expect_every_speech_whole(width: Int, height: Int) {
+  (tab, moon) = (open_still(logbook: `{"current": 4}`), Moon(4))
+  tab.resize(width, height)
+  stage = tab.bounding_box(bench())
+  expect_whole(tab, "Cut the stone", stage)
+  for (degrees, radii) in three_in_a_row { slice(tab, degrees, radii) }
+  expect_whole(tab, "Keep going", stage)
+
+  for (key, times, phrase) in [
+    ("shift+up", 2, "Press Down"),
+    ("n", 2, "Press Enter to slice"),
+    ("shift+up", 3, "Press Enter to remove"),
+    ("shift+down", 7, takes_two),
+    ("escape", 1, "Keep going"),
+  ] {
+    press_all(tab, [(key, times)])
+    expect_whole(tab, phrase, stage)
+  }
+
+  aim(tab, 270.0, 1.1)
+  tab.pointer_down()
+  expect_whole(tab, "Drag inward", stage)
+  tab.pointer_up()
+  drag_the_middle_in(tab)
+  expect_whole(tab, takes_two, stage)
+  tab.pointer_up()
+  expect_whole(tab, took_two, stage)
+
+  // A real click would scroll the page to the button.
+  for _ in 0..2 { tab.fire_event("Look now", "click") }
+  expect_whole(tab, "from the side", stage)
+  tab.press("r")
+  expect_whole(tab, "Radar has found", stage)
+  press_all(tab, [("n", 1), ("delete", 1)])
+  for face in moon.asteroid.cuts() { slice(tab, F64(face.facing), 0.6) }
+  expect_whole(tab, "You've carved Masquerade!", stage)
+
+  press_all(tab, [("ctrl+z", 3)])
+  for (verdict, phrase) in [(Verdict.too_bright, "Try slicing"), (:too_dim, "Try a flat face")] {
+    reading = moon.readings_on(2).last_where(it => it.judge(shape.blank()) == verdict)
+      else panic("no reading has that verdict")
+    point_at_reading(tab, moon, 3, F64(reading.view.turn))
+    scrolled_stage = BoundingBox { ..stage, y: tab.bounding_box(bench()).y }
+    expect_whole(tab, phrase, scrolled_stage)
+    tab.press("escape")
+    expect_whole(tab, "Radar has found", scrolled_stage)
+  }
+}
+
+test "on an upright screen, all that the coach says is whole, and never moves the stone" {
+  set_time_limit(5m)
+  (width, height) = each((320, 568), (369, 667), (577, 800))
+  expect_every_speech_whole(width, height)
+}
+
+test "on a wide screen, all that the coach says is whole, and never moves the stone" {
+  set_time_limit(5m)
+  (width, height) = each((568, 320), (569, 568), (662, 600), (737, 360), (1089, 568))
+  expect_every_speech_whole(width, height)
+}
+
+test "the coach's longest notes are whole at every width" {
+  set_time_limit(5m)
+  (least_width, height) = each((321, 1200), (577, 568), (577, 360))
+  tab = open_still(logbook: `{"current": 3}`)
+  tab.click("Look now")
+  tab.click("Look now")
+
+  // The styles change at whole rems, so the panel is at its tightest a pixel past one.
+  for width in least_width..1120 by 16 {
+    tab.resize(width, height)
+    point_at_reading(tab, Moon(3), 3, 15.0)
+    expect coach(tab)[2].ends_with("at its end. Click to hold this view.") and is_whole(tab)
+  }
 }
