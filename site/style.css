@@ -68,6 +68,11 @@ main.shielded { pointer-events: none }
 .toolbar { grid-area: tools; display: flex; align-items: center; gap: 2px }
 .slices { margin: 0; margin-inline: auto 12px; white-space: nowrap }
 
+/* The stage gets the height that the toolbar leaves, so the count mustn't decide whether that wraps. */
+@media (orientation: landscape) {
+  .slices { min-width: 5em; text-align: end }
+}
+
 .record { grid-area: record; display: flex; flex-direction: column; gap: 10px; min-height: 0 }
 
 dialog { border: 1px solid var(--hairline); background: var(--panel) }

@@ -27,6 +27,15 @@ p { margin: 0; color: var(--soft-text); line-height: 1.35; font-variant-numeric:
   h3 { font-size: 0.9rem }
 }
 
-@media (max-width: 30rem) {
+/* A narrower panel needs more lines. On a wide screen, it has only about half of the width. */
+@media (orientation: landscape) and (max-width: 68rem) {
+  .coach { height: 6.875rem }
+}
+
+@media (max-width: 36rem) {
   .coach { height: 7.25rem }
+}
+
+@media (max-width: 23rem), (orientation: landscape) and (max-width: 46rem) {
+  .coach { height: 9.25rem }
 }
