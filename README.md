@@ -51,9 +51,10 @@ These are only tested.
 - **That a logbook reads back from its saved text,** including one that the first version saved.
 - **Which face a hint picks,** and **the likeness** that's shown after a win.
 - **The page itself:** gestures, keys, Undo, saving, two tabs, and what's written and drawn. Page tests read the figures back, and the canvases' pixels, on moons of two nights and of three. sessions.tests plays long mixed sessions on the page and on a plain model. They cover what the coach says of slices that are cut away, how long it says it, and that one Undo brings them back.
+- **That no note starts while the sound is muted.** A fake speaker counts the notes. The compiler checks that only `ring`, which asks about Mute, reaches the speaker.
 - **That no words are hidden,** at 320 by 568 and above, either way up. Every moon's telescope labels are whole, and clear of the eyepieces and the sun's name. The coach's words fit their panel, and the stone doesn't move when they change. That's tried in the test browser's font, and in a much wider one the panel scrolls.
 
-No test listens to the sound, kills the browser, or has two tabs save at the same instant. For a crash, the tests only check that every move is saved in the area that Stet copies to disk.
+No test listens to the real speaker, kills the browser, or has two tabs save at the same instant. For a crash, the tests only check that every move is saved in the area that Stet copies to disk.
 
 ## Choices that the brief left open
 

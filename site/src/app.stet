@@ -4,7 +4,7 @@ import icons { Icon }
 import ./state/commands
 import ./state/fanfare
 import ./state/play
-import ./state/sound
+import ./state/sound { Speaker, WebAudio }
 import ./state/spin
 import ./views/bench { Bench }
 import ./views/coach { Coach }
@@ -14,8 +14,14 @@ import ./views/scoreboard { Scoreboard }
 import ./views/shelf { Shelf }
 import ./views/toolbar { Toolbar }
 
+with Speaker = WebAudio {}
+
 // No handler can write to the logbook but by `play.move_to`, which goes through `write_move`.
 claim never uses Storage.set except [play.move_to, sound.toggle]
+
+// Nothing starts a note but `sound.ring`, which asks whether it's muted.
+claim never uses Speaker except [sound.ring]
+claim never uses sound.start_tone except [Speaker]
 
 type Overlay = shelf | help
 

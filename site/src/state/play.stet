@@ -26,7 +26,8 @@ pub var game = @logbook.resume(@logbook.current)
 // Only the cuts are undone. A night or an echo that has come stays.
 var history = undo.History<List<Cut>>.new()
 
-// How many other slices the latest cut took with it, until the next move. One Undo brings them back.
+// How many other slices the latest cut took with it, until the next move. One Undo brings them
+// back.
 pub var cut_away = 0
 tested claim @cut_away == 0 or @can_undo
 

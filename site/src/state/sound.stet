@@ -22,6 +22,21 @@ pub fn chime(notes: [F64]) {
 
 fn ring(pitch: F64, delay: F64, seconds: F64) {
   if @is_muted or not window.supports("AudioContext") { return }
+  Speaker.play(pitch, delay, seconds)
+}
+
+// A test listens by providing this port.
+pub port Speaker {
+  play(pitch: F64, delay: F64, seconds: F64)
+}
+
+pub data WebAudio {}
+
+pub WebAudio is Speaker {
+  fn play(self, pitch: F64, delay: F64, seconds: F64) { start_tone(pitch, delay, seconds) }
+}
+
+fn start_tone(pitch: F64, delay: F64, seconds: F64) {
   if @audio is none { @audio = AudioContext() }
   context = @audio else return
   start = context.current_time + delay

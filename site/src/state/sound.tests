@@ -1,0 +1,23 @@
+import test_tabs { wait }
+import ../helpers { coach, open_still, slice }
+
+with test_tabs, Speaker = Listener {}
+
+data Listener {}
+
+Listener is Speaker {
+  fn play(self, _pitch: F64, _delay: F64, _seconds: F64) {}
+}
+
+fn notes_so_far() -> Int { Speaker.play.calls.size }
+
+test "no note starts while the sound is muted, and one does once it isn't" {
+  tab = open_still()
+  tab.click("Mute")
+  slice(tab, 120.0, 0.56)
+  wait(1s)
+  expect coach(tab)[0] == "You've carved Pip!" and notes_so_far() == 0
+  tab.click("Unmute")
+  slice(tab, 0.0, 0.6)
+  expect notes_so_far() == 3
+}
