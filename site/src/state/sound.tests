@@ -21,3 +21,15 @@ test "no note starts while the sound is muted, and one does once it isn't" {
   slice(tab, 0.0, 0.6)
   expect notes_so_far() == 3
 }
+
+test "Mute stops the rest of a chime, at whichever note it comes" {
+  set_time_limit(2m)
+  (tab, rung) = (open_still(), each(0..=5))
+
+  // The chisel's three notes start at once. The win's five start at 150 ms, and 110 ms apart.
+  slice(tab, 120.0, 0.56)
+  wait(95ms + 110ms * rung)
+  tab.click("Mute")
+  wait(1s)
+  expect notes_so_far() == 3 + rung
+}
