@@ -13,33 +13,39 @@ pub fn toggle() { @muted.set(not @is_muted) }
 // A deeper cut rings lower.
 pub fn chink(reach_share: F64) {
   pitch = 900.0 + 1100.0 * reach_share
-  for overtone in [1.0, 1.51, 2.27] { ring(pitch * overtone, 0.0, 0.16 / overtone) }
+  for overtone in [1.0, 1.51, 2.27] { ring(pitch * overtone, 0.16 / overtone) }
 }
 
-pub fn chime(notes: [F64]) {
-  for i, pitch in notes { ring(pitch, 0.15 + 0.11 * F64(i), 1.3) }
+// Each note is rung only when its time comes, since the sound may have been muted by then.
+pub action chime(notes: List<F64>) {
+  overlap if running
+
+  for i, pitch in notes {
+    await sleep(if i == 0 { 150ms } else { 110ms })
+    ring(pitch, 1.3)
+  }
 }
 
-fn ring(pitch: F64, delay: F64, seconds: F64) {
+fn ring(pitch: F64, seconds: F64) {
   if @is_muted or not window.supports("AudioContext") { return }
-  Speaker.play(pitch, delay, seconds)
+  Speaker.play(pitch, seconds)
 }
 
 // A test listens by providing this port.
 pub port Speaker {
-  play(pitch: F64, delay: F64, seconds: F64)
+  play(pitch: F64, seconds: F64)
 }
 
 pub data WebAudio {}
 
 pub WebAudio is Speaker {
-  fn play(self, pitch: F64, delay: F64, seconds: F64) { start_tone(pitch, delay, seconds) }
+  fn play(self, pitch: F64, seconds: F64) { start_tone(pitch, seconds) }
 }
 
-fn start_tone(pitch: F64, delay: F64, seconds: F64) {
+fn start_tone(pitch: F64, seconds: F64) {
   if @audio is none { @audio = AudioContext() }
   context = @audio else return
-  start = context.current_time + delay
+  start = context.current_time
   tone = OscillatorNode(context, frequency: pitch, type: :sine)
   volume = GainNode(context)
   volume.gain.set_value_at_time(0.07, start)

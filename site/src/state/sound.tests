@@ -6,7 +6,7 @@ with test_tabs, Speaker = Listener {}
 data Listener {}
 
 Listener is Speaker {
-  fn play(self, _pitch: F64, _delay: F64, _seconds: F64) {}
+  fn play(self, _pitch: F64, _seconds: F64) {}
 }
 
 fn notes_so_far() -> Int { Speaker.play.calls.size }
