@@ -4,6 +4,8 @@ A small asteroid is circling Earth, too far off to be more than a dot. You have 
 
 - **Point at a reading** to turn the stone to that moment and light up the facets responsible. Click to hold it there.
 - **Press on the stone, drag and let go** to slice. The graphs follow as you drag. Drag a slice's handle to move it, or off the stone to remove it. If a cut takes other slices with it, the coach says how many, during the stroke and after it.
+- **Try the other side.** "Swap sides" moves every slice exactly 180° round, at the same depth. A double click or a double tap on a handle sends just that slice across, unless it would cut nothing there.
+- **Keep up to three stones** on each moon. Choose one to compare its outline and its curves with yours, and then use it or discard it. It stays exactly as you kept it until you discard it.
 - **Fit a night** and the next one arrives, seen from another angle. Fit them all to win, and to see the real shape.
 - **If you're stuck,** look at the next night early, or take a radar hint, which marks one true face.
 
@@ -61,6 +63,12 @@ No test listens to the real speaker, kills the browser, or has two tabs save at 
 - The stone is flat, so it spins in the plane of the page, and the sun and the telescope are in that plane too. Directions are whole degrees, so facing is decided exactly.
 - A slice can be moved or removed afterward. None can come within a quarter of the radius from the axle, and one that's wholly cut away, or that only grazes a corner, is forgotten.
 - "That cut away…" stays until the stone changes, you get a hint or ask for a night, or Undo is emptied. A stroke that cuts nothing leaves it, and so does R when no hint is left. If the stone wins, the win shows instead, even if it had won before the cut.
+- "There's nothing to slice on the other side." lasts in just the same way, so a win shows instead of it too. The later of the two messages replaces the earlier. A slice that would land exactly on another cuts nothing.
+- A double click is two presses on one handle, within half a second, that are each brief and hardly move. If the first one nudged the slice, that's taken back, so the slice goes exactly across in one step of Undo. A double click on bare stone makes one slice, as it always did.
+- S and K do nothing while their buttons are disabled, so they don't drop a stroke then. X needs a slice that's gripped, by N or by a pointer that's down.
+- Swap sides, sending across and Use are each one step of Undo if they change the stone. Keeping, comparing and discarding are none, and leave the game and the coach alone.
+- Kept stones are saved under their moon's number, but apart from the logbook. So no move can overwrite them, even in a tab that still runs the earlier page. In a tab that has missed a save, Keep and Discard act on the stone that you see, and leave the other saved ones as they are.
+- The part of a curve that's beyond its graph's range runs along the edge, and is faint. That goes for the ghost of a cut too.
 - While a reading's notes show, a stroke's "This also cuts away…" takes the place of their advice.
 - Margins are wider where the brightness changes fast, on nights that are lit from the side, and on the first three moons.
 - Undo takes back slices, but not nights or hints.
