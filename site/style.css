@@ -79,10 +79,14 @@ dialog { border: 1px solid var(--hairline); background: var(--panel) }
 dialog header { display: flex; justify-content: space-between; align-items: center }
 dialog h2 { margin: 0; font: 500 1.5rem var(--font-heading) }
 
+@media (max-width: 48rem), (orientation: landscape) and (max-width: 79rem) {
+  .toolbar { font-size: 0.8rem }
+  .toolbar button { padding-inline: 8px; font-size: inherit }
+}
+
 /* Where there's little room, a button whose icon is well known shows only that. */
 @media (max-width: 40rem), (orientation: landscape) and (max-width: 68rem) {
-  .toolbar { font-size: 0.8rem; flex-wrap: wrap }
-  .toolbar button { padding-inline: 8px; font-size: inherit }
+  .toolbar { flex-wrap: wrap }
   .slices { margin-inline-end: 0 }
   .optional { position: absolute; width: 1px; overflow: hidden; clip-path: inset(50%) }
 }
@@ -97,6 +101,13 @@ dialog h2 { margin: 0; font: 500 1.5rem var(--font-heading) }
   .toolbar { order: 1 }
   .coach { order: 2 }
   .record { order: 3 }
+}
+
+/* On an upright phone, the tools' names go under their icons, so that they make one row. */
+@media (orientation: portrait) and (max-width: 36rem) {
+  .toolbar { gap: 0; justify-content: space-between; font-size: 0.68rem }
+  .toolbar button { flex-direction: column; gap: 1px; min-width: 2rem; min-height: 2rem; padding: 0 2px; line-height: 1 }
+  .slices { min-width: 4em; margin: 0; text-align: end }
 }
 
 /* On a phone that's on its side, the coach moves over and the graphs scroll beside the stage. */

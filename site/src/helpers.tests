@@ -1,9 +1,11 @@
 // What the page tests share.
+import json
 import test_tabs { BrowserTab, TestColor, css, open_blank_tab, wait }
 import ./paint/color { Color }
 import ./paint/plot { Plot }
 import ./paint/stage { Stage }
 import ./rules/bearing { Point }
+import ./rules/logbook { Logbook }
 import ./rules/moons { Moon }
 
 // The stone doesn't spin for someone who asks for less motion, so it stays at 0°.
@@ -54,6 +56,13 @@ pub fn slice(tab: BrowserTab, degrees: F64, radii: F64) {
   tab.pointer_up()
 }
 
+// Opens a moon, and makes each slice, which is a bearing and a share of the radius.
+pub fn open_sliced(moon: Int, cuts: [(F64, F64)]) -> BrowserTab {
+  tab = open_still(logbook: "\{\"current\": {moon}}")
+  for (degrees, radii) in cuts { slice(tab, degrees, radii) }
+  tab
+}
+
 pub fn press_all(tab: BrowserTab, keys: [(Str, Int)]) {
   for (key, times) in keys {
     for _ in 0..times { tab.press(key) }
@@ -89,6 +98,22 @@ pub fn coach(tab: BrowserTab) -> List<Text> { tab.texts(css(".coach :is(h3, p)")
 // All that the coach says of other slices.
 pub fn warnings(tab: BrowserTab) -> List<Text> {
   coach(tab).filter(line => line.contains("other slice"))
+}
+
+pub fn score(tab: BrowserTab) -> Text { tab.texts(css(".score")).join("") }
+
+// The slices that are saved for the current moon, as degrees and ten-thousandths of the radius.
+pub fn saved_cuts(tab: BrowserTab) -> List<(Int, Int)> {
+  book = json.try_decode<Logbook>(tab.stored(:unsent, "chisel-logbook") else "") else Logbook {}
+  book.entry(book.current).cuts.map(cut => (Int(cut.facing), Int(cut.reach)))
+}
+
+pub fn shelf_label(tab: BrowserTab, moon: Int) -> Text {
+  tab.click("Moons")
+  label = tab.texts(css(".shelf small"))[moon - 1]
+  tab.press("escape")
+  wait(500ms)
+  label
 }
 
 pub fn legend(tab: BrowserTab) -> Text { tab.texts(css(".legend li:not(.curve)")).join(", ") }

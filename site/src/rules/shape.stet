@@ -41,6 +41,13 @@ pub fn Cut.nudged(self, degrees: Int, outward: Int) -> Cut {
   Cut { facing: bearing.wrap(@facing + degrees), reach: (@reach + outward).clamp(core, radius) }
 }
 
+// The cut that's as deep as this one, and straight across the stone from it.
+pub fn Cut.opposite(self) -> Cut {
+  claim bearing.gap(result.facing, @facing) == 180 and result.reach == @reach
+
+  Cut { facing: bearing.wrap(@facing + 180), reach: @reach }
+}
+
 // A cut that's too slight to leave a facet could still shorten its neighbors. So the stone is
 // carved again without it, and is then just what its own `cuts()` would make after a reload.
 pub fn carve(cuts: [Cut]) -> Shape {
@@ -77,6 +84,9 @@ pub fn Shape.cuts(self) -> List<Cut> {
 
   cuts_among(@facets)
 }
+
+// The cuts that make this stone with its sides swapped.
+pub fn Shape.swapped_cuts(self) -> List<Cut> { @cuts().map(cut => cut.opposite()) }
 
 // How many slices are lost when this stone is carved again from `cuts`, which gives `after`. One
 // that isn't among those cuts was moved or removed on purpose, and doesn't count.

@@ -109,3 +109,26 @@ test "a stone keeps its slices, however many there are" {
   expect carve(cuts).cuts() == cuts
   expect_the_plain_corners(cuts)
 }
+
+fn expect_to_swap_and_swap_back(cuts: [Cut]) {
+  stone = carve(cuts)
+  swapped = carve(stone.swapped_cuts())
+  expect Set.of(swapped.cuts().map(cut => ((cut.facing + 180) % 360, Int(cut.reach))))
+    == Set.of(stone.cuts().map(cut => (Int(cut.facing), Int(cut.reach))))
+  expect carve(swapped.swapped_cuts()) == stone
+}
+
+test "swapping sides moves every slice half a turn, and twice is the same stone" (cuts: List<Cut>) {
+  expect_to_swap_and_swap_back(cuts)
+}
+
+test "swapping sides keeps a slice that only just leaves a facet" {
+  // Somewhere in this range, the middle one's facet shrinks to nothing.
+  (facing, reach) = (each(0, 89, 179, 358), each(3303..=3309))
+  middle = Cut { facing: bearing.wrap(facing), reach: 3306 }
+  expect_to_swap_and_swap_back([
+    middle.nudged(-1, 0),
+    middle.nudged(0, reach - 3306),
+    middle.nudged(1, 1),
+  ])
+}

@@ -5,11 +5,12 @@ import ./play
 import ./pointing
 import ./spin
 
-pub type Action = undo | redo | radar | spin | let_go
+pub type Action = undo | redo | swap_sides | radar | spin | let_go
 
 pub const all: List<Command<Action>> = [
   Command { id: :undo, label: "Undo", keys: "mod+z" },
   Command { id: :redo, label: "Redo", keys: "mod+shift+z" },
+  Command { id: :swap_sides, label: "Swap sides", keys: "s" },
   Command { id: :radar, label: "Radar hint", keys: "r" },
   Command { id: :spin, label: "Pause or spin", keys: "p" },
   Command { id: :let_go, label: "Drop the stroke, or the held reading", keys: "escape" },
@@ -22,6 +23,7 @@ pub fn hear(key: KeyEvent) {
   match chosen {
     :undo => play.step_back()
     :redo => play.step_forward()
+    :swap_sides => if not key.repeat { play.swap_sides() }
     :radar => if not key.repeat { play.ping() }
     :spin => if not key.repeat { spin.toggle() }
     :let_go => if chisel.pose is :cutting(_) { chisel.put_down() } else { pointing.clear() }

@@ -32,6 +32,7 @@ pub var cut_away = 0
 tested claim @cut_away == 0 or @can_undo
 
 pub live is_won = @game.is_won()
+pub live is_uncut = @game.model.cuts().is_empty()
 pub live can_ping = not @is_won and @game.next_echo() is not none
 pub live can_undo = @history.can_undo()
 pub live can_redo = @history.can_redo()
@@ -53,6 +54,10 @@ pub fn recut(cuts: [Cut]) {
   } else if @game.nights_seen > before.nights_seen {
     fanfare.cheer_night()
   }
+}
+
+pub fn swap_sides() {
+  if not @is_uncut { recut(@game.model.swapped_cuts()) }
 }
 
 pub fn step_back() {

@@ -17,11 +17,14 @@ pub view Toolbar() {
     <button class="ghost" disabled={not play.can_redo} on.click={play.step_forward()}>
       <Icon name={icons.redo_2}/><span class="optional">"Redo"</span>
     </button>
-    <button class="ghost" disabled={play.game.model.cuts().is_empty()} on.click={play.recut([])}>
+    <button class="ghost" disabled={play.is_uncut} on.click={play.recut([])}>
       <Icon name={icons.circle}/><span>"Fresh stone"</span>
     </button>
     <button class="ghost" disabled={not play.can_ping} on.click={play.ping()}>
       <Icon name={icons.radar}/><span>"Radar hint"</span>
+    </button>
+    <button class="ghost" disabled={play.is_uncut} on.click={play.swap_sides()}>
+      <Icon name={icons.arrow_left_right}/><span>"Swap sides"</span>
     </button>
     <p class="end muted slices">{play.game.model.cuts().size.with_noun("slice", "slices")}</p>
   </div>
