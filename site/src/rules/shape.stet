@@ -88,6 +88,14 @@ pub fn Shape.cuts(self) -> List<Cut> {
 // The cuts that make this stone with its sides swapped.
 pub fn Shape.swapped_cuts(self) -> List<Cut> { @cuts().map(cut => cut.opposite()) }
 
+// The cuts that make this stone with one slice sent across, or none if it would cut nothing there.
+pub fn Shape.cuts_sending(self, slice: Cut) -> List<Cut>? {
+  across = slice.opposite()
+  cuts = @cuts().filter(cut => cut != slice) + [across]
+  if @cuts().has(across) or not carve(cuts).cuts().has(across) { return none }
+  cuts
+}
+
 // How many slices are lost when this stone is carved again from `cuts`, which gives `after`. One
 // that isn't among those cuts was moved or removed on purpose, and doesn't count.
 pub fn Shape.count_cut_away(self, cuts: [Cut], after: Shape) -> Int {

@@ -132,3 +132,19 @@ test "swapping sides keeps a slice that only just leaves a facet" {
     middle.nudged(1, 1),
   ])
 }
+
+test "a slice is sent across just when a plain stone would lose something there" (cuts: List<Cut>) {
+  stone = carve(cuts)
+  for slice in stone.cuts() {
+    across = Cut { facing: bearing.wrap(slice.facing + 180), reach: slice.reach }
+    others = stone.cuts().filter(cut => cut != slice)
+    corners = plain.carve(others)
+    match stone.cuts_sending(slice) {
+      some(sent) => {
+        expect sent == others + [across]
+        expect corners.any(corner => is_beyond(corner, across, 0.001))
+      }
+      none => expect not corners.any(corner => is_beyond(corner, across, 1.0))
+    }
+  }
+}

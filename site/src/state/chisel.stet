@@ -147,6 +147,11 @@ fn remove_gripped() {
   play.recut(play.game.model.cuts().filter(cut => cut != unwanted))
 }
 
+// The slice goes from where it lay before the stroke, wherever the blade has got to.
+pub fn send_gripped_across() {
+  if gripped() is some(slice) { play.send_across(slice) }
+}
+
 fn strike() {
   :cutting(stroke) = @pose else return
   if @shown_model.cuts().has(stroke.blade) and @shown_model != play.game.model {

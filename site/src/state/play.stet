@@ -26,10 +26,12 @@ pub var game = @logbook.resume(@logbook.current)
 // Only the cuts are undone. A night or an echo that has come stays.
 var history = undo.History<List<Cut>>.new()
 
-// How many other slices the latest cut took with it, until the next move. One Undo brings them
-// back.
-pub var cut_away = 0
-tested claim @cut_away == 0 or @can_undo
+// The latest cut took other slices with it, or the latest slice that was sent across stayed put.
+pub type News = cut_away(count: Int) | nothing_across
+
+// It lasts until the next move. One Undo brings back the slices that were cut away.
+pub var news: News? = none
+tested claim @news is not some(:cut_away(_)) or @can_undo
 
 pub live is_won = @game.is_won()
 pub live is_uncut = @game.model.cuts().is_empty()
@@ -48,7 +50,8 @@ pub fn recut(cuts: [Cut]) {
   before = @game
   if not apply(cuts) or @game.model == before.model { return }
   @history.record(before.model.cuts())
-  @cut_away = before.model.count_cut_away(cuts, @game.model)
+  lost = before.model.count_cut_away(cuts, @game.model)
+  if lost > 0 { @news = :cut_away(lost) }
   if @is_won and not before.is_won() {
     fanfare.cheer_win()
   } else if @game.nights_seen > before.nights_seen {
@@ -58,6 +61,16 @@ pub fn recut(cuts: [Cut]) {
 
 pub fn swap_sides() {
   if not @is_uncut { recut(@game.model.swapped_cuts()) }
+}
+
+pub fn send_across(slice: Cut) {
+  if @game.model.cuts_sending(slice) is some(cuts) {
+    fanfare.chip(@game.model, slice.opposite())
+    recut(cuts)
+  } else if apply(@game.model.cuts()) {
+    // That changed nothing, but it showed that no other tab has changed the stone either.
+    @news = :nothing_across
+  }
 }
 
 pub fn step_back() {
@@ -100,7 +113,7 @@ fn switch_to(take next: Game) {
 // The game changes only here, so news of a cut can't outlast the game that it's about.
 fn show(take next: Game) {
   @game = next
-  @cut_away = 0
+  @news = none
 }
 
 // Makes a move and saves it. If another tab has changed this moon meanwhile, it takes up that tab's

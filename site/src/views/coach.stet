@@ -14,9 +14,11 @@ pub view Coach() {
       <StrokeNotes stroke={stroke}/>
     } else if play.is_won {
       <Victory/>
-    } else if play.cut_away > 0 {
-      them = if play.cut_away == 1 { "it" } else { "them" }
-      <h3 class="loss">"That cut away {other_slices(play.cut_away)}. Undo brings {them} back."</h3>
+    } else if play.news is some(:cut_away(count)) {
+      them = if count == 1 { "it" } else { "them" }
+      <h3 class="loss">"That cut away {other_slices(count)}. Undo brings {them} back."</h3>
+    } else if play.news is some(:nothing_across) {
+      <h3 class="loss">"There's nothing to slice on the other side."</h3>
     } else {
       <NextStep/>
     }
