@@ -2,6 +2,7 @@
 import ../paint/stage { Stage }
 import ../rules/bearing { Bearing, Point }
 import ../rules/shape { Cut, Shape }
+import ./clicks { Click, Press, pixel_of }
 import ./fanfare
 import ./play
 
@@ -22,6 +23,12 @@ pub data Stroke { blade: Cut, replaces: Cut?, pointer: Int?, offset: Point = Poi
 pub type Pose = away | aiming(Cut) | over_handle(Cut) | cutting(Stroke)
 
 pub var pose = Pose.away
+
+// The press that's under way, for as long as it could be a click on a handle.
+var clicking: Press? = none
+
+// The click before it, for as long as the two could be a double click.
+var clicked: Click? = none
 
 // The model as it would be if the chisel cut now.
 pub live trial: Shape? = match @pose {
@@ -54,7 +61,12 @@ fn cuts_with(blade: Cut, replaces: Cut?) -> List<Cut> {
   play.game.model.cuts().filter(cut => cut != replaces) + [blade]
 }
 
-pub fn put_down() { @pose = :away }
+// Every change of the stone comes here, so no double click reaches back past one.
+pub fn put_down() {
+  @pose = :away
+  @clicking = none
+  @clicked = none
+}
 
 // A button that's let go in another window may never be reported.
 task put_down_on_blur {
@@ -68,8 +80,15 @@ pub fn press(event: PointerEvent, stage: Stage) {
   if event.button != 0 { return }
   put_down_keys()
   if is_held_by_another(event) { return }
+  if @clicked is some(click) and not click.press.is_recent(event) { @clicked = none }
   point = point_under(event, stage)
-  @pose = :cutting(match handle_under(event, stage) {
+  handle = handle_pressed(event, stage)
+  if @clicked?.left_at != handle { @clicked = none }
+  @clicking = handle.map(slice => {
+    Press { pixel: pixel_of(event), time: event.time_stamp, slice, before: play.checkpoint() }
+  })
+
+  @pose = :cutting(match handle {
     some(cut) => Stroke { blade: cut, replaces: cut, pointer: event.id, offset: cut.foot() - point }
     none => Stroke { blade: Cut.through(point), replaces: none, pointer: event.id }
   })
@@ -77,6 +96,7 @@ pub fn press(event: PointerEvent, stage: Stage) {
 
 pub fn move(event: PointerEvent, stage: Stage) {
   if is_held_by_another(event) { return }
+  if @clicking is some(press) and not press.is_still_a_click(event) { @clicking = none }
   if edit @pose is :cutting(stroke) {
     stroke.blade = Cut.through(point_under(event, stage) + stroke.offset)
   } else {
@@ -86,13 +106,28 @@ pub fn move(event: PointerEvent, stage: Stage) {
 
 pub fn release(event: PointerEvent, stage: Stage) {
   if is_held_by_another(event) { return }
-  strike()
+  match (@pose, @clicking) {
+    (:cutting(stroke), some(press)) if press.is_still_a_click(event) => {
+      click(Click { press, left_at: stroke.blade })
+    }
+    else => strike()
+  }
+
   hover(event, stage)
+}
+
+// A single click is a stroke like any other, so a second one first takes back what that did.
+fn click(take latest: Click) {
+  if @clicked.take() is some(first) {
+    if play.rewind(first.press.before) { play.send_across(first.press.slice) }
+  } else if strike() {
+    @clicked = latest
+  }
 }
 
 // The pointer has left the stage. A stroke goes on, since the pointer is followed wherever it goes.
 pub fn leave() {
-  if @pose is not :cutting(_) { put_down() }
+  if @pose is not :cutting(_) { @pose = :away }
 }
 
 pub fn cancel(event: PointerEvent) {
@@ -152,8 +187,9 @@ pub fn send_gripped_across() {
   if gripped() is some(slice) { play.send_across(slice) }
 }
 
-fn strike() {
-  :cutting(stroke) = @pose else return
+// Returns false if there's no stroke, or it was dropped for another tab's work.
+fn strike() -> ignorable Bool {
+  :cutting(stroke) = @pose else return false
   if @shown_model.cuts().has(stroke.blade) and @shown_model != play.game.model {
     fanfare.chip(play.game.model, stroke.blade)
   }
@@ -163,7 +199,7 @@ fn strike() {
 
 fn hover(event: PointerEvent, stage: Stage) {
   point = point_under(event, stage)
-  if event.touch or point.length() > bench_radii * F64(shape.radius) { return put_down() }
+  if event.touch or point.length() > bench_radii * F64(shape.radius) { return leave() }
   @pose = match handle_under(event, stage) {
     some(cut) => :over_handle(cut)
     none => :aiming(Cut.through(point))
@@ -175,12 +211,23 @@ fn is_held_by_another(event: PointerEvent) -> Bool {
 }
 
 fn point_under(event: PointerEvent, stage: Stage) -> Point {
-  stage.point_under(Point { x: event.x, y: event.y })
+  stage.point_under(pixel_of(event))
+}
+
+fn grip_of(event: PointerEvent) -> F64 { if event.touch { finger_grip } else { mouse_grip } }
+
+// A second press beside a click is on the same handle, even if the stone has spun that away.
+fn handle_pressed(event: PointerEvent, stage: Stage) -> Cut? {
+  if @clicked is some(first) and first.press.is_within(grip_of(event), event) {
+    return first.left_at
+  }
+
+  handle_under(event, stage)
 }
 
 fn handle_under(event: PointerEvent, stage: Stage) -> Cut? {
   point = point_under(event, stage)
-  grip = (if event.touch { finger_grip } else { mouse_grip }) / stage.scale()
+  grip = grip_of(event) / stage.scale()
   near = play.game.model.cuts().filter(cut => (cut.foot() - point).length() <= grip)
   near.min_by(cut => (cut.foot() - point).length())
 }

@@ -45,10 +45,12 @@ pub fn open(number: moons.Number) {
   _ = move_to(@game)
 }
 
-// A change that leaves the stone as it was isn't a step to undo.
-pub fn recut(cuts: [Cut]) {
+// A change that leaves the stone as it was isn't a step to undo. Returns false if the change was
+// dropped for another tab's work.
+pub fn recut(cuts: [Cut]) -> ignorable Bool {
   before = @game
-  if not apply(cuts) or @game.model == before.model { return }
+  if not apply(cuts) { return false }
+  if @game.model == before.model { return true }
   @history.record(before.model.cuts())
   lost = before.model.count_cut_away(cuts, @game.model)
   if lost > 0 { @news = :cut_away(lost) }
@@ -57,6 +59,8 @@ pub fn recut(cuts: [Cut]) {
   } else if @game.nights_seen > before.nights_seen {
     fanfare.cheer_night()
   }
+
+  true
 }
 
 pub fn swap_sides() {
@@ -71,6 +75,19 @@ pub fn send_across(slice: Cut) {
     // That changed nothing, but it showed that no other tab has changed the stone either.
     @news = :nothing_across
   }
+}
+
+// The stone and its Undo, as they once were.
+pub type Checkpoint { cuts: List<Cut>, history: undo.History<List<Cut>> }
+
+pub fn checkpoint() -> Checkpoint { Checkpoint { cuts: @game.model.cuts(), history: @history } }
+
+// Takes back what's been cut since, and leaves no step to undo or redo for it. Returns false if
+// another tab has changed the stone.
+pub fn rewind(to: Checkpoint) -> Bool {
+  if not apply(to.cuts) { return false }
+  @history = to.history
+  true
 }
 
 pub fn step_back() {

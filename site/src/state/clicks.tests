@@ -1,0 +1,135 @@
+import test_tabs { BrowserTab, wait }
+import ../helpers {
+  aim, bench, coach, open_sliced, open_still, pixel_at, saved_cuts, slice, slices,
+}
+
+with test_tabs
+
+type Hand = mouse | finger
+
+// The pointer slips this many pixels to the right while it's down.
+fn click_at(tab: BrowserTab, hand: Hand, at: Point, slip: F64 = 0.0) {
+  match hand {
+    :mouse => {
+      tab.point_at(bench(), at.x, at.y)
+      tab.pointer_down()
+      if slip > 0.0 { tab.point_at(bench(), at.x + slip, at.y) }
+      tab.pointer_up()
+    }
+    :finger => {
+      tab.finger_down(bench(), at.x, at.y)
+      if slip > 0.0 { tab.finger_move(bench(), at.x + slip, at.y) }
+      tab.finger_up()
+    }
+  }
+}
+
+fn double_click_at(tab: BrowserTab, hand: Hand, at: Point, slip: F64 = 0.0) {
+  click_at(tab, hand, at, slip: slip)
+  wait(200ms)
+  click_at(tab, hand, at, slip: slip)
+}
+
+test "a double click or tap sends a slice exactly across in one step, even if the hand slips" {
+  set_time_limit(2m)
+  tab = open_sliced(2, [(40.0, 0.64), (345.0, 0.54)])
+  double_click_at(tab, each(Hand.all), pixel_at(tab, 345.0, 0.54), slip: each(0.0, 3.0))
+  expect saved_cuts(tab) == [(40, 6400), (165, 5400)] and coach(tab)[0] == "You've carved Biscuit!"
+  tab.click("Undo")
+  expect saved_cuts(tab) == [(40, 6400), (345, 5400)]
+  tab.click("Undo")
+  expect saved_cuts(tab) == [(40, 6400)]
+}
+
+test "a double click that finds nothing across leaves the stone, Undo and Redo as they were" {
+  tab = open_sliced(3, [(90.0, 0.75), (270.0, 0.3), (0.0, 0.7)])
+  tab.click("Undo")
+  double_click_at(tab, :mouse, pixel_at(tab, 90.0, 0.75), slip: each(0.0, 3.0))
+  expect coach(tab) == ["There's nothing to slice on the other side."]
+  expect saved_cuts(tab) == [(90, 7500), (270, 3000)]
+  tab.click("Redo")
+  expect saved_cuts(tab) == [(0, 7000), (90, 7500), (270, 3000)]
+  for _ in 0..2 { tab.click("Undo") }
+  expect saved_cuts(tab) == [(90, 7500)]
+}
+
+test "a double click or tap sends a slice across while the stone spins" {
+  tab = open_sliced(3, [(0.0, 0.9)])
+  tab.click("Spin")
+  wait(2500ms)
+
+  // The first click only just reaches the handle, which then turns further from it.
+  hand = each(Hand.all)
+  at = pixel_at(tab, if hand == :finger { 54.0 } else { 57.0 }, 0.9)
+  click_at(tab, hand, at)
+  wait(400ms)
+  click_at(tab, hand, at)
+  expect saved_cuts(tab) == [(180, 9000)]
+}
+
+test "a double click on bare stone makes one slice, and leaves it there" {
+  tab = open_still()
+  aim(tab, 90.0, 0.6)
+  tab.double_click(bench())
+  expect saved_cuts(tab) == [(90, 6000)]
+  wait(1s)
+  tab.double_click(bench())
+  expect saved_cuts(tab) == [(270, 6000)]
+}
+
+type Spoiler = pause | other_handle | long_press | drag_and_back | swap
+
+test "two presses aren't a double click if either is more than a click, or something comes between" {
+  set_time_limit(2m)
+  tab = open_sliced(3, [(0.0, 0.6), (90.0, 0.7)])
+  at = pixel_at(tab, 90.0, 0.7)
+  click_at(tab, :mouse, at)
+  match each(Spoiler.all) {
+    :pause => wait(600ms)
+    :other_handle => click_at(tab, :mouse, pixel_at(tab, 0.0, 0.6))
+    :long_press => {
+      tab.pointer_down()
+      wait(600ms)
+      tab.pointer_up()
+    }
+    :drag_and_back => {
+      tab.pointer_down()
+      aim(tab, 90.0, 0.5)
+      aim(tab, 90.0, 0.7)
+      tab.pointer_up()
+    }
+    :swap => for _ in 0..2 { tab.press("s") }
+  }
+
+  click_at(tab, :mouse, at)
+  expect saved_cuts(tab) == [(0, 6000), (90, 7000)]
+}
+
+test "a slight drag still nudges a slice, and a drag straight after a click moves it" {
+  tab = open_sliced(3, [(90.0, 0.6)])
+  click_at(tab, :mouse, pixel_at(tab, 90.0, 0.6), slip: 2.0)
+  expect 6050 < saved_cuts(tab)[0].1 < 6150
+  tab.pointer_down()
+  aim(tab, 0.0, 0.7)
+  tab.pointer_up()
+  expect saved_cuts(tab) == [(0, 7000)]
+}
+
+test "a double click doesn't take back what another tab has saved, before it or during it" {
+  set_time_limit(2m)
+  tab = open_sliced(3, [(90.0, 0.6)])
+  theirs =
+    `{"current":3,"entries":[[3,{"cuts":[{"facing":0,"reach":7000},{"facing":90,"reach":6000}]}]]}`
+  (saved_before, is_heard) = (each(0, 1), each(true, false))
+  for click in 0..2 {
+    if click == saved_before {
+      tab.store(:unsent, "chisel-logbook", theirs, is_heard: is_heard)
+    }
+
+    click_at(tab, :mouse, pixel_at(tab, 90.0, 0.6))
+  }
+
+  is_sent = saved_before == 0 and is_heard
+  expect saved_cuts(tab) == [(0, 7000), (if is_sent { 270 } else { 90 }, 6000)]
+  expect slices(tab) == "2 slices" and tab.is_enabled("Undo") == is_sent
+}
