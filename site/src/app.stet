@@ -3,6 +3,7 @@
 import icons { Icon }
 import ./state/commands
 import ./state/fanfare
+import ./state/keeping
 import ./state/play
 import ./state/sound { Speaker, WebAudio }
 import ./state/spin
@@ -13,11 +14,13 @@ import ./views/nights { Nights }
 import ./views/scoreboard { Scoreboard }
 import ./views/shelf { Shelf }
 import ./views/toolbar { Toolbar }
+import ./views/tray { Tray }
 
 with Speaker = WebAudio {}
 
-// No handler can write to the logbook but by `play.move_to`, which goes through `write_move`.
-claim never uses Storage.set except [play.move_to, sound.toggle]
+// No handler can write to the logbook but by `play.move_to`, which goes through `write_move`, or to
+// the kept stones but by keeping one.
+claim never uses Storage.set except [play.move_to, keeping.keep, sound.toggle]
 
 // Nothing starts a note but `sound.ring`, which asks whether it's muted.
 claim never uses Speaker except [sound.ring]
@@ -73,7 +76,7 @@ view Page() {
       <Bench/>
       <Coach/>
       <Toolbar/>
-      <div class="record"><Scoreboard/><Nights/></div>
+      <div class="record"><Scoreboard/><Nights/><Tray/></div>
     </main>
     if @overlay == :shelf { <Shelf on.close={close_overlay()}/> }
     if @overlay == :help { <Help on.close={close_overlay()}/> }

@@ -108,6 +108,9 @@ pub fn saved_cuts(tab: BrowserTab) -> List<(Int, Int)> {
   book.entry(book.current).cuts.map(cut => (Int(cut.facing), Int(cut.reach)))
 }
 
+// Each kept stone's count.
+pub fn kept(tab: BrowserTab) -> List<Text> { tab.texts(css(".kept")) }
+
 pub fn shelf_label(tab: BrowserTab, moon: Int) -> Text {
   tab.click("Moons")
   label = tab.texts(css(".shelf small"))[moon - 1]

@@ -107,6 +107,16 @@ pub fn Game.score(self) -> Score {
   record.score(@model, @moon.readings, @nights_seen)
 }
 
+// The score of a stone that isn't the model. The nights to come have no part in how many fit.
+pub fn Game.score_of(self, stone: Shape) -> Score {
+  spec seen = @moon.readings[..@nights_seen * record.readings_a_night]
+  claim result.seen() == seen.size
+  claim result.fitting == seen.count(reading => is_within_margin(stone, reading))
+
+  proof record.later_nights_only_wait(stone, @moon.readings, @nights_seen, seen.size)
+  record.score(stone, @moon.readings, @nights_seen)
+}
+
 // Only the readings decide. The hidden asteroid's shape has no say.
 pub fn Game.is_won(self) -> Bool {
   claim result == (every reading in @moon.readings { is_within_margin(@model, reading) })

@@ -28,9 +28,9 @@ li button {
 li button:hover { border-color: var(--soft-text) }
 li button[aria-current="true"] { border-color: var(--sunlight) }
 
-svg { width: 72px; height: 72px; margin-bottom: 6px }
-polygon { fill: #262b47; stroke: #4a527e; stroke-width: 4; stroke-linejoin: round }
+li :global(svg) { width: 72px; height: 72px; margin-bottom: 6px }
+li :global(polygon) { fill: #262b47; stroke: #4a527e; stroke-width: 4; stroke-linejoin: round }
 small { color: var(--soft-text) }
 
-.carved polygon { fill: #857c7a; stroke: var(--sunlight) }
+li .carved :global(polygon) { fill: #857c7a; stroke: var(--sunlight) }
 .carved small { color: var(--fits) }

@@ -3,8 +3,9 @@ import icons { Icon }
 import widgets/dialog
 import ../rules/logbook { Entry }
 import ../rules/moons
-import ../rules/shape { Cut }
+import ../rules/shape
 import ../state/play
+import ./outline { Outline }
 
 pub view Shelf(on.close) {
   <dialog.Dialog class="shelf" aria-label="Moons" on.close={on.close()}>
@@ -29,9 +30,7 @@ pub view Shelf(on.close) {
               on.close()
             }
           >
-            <svg viewBox="-105 -105 210 210" aria-hidden="true">
-              <polygon points={corners(entry.best else entry.cuts)}/>
-            </svg>
+            <Outline stone={shape.carve(entry.best else entry.cuts)}/>
             <strong>{moons.name_of(number)}</strong>
             <small>{progress(entry)}</small>
           </button>
@@ -39,12 +38,6 @@ pub view Shelf(on.close) {
       }
     </ul>
   </dialog.Dialog>
-}
-
-// The blank's radius comes out as 100.
-fn corners(cuts: [Cut]) -> Text {
-  points = shape.carve(cuts).facets.map(facet => facet.start * (100.0 / F64(shape.radius)))
-  points.map(point => "{point.x.to_fixed(1)},{point.y.to_fixed(1)}").join(" ")
 }
 
 fn progress(entry: Entry) -> Text {

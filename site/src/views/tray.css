@@ -1,0 +1,25 @@
+.tray { display: flex; flex: none; align-items: center; gap: 4px; outline: none }
+.stones { display: flex; flex: 1; align-items: center; gap: 4px; min-height: 2.5rem }
+p { margin: 0; color: var(--soft-text); font-size: 0.8rem; line-height: 1.25 }
+
+.kept {
+  display: flex;
+  align-items: center;
+  gap: 4px;
+  box-sizing: border-box;
+  width: 5.5rem;
+  height: 2.5rem;
+  padding: 0 3px;
+  border: 1px solid var(--hairline);
+  border-radius: 10px;
+  background: var(--panel);
+  font-size: 0.72rem;
+  font-variant-numeric: tabular-nums;
+  line-height: 1.15;
+  text-align: start;
+  white-space: normal;
+}
+
+.kept:hover { border-color: var(--soft-text) }
+.kept :global(svg) { flex: none; width: 1.7rem; height: 1.7rem }
+.kept :global(polygon) { fill: #857c7a }
