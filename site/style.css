@@ -7,6 +7,7 @@
   --space: #070914;
   --sunlight: #ffd682;
   --truth: #cda5ff;
+  --rival: #ff8ad8;
   --fits: #68e2ae;
   --too-bright: #ff7d70;
   --too-dim: #70b0ff;

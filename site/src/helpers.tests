@@ -111,6 +111,12 @@ pub fn saved_cuts(tab: BrowserTab) -> List<(Int, Int)> {
 // Each kept stone's count.
 pub fn kept(tab: BrowserTab) -> List<Text> { tab.texts(css(".kept")) }
 
+// They're numbered from 1.
+pub fn kept_stone(number: Int) -> Text { css(".kept:nth-child({number})") }
+
+// The count of the kept stone that's chosen, if one is.
+pub fn chosen(tab: BrowserTab) -> List<Text> { tab.texts(css(".kept[aria-pressed=true]")) }
+
 pub fn shelf_label(tab: BrowserTab, moon: Int) -> Text {
   tab.click("Moons")
   label = tab.texts(css(".shelf small"))[moon - 1]

@@ -8,6 +8,7 @@ pub const space = rgb(7, 9, 20)
 pub const starlight = rgb(226, 232, 255)
 pub const sunlight = rgb(255, 214, 130)
 pub const truth = rgb(205, 165, 255)
+pub const rival = rgb(255, 138, 216)
 pub const shadowed_rock = rgb(30, 31, 48)
 pub const sunlit_rock = rgb(176, 164, 152)
 

@@ -15,6 +15,8 @@ pub data Graph {
   curve: List<Int>,
   // The curve that the model would have if the chisel cut where it's aimed.
   ghost_curve: List<Int>?,
+  // The curve of the kept stone that's being compared with the model.
+  rival_curve: List<Int>?,
   pointed: Reading?,
   pinned: Reading?,
   turn: F64,
@@ -32,6 +34,10 @@ pub fn paint(pen: Pen, size: Point, graph: Graph) {
   }
 
   ink.line(pen, points_of(frame, graph.curve), color.sunlight.css(), width: 2.25)
+  if graph.rival_curve is some(rival) {
+    ink.dotted_line(pen, points_of(frame, rival), color.rival.css())
+  }
+
   if graph.ghost_curve is some(ghost) {
     ink.line(pen, points_of(frame, ghost), color.starlight.css(), width: 1.5, dash: 4.0)
   }

@@ -56,6 +56,16 @@ pub fn line(pen: Pen, points: [Point], stroke: Str, width: F64 = 1.0, dash: F64 
   stroke_path(pen, stroke, width, dash)
 }
 
+// Dots are for a kept stone alone, so that it can be told apart without its color.
+pub fn dotted_line(pen: Pen, points: [Point], stroke: Str) {
+  trace_path(pen, points)
+  pen.stroke_style = stroke
+  pen.line_width = 2.75
+  pen.line_cap = :round
+  pen.set_line_dash([0.0, 5.0])
+  pen.stroke()
+}
+
 pub fn disc(pen: Pen, center: Point, radius: F64, fill: Str) {
   trace_circle(pen, center, radius)
   pen.fill_style = fill

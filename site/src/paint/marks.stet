@@ -55,6 +55,11 @@ pub fn paint_echo(pen: Pen, stage: Stage, face: Cut) {
   ink.disc(pen, stage.place(face.foot()), 3.0, color.truth.css())
 }
 
+pub fn paint_rival(pen: Pen, stage: Stage, rival: Shape) {
+  corners = stage.outline(rival)
+  ink.dotted_line(pen, corners + corners[..1], color.rival.css())
+}
+
 pub fn paint_truth(pen: Pen, stage: Stage, outline: [Point]) {
   ink.trace_path(pen, outline.map(corner => stage.place(corner)))
   pen.close_path()

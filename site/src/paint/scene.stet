@@ -24,6 +24,8 @@ pub data Scene {
   chisel: Pose,
   flourishes: List<Flourish>,
   echoes: List<Cut>,
+  // The kept stone that's being compared with the model.
+  rival: Shape?,
   // The hidden asteroid's outline, once the game is won.
   truth: List<Point>?,
 }
@@ -44,6 +46,7 @@ pub fn paint(pen: Pen, size: Point, scene: Scene) {
     none => for echo in scene.echoes { marks.paint_echo(pen, stage, echo) }
   }
 
+  if scene.rival is some(rival) { marks.paint_rival(pen, stage, rival) }
   for each in scene.flourishes { flourish.paint(pen, stage, each) }
   paint_chisel(pen, stage, scene)
 }

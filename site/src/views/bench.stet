@@ -9,6 +9,7 @@ import ../rules/light
 import ../rules/likeness
 import ../state/chisel
 import ../state/fanfare
+import ../state/keeping
 import ../state/play
 import ../state/pointing
 import ../state/spin
@@ -56,6 +57,7 @@ fn describe() -> Scene {
     chisel: chisel.pose,
     flourishes: fanfare.playing,
     echoes: play.game.echoes,
+    rival: keeping.rival,
     truth: @truth,
   }
 }

@@ -6,6 +6,7 @@ import ../paint/plot
 import ../rules/light
 import ../rules/record { Reading }
 import ../state/chisel
+import ../state/keeping
 import ../state/play
 import ../state/pointing
 import ../state/spin
@@ -17,6 +18,7 @@ pub view NightGraph(night: Int) {
   live range = plot.range_for(@readings)
   live curve = light.curve(chisel.shown_model, @telescope)
   live ghost_curve = chisel.ghost.map(ghost => light.curve(ghost, @telescope))
+  live rival_curve = keeping.rival.map(rival => light.curve(rival, @telescope))
   live pinned_column = @readings.find_where(reading => reading == pointing.pinned)
   live spoken = @readings[@pinned_column else 0]
 
@@ -36,6 +38,7 @@ pub view NightGraph(night: Int) {
       model: chisel.shown_model,
       curve: @curve,
       ghost_curve: @ghost_curve,
+      rival_curve: @rival_curve,
       pointed: pointing.reading,
       pinned: pointing.pinned,
       turn: spin.turn,

@@ -19,7 +19,8 @@ p { margin: 0; color: var(--soft-text) }
 
 .legend {
   display: flex;
-  gap: 14px;
+  flex-wrap: wrap;
+  gap: 0 12px;
   margin: 0;
   padding: 0;
   list-style: none;
@@ -33,11 +34,14 @@ p { margin: 0; color: var(--soft-text) }
 .legend li::before { content: ""; width: 9px; height: 9px; background: var(--tint); clip-path: var(--mark) }
 .legend .curve { margin-inline-start: auto }
 .legend .curve::before { width: 18px }
+.legend .rival { margin-inline-start: 0 }
+.legend .rival::before { height: 0; border-top: 3px dotted var(--rival); background: none; clip-path: none }
 
 @media (max-width: 68rem) {
   h2, .score strong { font-size: 1.35rem }
   p { font-size: 0.82rem }
   .pips { gap: 1px }
-  .legend { flex-wrap: wrap; gap: 0 10px; font-size: 0.72rem }
-  .legend .curve { display: none }
+  .legend { gap: 0 10px; font-size: 0.72rem }
+  .legend .curve:not(.rival) { display: none }
+  .legend .rival { margin-inline-start: auto }
 }

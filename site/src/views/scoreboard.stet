@@ -1,6 +1,7 @@
 // The moon's name, and the score, which has one pip for each reading.
 import ../rules/record { Score }
 import ../state/chisel
+import ../state/keeping
 import ../state/play
 
 // The parts of the score. Every reading is in just one of them.
@@ -38,6 +39,7 @@ pub view Scoreboard() {
         <li class="part-{part.name}">"{count_of(@score, part)} {part.label}"</li>
       }
       <li class="curve">"your model"</li>
+      if keeping.chosen is not none { <li class="curve rival">"kept stone"</li> }
     </ul>
   </section>
 }

@@ -23,3 +23,7 @@ p { margin: 0; color: var(--soft-text); font-size: 0.8rem; line-height: 1.25 }
 .kept:hover { border-color: var(--soft-text) }
 .kept :global(svg) { flex: none; width: 1.7rem; height: 1.7rem }
 .kept :global(polygon) { fill: #857c7a }
+
+.kept[aria-pressed="true"] { border: 2px dotted var(--rival); padding: 0 2px; color: var(--rival) }
+
+.offers { display: flex; gap: 4px }

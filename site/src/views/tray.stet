@@ -14,6 +14,12 @@ pub view Tray() {
       if keeping.stones.is_empty() { <p>"Keep up to three stones to compare."</p> }
       for i, cuts in keeping.stones key i { <KeptStone number={i + 1} cuts={cuts}/> }
     </div>
+    if keeping.chosen is not none {
+      <div class="offers">
+        <button class="small" on.click={keeping.use_chosen()}>"Use"</button>
+        <button class="small" on.click={keeping.discard_chosen()}>"Discard"</button>
+      </div>
+    }
   </div>
 }
 
@@ -22,7 +28,7 @@ view KeptStone(number: Int, cuts: List<Cut>) {
   live score = play.game.score_of(@stone)
   live count = "{@score.fitting} of {@score.seen()} fit"
 
-  <button class="plain kept" aria-label="Kept stone {number}: {@count}">
+  <button class="plain kept" aria-label="Kept stone {number}: {@count}" aria-pressed={if keeping.chosen == cuts { "true" } else { "false" }} on.click={keeping.toggle_choice(cuts)}>
     <Outline stone={@stone}/><span>{@count}</span>
   </button>
 }
