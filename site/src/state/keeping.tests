@@ -2,8 +2,8 @@
 // from the plain stone in rules/plain.tests.
 import test_tabs { BrowserTab, wait }
 import ../helpers {
-  aim, choose_moon, chosen, coach, color_at, graph, is_like, kept, kept_stone, open_sliced,
-  open_still, plot_of, point_at_reading, saved_cuts, score, settle, shelf_label, slice,
+  aim, choose_moon, chosen, coach, color_at, graph, has_handle, is_like, kept, kept_stone,
+  open_sliced, open_still, plot_of, point_at_reading, saved_cuts, score, settle, shelf_label, slice,
 }
 import ../paint/color { Color }
 import ../rules/bearing
@@ -151,4 +151,87 @@ test "Use drops the stroke that's under way, and isn't a step to undo if it chan
   expect saved_cuts(tab) == [(90, 7000)] and chosen(tab).is_empty()
   tab.click("Undo")
   expect saved_cuts(tab).is_empty()
+}
+
+test "a stone that's discarded in a second tab is gone from the first, and a slice doesn't bring it back" {
+  set_time_limit(2m)
+  (first, second) = (open_with_three(), open_still())
+  first.click(kept_stone(2))
+  for button in [kept_stone(1), "Discard"] { second.click(button) }
+  expect kept(first) == out_of_48([11, 8]) and chosen(first) == out_of_48([11])
+  expect first.is_enabled("Undo")
+  slice(first, 90.0, 0.7)
+  second.reload()
+  expect kept(first) == out_of_48([11, 8]) and kept(second) == out_of_48([11, 8])
+}
+
+test "a stone that another tab discards isn't chosen any more, even if it's kept again" {
+  set_time_limit(2m)
+  (first, second) = (open_sliced(3, [(90.0, 0.7)]), open_still())
+  for button in ["Keep", kept_stone(1)] { first.click(button) }
+  for button in [kept_stone(1), "Discard"] { second.click(button) }
+  expect kept(first).is_empty() and not first.is_visible("Use")
+  second.click("Keep")
+  expect kept(first).size == 1 and chosen(first).is_empty()
+}
+
+// What's saved when Flint has a kept stone for each bearing, with one slice there.
+fn saved_text(facings: [Int]) -> Text {
+  texts = facings.map(facing => `[{"facing":` + "{facing}" + `,"reach":7000}]`)
+  `{"by_moon":[[3,[` + texts.join(",") + "]]]}"
+}
+
+type Move = slice | keep | discard | use
+
+test "in a tab that has missed a save, no move loses a kept stone or brings one back" {
+  set_time_limit(5m)
+  tab = open_sliced(3, [(10.0, 0.7)])
+  for button in ["Keep", "Swap sides", kept_stone(1)] { tab.click(button) }
+
+  // This tab has the stone at 10° kept and chosen, and its own is at 190°.
+  cases: List<(List<Int>, Move, List<Int>)> = [
+    ([20], :slice, [20]),
+    ([20], :use, [20]),
+    ([20], :keep, [20, 190]),
+    ([10, 190], :keep, [10, 190]),
+    ([10, 20, 30], :keep, [10, 20, 30]),
+    ([20], :discard, [20]),
+    ([20, 10, 30], :discard, [20, 30]),
+  ]
+  (theirs, move, expected) = each(cases)
+  tab.store(:unsent, "chisel-kept", saved_text(theirs), is_heard: false)
+  match move {
+    :slice => slice(tab, 90.0, 0.7)
+    :keep => tab.click("Keep")
+    :discard => tab.click("Discard")
+    :use => tab.click("Use")
+  }
+
+  expect tab.stored(:unsent, "chisel-kept") == saved_text(expected)
+  expect kept(tab).size == expected.size and chosen(tab).size == expected.count(it => it == 10)
+}
+
+// The page saved this before it had kept stones.
+const earlier_logbook = """
+  \{"current":2,"entries":[[2,\{
+    "cuts":[\{"facing":40,"reach":6400}],
+    "nights_seen":2,
+    "echoes":[\{"facing":165,"reach":5400}],
+    "best":[\{"facing":40,"reach":6400},\{"facing":165,"reach":5400}],
+    "best_had_radar":false
+  }]]}
+  """
+
+test "an earlier game opens with no kept stones, and an earlier page's save doesn't lose any" {
+  tab = open_still()
+  tab.store(:unsent, "chisel-logbook", earlier_logbook)
+  tab.reload()
+  expect has_handle(tab, 40.0, 0.64) and not tab.is_visible("Look now") and kept(tab).is_empty()
+  expect coach(tab)[0] == "Radar has found 1 of 2 flat faces"
+  expect shelf_label(tab, 2) == "Carved in 2 slices"
+
+  for button in ["Keep", "Fresh stone"] { tab.click(button) }
+  tab.store(:unsent, "chisel-logbook", earlier_logbook)
+  tab.reload()
+  expect kept(tab).size == 1
 }
