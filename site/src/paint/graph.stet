@@ -4,7 +4,7 @@ import ../rules/bearing { Point }
 import ../rules/light { View }
 import ../rules/record { Reading }
 import ../rules/shape { Shape }
-import ./color
+import ./color { Color }
 import ./ink { Pen }
 import ./plot { Plot, Range, first_degree, left_gutter }
 
@@ -33,13 +33,13 @@ pub fn paint(pen: Pen, size: Point, graph: Graph) {
     paint_reading(pen, frame, reading, graph.model)
   }
 
-  ink.line(pen, points_of(frame, graph.curve), color.sunlight.css(), width: 2.25)
+  paint_curve(frame, graph.curve, color.sunlight, (points, shade) => ink.line(pen, points, shade, width: 2.25))
   if graph.rival_curve is some(rival) {
-    ink.dotted_line(pen, points_of(frame, rival), color.rival.css())
+    paint_curve(frame, rival, color.rival, (points, shade) => ink.dotted_line(pen, points, shade))
   }
 
   if graph.ghost_curve is some(ghost) {
-    ink.line(pen, points_of(frame, ghost), color.starlight.css(), width: 1.5, dash: 4.0)
+    paint_curve(frame, ghost, color.starlight, (points, shade) => ink.line(pen, points, shade, width: 1.5, dash: 4.0))
   }
 
   paint_playhead(pen, frame, graph)
@@ -97,12 +97,19 @@ fn paint_reading(pen: Pen, plot: Plot, reading: Reading, model: Shape) {
   ink.polygon(pen, [middle + tip, middle - tip + wing, middle - tip - wing], tint.css())
 }
 
+// What's beyond the range is faint, or it would pass for a stretch that's really flat.
+fn paint_curve(plot: Plot, curve: [Int], tint: Color, draw: fn([Point], Str)) {
+  for stretch in plot.stretches(samples_of(curve)) {
+    draw(stretch.points, tint.css(opacity: if stretch.is_beyond { 0.3 } else { 1.0 }))
+  }
+}
+
 // The curve repeats, so the samples just before 360° are drawn just before 0°.
-fn points_of(plot: Plot, curve: [Int]) -> List<Point> {
+fn samples_of(curve: [Int]) -> List<(Int, Int)> {
   early = record.degrees_between_readings / 2 / light.degrees_between_samples
   List.filled_by(curve.size, i => {
     sample = i - early
-    plot.place(sample * light.degrees_between_samples, curve[sample.floor_mod(curve.size)])
+    (sample * light.degrees_between_samples, curve[sample.floor_mod(curve.size)])
   })
 }
 

@@ -47,17 +47,76 @@ pub fn column_at(x: F64, width: F64) -> Int {
 }
 
 // A model that's far too dim or bright runs along the edge, where it can still be seen.
-pub fn Plot.y(self, brightness: Int) -> F64 {
-  share = (F64(brightness) - @range.low) / (@range.high - @range.low)
-  @bottom() * (1.0 - share.clamp(0.01, 0.99))
+pub fn Plot.y(self, brightness: Int) -> F64 { @within_edges(@true_y(brightness)) }
+
+fn Plot.true_y(self, brightness: Int) -> F64 {
+  @bottom() * (1.0 - (F64(brightness) - @range.low) / (@range.high - @range.low))
 }
+
+fn Plot.top_edge(self) -> F64 { 0.01 * @bottom() }
+
+fn Plot.bottom_edge(self) -> F64 { 0.99 * @bottom() }
+
+fn Plot.within_edges(self, y: F64) -> F64 { min(max(y, @top_edge()), @bottom_edge()) }
 
 pub fn Plot.place(self, degrees: Int, brightness: Int) -> Point {
   Point { x: @x(F64(degrees)), y: @y(brightness) }
+}
+
+// A part of a curve that's all within the graph's range, or all beyond it and along an edge.
+pub data Stretch { points: List<Point>, is_beyond: Bool }
+
+// Splits a curve wherever it crosses an edge. Each sample is a turn and a brightness.
+pub fn Plot.stretches(self, samples: [(Int, Int)]) -> List<Stretch> {
+  points =
+    @with_crossings(samples.map(((turn, level)) => Point { x: @x(F64(turn)), y: @true_y(level) }))
+  drawn = points.map(point => Point { ..point, y: @within_edges(point.y) })
+  var found = List<Stretch>()
+  for i in 1..points.size {
+    middle = (points[i - 1].y + points[i].y) / 2.0
+    is_beyond = middle != @within_edges(middle)
+    if found.last()?.is_beyond != is_beyond {
+      found.push(Stretch { points: [drawn[i - 1]], is_beyond })
+    }
+
+    found[found.size - 1].points.push(drawn[i])
+  }
+
+  found
+}
+
+// Adds a point wherever the line through these crosses an edge.
+fn Plot.with_crossings(self, points: [Point]) -> List<Point> {
+  var crossings = List<Point>()
+  for i in 1..points.size {
+    (from, to) = (points[i - 1], points[i])
+    for y in [@top_edge(), @bottom_edge()] {
+      if min(from.y, to.y) < y < max(from.y, to.y) {
+        crossings.push(Point { x: from.x + (to.x - from.x) * (y - from.y) / (to.y - from.y), y })
+      }
+    }
+  }
+
+  (points + crossings).sorted_by(point => point.x)
 }
 
 test "a plot runs from half a column before 0°, and is brighter toward the top" {
   plot = Plot { size: Point { x: 758.0, y: 118.0 }, range: Range { low: 100.0, high: 500.0 } }
   expect plot.place(0, 200) == Point { x: 53.0, y: 75.0 }
   expect plot.x(345.0).is_near(743.0, 0.001) and plot.y(9000).is_near(1.0, 0.001)
+}
+
+test "a curve is split just where it leaves the range, even if it leaps from edge to edge" {
+  // A degree is two pixels wide. The edges are at 1 and 99, which are brightnesses of 99 and 1.
+  plot = Plot { size: Point { x: 758.0, y: 118.0 }, range: Range { low: 0.0, high: 100.0 } }
+  parts = plot.stretches([(0, 50), (10, 50), (20, -48), (30, -48), (50, 148)]).map(part => {
+    (part.is_beyond, part.points.map(point => "{point.x.round()},{point.y.round()}").join(" "))
+  })
+
+  expect parts == [
+    (false, "53,50 73,50 83,99"),
+    (true, "83,99 93,99 113,99 123,99"),
+    (false, "123,99 143,1"),
+    (true, "143,1 153,1"),
+  ]
 }

@@ -1,11 +1,13 @@
 import test_tabs { BrowserTab, css, wait }
 import ../helpers {
-  aim, bench, coach, color_at, glow, graph, has_handle, is_like, open_still, plot_of,
-  point_at_reading, slice,
+  aim, bench, coach, color_at, glow, graph, has_handle, is_like, kept_stone, open_sliced,
+  open_still, plot_of, settle, point_at_reading, slice,
 }
-import ../paint/color
+import ../paint/color { Color }
+import ../rules/bearing
 import ../rules/light
 import ../rules/moons { Moon }
+import ../rules/shape { Cut }
 
 with test_tabs
 
@@ -152,4 +154,32 @@ test "a slice glows only while it's turned to the light, and the rim that it too
   point_at_reading(tab, Moon(1), 1, 60.0)
   expect glow(tab) == "......RRRRRR"
   expect color_at(tab, 110.0, 0.61).r < 60
+}
+
+// The greatest opacity of a tint round a point of a stone's curve, on Old Tooth's first night.
+fn opacity_near(tab: BrowserTab, stone: shape.Shape, turn: bearing.Bearing, tint: Color) -> Int {
+  view = light.View { telescope: 282, turn }
+  at = plot_of(tab, Moon(6), 1).place(turn, light.brightness(stone, view))
+  pixels =
+    List.filled_by(15, i => tab.color_at(graph(1), at.x + F64(i % 5 - 2), at.y + F64(i / 5 - 1)))
+  pixels.filter(pixel => is_like(pixel, tint)).map(pixel => pixel.a).max() else 0
+}
+
+test "a curve is faint where it's beyond the range, whether it's mine or a kept stone's" {
+  set_time_limit(2m)
+  cuts = [(50.0, 0.4), (95.0, 0.52), (170.0, 0.78), (235.0, 0.56)]
+  stone = shape.carve(
+    cuts.map(((degrees, radii)) => Cut.through(bearing.toward(degrees, distance: radii * 10_000.0)))
+  )
+  (tab, is_kept) = (open_sliced(6, cuts), each(false, true))
+  if is_kept {
+    for button in ["Keep", "Fresh stone", kept_stone(1)] { tab.click(button) }
+  }
+
+  settle()
+  tint = if is_kept { color.rival } else { color.sunlight }
+  expect opacity_near(tab, stone, 45, tint) > 200
+  for turn in [130, 310] {
+    expect 40 < opacity_near(tab, stone, bearing.wrap(turn), tint) < 110
+  }
 }
