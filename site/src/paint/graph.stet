@@ -47,11 +47,8 @@ pub fn paint(pen: Pen, size: Point, graph: Graph) {
 
 fn paint_axes(pen: Pen, plot: Plot) {
   (faint, lettering) = (color.starlight.css(opacity: 0.07), color.starlight.css(opacity: 0.6))
-  step = if plot.range.high - plot.range.low > 0.45 * F64(light.full) { 25 } else { 10 }
-  for percent in 0..=150 by step {
-    brightness = light.full * percent / 100
-    y = plot.y(brightness)
-    if not (6.0 < y < plot.bottom() - 4.0) { continue }
+  for percent in plot.labeled_percents() {
+    y = plot.y_of_percent(percent)
     ink.line(pen, [Point { x: left_gutter, y }, Point { x: plot.size.x, y }], faint)
     ink.label(pen, "{percent}%", Point { x: left_gutter - 6.0, y }, lettering, align: :right)
   }

@@ -7,6 +7,7 @@ import ../rules/shape
 // These are in pixels. The gutters hold the axes' labels.
 pub const left_gutter = 38.0
 const bottom_gutter = 18.0
+const label_height = 12.0
 
 // Each reading stands in the middle of a column of its own, so the graph begins half a column
 // before 0° and ends half a column before 360°.
@@ -62,6 +63,26 @@ fn Plot.within_edges(self, y: F64) -> F64 { min(max(y, @top_edge()), @bottom_edg
 pub fn Plot.place(self, degrees: Int, brightness: Int) -> Point {
   Point { x: @x(F64(degrees)), y: @y(brightness) }
 }
+
+// The percentages of brightness that get a label. They're round ones if two of those are in view
+// and clear of each other, and otherwise they're the least and the greatest that are in view.
+pub fn Plot.labeled_percents(self) -> List<Int> {
+  in_view = List
+    .filled_by(151, percent => Int(percent))
+    .filter(percent => { 6.0 < @y_of_percent(percent) < @bottom() - 4.0 })
+
+  is_wide = @range.high - @range.low > 0.45 * F64(light.full)
+  for step in [if is_wide { 25 } else { 10 }, 20, 10, 5] {
+    round = in_view.filter(percent => percent % step == 0)
+    if round.size >= 2 and @y_of_percent(round[0]) - @y_of_percent(round[1]) >= label_height {
+      return round
+    }
+  }
+
+  in_view.filter(percent => percent == in_view.first() or percent == in_view.last())
+}
+
+pub fn Plot.y_of_percent(self, percent: Int) -> F64 { @y(light.full * percent / 100) }
 
 // A part of a curve that's all within the graph's range, or all beyond it and along an edge.
 pub data Stretch { points: List<Point>, is_beyond: Bool }

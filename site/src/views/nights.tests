@@ -2,8 +2,8 @@
 // expected marks and figures come from the plain stone in rules/plain.tests.
 import test_tabs { BrowserTab, css }
 import ../helpers {
-  coach, color_at, glow, graph, is_like, legend, open_still, plot_of, point_at_reading, settle,
-  slice, verdicts,
+  brightness_labels, coach, color_at, glow, graph, is_like, legend, open_still, plot_of,
+  point_at_reading, settle, slice, verdicts,
 }
 import ../paint/color
 import ../rules/bearing
@@ -113,4 +113,10 @@ test "a night's heading keeps to one line at any width, and leaves the graph its
     expect tab.bounding_boxes(css(".night header")).all(heading => heading.height < 30.0)
     expect not tab.overflows_horizontally(css(".night header"))
   }
+}
+
+test "Old Tooth's first graph, which had one brightness label, has two" {
+  tab = open_still(logbook: `{"current": 6}`)
+  look_at_every_night(tab)
+  expect brightness_labels(tab, 1) == 2
 }
