@@ -66,7 +66,7 @@ main.shielded { pointer-events: none }
 .bench.over-handle { cursor: grab }
 .bench.cutting { cursor: grabbing }
 
-.toolbar { grid-area: tools; display: flex; align-items: center; gap: 2px }
+.toolbar { grid-area: tools; display: flex; flex-wrap: wrap; align-items: center; gap: 2px }
 .slices { margin: 0; margin-inline: auto 12px; white-space: nowrap }
 
 /* The stage gets the height that the toolbar leaves, so the count mustn't decide whether that wraps. */
@@ -76,18 +76,21 @@ main.shielded { pointer-events: none }
 
 .record { grid-area: record; display: flex; flex-direction: column; gap: 10px; min-height: 0 }
 
+@media (orientation: landscape) {
+  .record { overflow-y: auto }
+}
+
 dialog { border: 1px solid var(--hairline); background: var(--panel) }
 dialog header { display: flex; justify-content: space-between; align-items: center }
 dialog h2 { margin: 0; font: 500 1.5rem var(--font-heading) }
 
-@media (max-width: 48rem), (orientation: landscape) and (max-width: 79rem) {
+@media (max-width: 48rem), (orientation: landscape) and (max-width: 79rem), (pointer: coarse) {
   .toolbar { font-size: 0.8rem }
   .toolbar button { padding-inline: 8px; font-size: inherit }
 }
 
 /* Where there's little room, a button whose icon is well known shows only that. */
 @media (max-width: 40rem), (orientation: landscape) and (max-width: 68rem) {
-  .toolbar { flex-wrap: wrap }
   .slices { margin-inline-end: 0 }
   .optional { position: absolute; width: 1px; overflow: hidden; clip-path: inset(50%) }
 }
@@ -104,11 +107,28 @@ dialog h2 { margin: 0; font: 500 1.5rem var(--font-heading) }
   .record { order: 3 }
 }
 
-/* On an upright phone, the tools' names go under their icons, so that they make one row. */
+/* An upright phone packs it all closer. */
 @media (orientation: portrait) and (max-width: 36rem) {
+  .page { gap: 0; padding-block: 2px 4px }
+  .page > header button { height: 2rem; min-height: 0 }
+  main, .record { gap: 3px }
+  .bench { height: max(13.5rem, 31.5svh) }
+}
+
+/* On a phone, either way up, the tools' names go under their icons, so that they make one row. */
+@media (orientation: portrait) and (max-width: 36rem), (orientation: landscape) and (max-height: 34rem) {
   .toolbar { gap: 0; justify-content: space-between; font-size: 0.68rem }
   .toolbar button { flex-direction: column; gap: 1px; min-width: 2rem; min-height: 2rem; padding: 0 2px; line-height: 1 }
   .slices { min-width: 4em; margin: 0; text-align: end }
+}
+
+/* From 375 pixels, the kept stones stand beside the stage, and the graphs share the rest of the screen. */
+@media (orientation: portrait) and (min-width: 23.4rem) and (max-width: 36rem) {
+  .page { height: 100svh; min-height: 41rem }
+  main { position: relative }
+  main > * { flex: none }
+  .bench { width: calc(100% - 5.375rem) }
+  .record { flex: 1 }
 }
 
 /* On a phone that's on its side, the coach moves over and the graphs scroll beside the stage. */
@@ -123,6 +143,4 @@ dialog h2 { margin: 0; font: 500 1.5rem var(--font-heading) }
       "tools record" auto / minmax(0, 1fr) minmax(0, 1fr);
     gap: 4px 10px;
   }
-
-  .record { overflow-y: auto }
 }

@@ -20,7 +20,12 @@ with Speaker = WebAudio {}
 
 // No handler can write to the logbook but by `play.move_to`, which goes through `write_move`, or to
 // the kept stones but by keeping or discarding one.
-claim never uses Storage.set except [play.move_to, keeping.keep, keeping.discard_chosen, sound.toggle]
+claim never uses Storage.set except [
+  play.move_to,
+  keeping.keep,
+  keeping.discard_chosen,
+  sound.toggle,
+]
 
 // Nothing starts a note but `sound.ring`, which asks whether it's muted.
 claim never uses Speaker except [sound.ring]

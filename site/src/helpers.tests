@@ -5,8 +5,10 @@ import ./paint/color { Color }
 import ./paint/plot { Plot }
 import ./paint/stage { Stage }
 import ./rules/bearing { Point }
+import ./rules/light
 import ./rules/logbook { Logbook }
 import ./rules/moons { Moon }
+import ./rules/shape { Shape }
 
 // The stone doesn't spin for someone who asks for less motion, so it stays at 0°.
 pub fn open_still(logbook: Str? = none) -> BrowserTab {
@@ -170,4 +172,13 @@ pub fn glow(tab: BrowserTab) -> Text {
       if pixel.b > pixel.r + 40 { "B" } else { "." }
     })
     .join("")
+}
+
+// The greatest opacity of a tint round a point of a stone's curve, on Old Tooth's first night.
+pub fn opacity_near(tab: BrowserTab, stone: Shape, turn: Int, tint: Color) -> Int {
+  view = light.View { telescope: 282, turn: bearing.wrap(turn) }
+  at = plot_of(tab, Moon(6), 1).place(turn, light.brightness(stone, view))
+  pixels =
+    List.filled_by(15, i => tab.color_at(graph(1), at.x + F64(i % 5 - 2), at.y + F64(i / 5 - 1)))
+  pixels.filter(pixel => is_like(pixel, tint)).map(pixel => pixel.a).max() else 0
 }

@@ -62,7 +62,7 @@ pub fn dotted_line(pen: Pen, points: [Point], stroke: Str) {
   pen.stroke_style = stroke
   pen.line_width = 2.75
   pen.line_cap = :round
-  pen.set_line_dash([0.0, 5.0])
+  pen.set_line_dash([0.0, 6.0])
   pen.stroke()
 }
 

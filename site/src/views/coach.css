@@ -39,3 +39,10 @@ p { margin: 0; color: var(--soft-text); line-height: 1.35; font-variant-numeric:
 @media (max-width: 23rem), (orientation: landscape) and (max-width: 46rem) {
   .coach { height: 9.25rem }
 }
+
+/* On an upright phone, smaller words leave room for three graphs. */
+@media (orientation: portrait) and (min-width: 23.4rem) and (max-width: 36rem) {
+  .coach { height: 5.875rem; padding: 3px 10px; gap: 1px; border-radius: 10px; font-size: 0.76rem }
+  h3 { font-size: 0.84rem }
+  h3, p { line-height: 1.25 }
+}

@@ -269,7 +269,7 @@ fn expect_every_speech_whole(width: Int, height: Int) {
 
 test "on an upright screen, all that the coach says is whole, and never moves the stone" {
   set_time_limit(5m)
-  (width, height) = each((320, 568), (369, 667), (577, 800))
+  (width, height) = each((320, 568), (369, 667), (375, 667), (577, 800))
   expect_every_speech_whole(width, height)
 }
 

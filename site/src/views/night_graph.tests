@@ -1,9 +1,9 @@
 import test_tabs { BrowserTab, css, wait }
 import ../helpers {
-  aim, bench, coach, color_at, glow, graph, has_handle, is_like, kept_stone, open_sliced,
+  aim, bench, coach, color_at, glow, graph, has_handle, is_like, kept_stone, opacity_near, open_sliced,
   open_still, plot_of, settle, point_at_reading, slice,
 }
-import ../paint/color { Color }
+import ../paint/color
 import ../rules/bearing
 import ../rules/light
 import ../rules/moons { Moon }
@@ -156,15 +156,6 @@ test "a slice glows only while it's turned to the light, and the rim that it too
   expect color_at(tab, 110.0, 0.61).r < 60
 }
 
-// The greatest opacity of a tint round a point of a stone's curve, on Old Tooth's first night.
-fn opacity_near(tab: BrowserTab, stone: shape.Shape, turn: bearing.Bearing, tint: Color) -> Int {
-  view = light.View { telescope: 282, turn }
-  at = plot_of(tab, Moon(6), 1).place(turn, light.brightness(stone, view))
-  pixels =
-    List.filled_by(15, i => tab.color_at(graph(1), at.x + F64(i % 5 - 2), at.y + F64(i / 5 - 1)))
-  pixels.filter(pixel => is_like(pixel, tint)).map(pixel => pixel.a).max() else 0
-}
-
 test "a curve is faint where it's beyond the range, whether it's mine or a kept stone's" {
   set_time_limit(2m)
   cuts = [(50.0, 0.4), (95.0, 0.52), (170.0, 0.78), (235.0, 0.56)]
@@ -180,6 +171,6 @@ test "a curve is faint where it's beyond the range, whether it's mine or a kept 
   tint = if is_kept { color.rival } else { color.sunlight }
   expect opacity_near(tab, stone, 45, tint) > 200
   for turn in [130, 310] {
-    expect 40 < opacity_near(tab, stone, bearing.wrap(turn), tint) < 110
+    expect 40 < opacity_near(tab, stone, turn, tint) < 110
   }
 }

@@ -10,7 +10,7 @@
   transition: border-color 0.2s;
 }
 
-.seen { flex-grow: 2; background: var(--panel) }
+.seen { flex-grow: 2; min-height: 6rem; background: var(--panel) }
 .watched { border-color: #5d5a63 }
 .awaited { min-height: 6.75rem; border-style: dashed; color: var(--soft-text) }
 .awaited > div { display: grid; place-content: center; justify-items: center; gap: 8px; text-align: center }
@@ -36,4 +36,14 @@ p { margin: 0; font-size: 0.85rem }
 @media (orientation: portrait), (max-height: 34rem) {
   .night { flex: none; padding-inline: 8px }
   .seen { height: max(9rem, 18svh) }
+}
+
+/* On an upright phone, the nights share the height that's left, and those to come take little. */
+@media (orientation: portrait) and (min-width: 23.4rem) and (max-width: 36rem) {
+  .night { gap: 0; padding-block: 1px 0; border-radius: 10px }
+  .seen { flex: 1 1 0; height: auto; min-height: 4.75rem }
+  .awaited { min-height: 0; padding-bottom: 3px }
+  .awaited > div { display: flex; justify-content: space-between; align-items: center; text-align: start }
+  .awaited button { flex: none }
+  h3, p, small { font-size: 0.72rem; line-height: 0.95rem }
 }

@@ -1,0 +1,94 @@
+// What's on the screen at once, with three stones kept and one of them chosen.
+import test_tabs { BoundingBox, BrowserTab, css, open_blank_tab }
+import ./helpers { bench, brightness_labels, kept, kept_stone, opacity_near, settle, slice }
+import ./paint/color
+import ./rules/shape { Cut }
+
+with test_tabs
+
+// Stet's look gives a touch screen larger buttons.
+fn open_old_tooth(width: Int, height: Int, has_touch: Bool) -> BrowserTab {
+  tab = open_blank_tab()
+  if has_touch { tab.add_touch_screen() }
+  tab.store(:local, "chisel-logbook", `{"current":6,"entries":[[6,{"nights_seen":3}]]}`)
+  tab.set_reduced_motion(true)
+  tab.set_frame_rate(10)
+  tab.resize(width, height)
+  tab.visit("/")
+  for degrees in [0.0, 120.0, 240.0] {
+    slice(tab, degrees, 0.6)
+    tab.press("k")
+  }
+
+  expect kept(tab).size == 3
+  tab
+}
+
+fn is_within(box: BoundingBox, width: Int, height: Int) -> Bool {
+  box.x >= 0.0
+    and box.x + box.width <= F64(width)
+    and box.y >= 0.0
+    and box.y + box.height <= F64(height)
+}
+
+fn are_apart(boxes: [BoundingBox]) -> Bool {
+  boxes.all(box => boxes.count(other => other.overlaps(box)) == 1)
+}
+
+test "on a phone, the stone, the coach, three graphs and every control are on the screen at once" {
+  set_time_limit(3m)
+  (width, height, has_touch) = each((390, 700, true), (390, 700, false), (375, 667, true))
+  tab = open_old_tooth(width, height, has_touch)
+  tab.click("Fresh stone")
+  cuts = [(50.0, 0.4), (95.0, 0.52), (170.0, 0.78), (235.0, 0.56)]
+  for (degrees, radii) in cuts { slice(tab, degrees, radii) }
+  expect tab.texts(css(".slices")) == ["4 slices"]
+
+  for is_comparing in [true, false] {
+    tab.click(kept_stone(2))
+    boxes = tab.bounding_boxes(css("canvas, .coach, .scoreboard, button"))
+    expect boxes.all(box => is_within(box, width, height)) and are_apart(boxes)
+    expect tab.is_visible("kept stone") == is_comparing and tab.is_visible("Use") == is_comparing
+  }
+
+  settle()
+  for night in 1..=3 { expect brightness_labels(tab, night) >= 2 }
+  stone = shape.carve([
+    Cut { facing: 50, reach: 4000 },
+    Cut { facing: 95, reach: 5200 },
+    Cut { facing: 170, reach: 7800 },
+    Cut { facing: 235, reach: 5600 },
+  ])
+  expect opacity_near(tab, stone, 45, color.sunlight) > 200
+  for turn in [130, 310] {
+    expect 40 < opacity_near(tab, stone, turn, color.sunlight) < 110
+  }
+}
+
+test "on the smallest phone, every new control can be reached without scrolling sideways" {
+  tab = open_old_tooth(320, 568, true)
+  for button in ["Swap sides", kept_stone(3), "Discard", "Keep", kept_stone(1), "Use"] {
+    expect is_within(tab.bounding_box(button), 320, 568)
+    tab.click(button)
+    expect not tab.overflows_horizontally(css("html"))
+  }
+
+  expect tab.texts(css(".slices")) == ["1 slice"] and kept(tab).size == 3
+}
+
+test "at any width, the controls stay in their rows, and the stage and the graphs keep their room" {
+  set_time_limit(5m)
+  tab = open_old_tooth(1280, 800, each(true, false))
+  tab.click(kept_stone(1))
+  for (least_width, height) in [(321, 1200), (577, 568), (577, 360)] {
+    for width in least_width..1400 by 32 {
+      tab.resize(width, height)
+      expect not tab.overflows_horizontally(css("html, .toolbar, .record, .tray, .kept"))
+      expect tab.bounding_boxes(css(".night canvas")).all(box => box.height >= 56.0)
+
+      // The sky's labels are checked on stages from this size up.
+      stage = tab.bounding_box(bench())
+      expect stage.width >= 269.0 and stage.height >= 206.0
+    }
+  }
+}
