@@ -1,6 +1,7 @@
 import test_tabs { css, role, wait }
 import ./helpers {
-  bench, graph, is_like, legend, open_still, plot_of, settle, slice, slices, verdicts,
+  bench, graph, is_like, kept, legend, saved_cuts, open_still, plot_of, settle, slice, slices,
+  verdicts,
 }
 import ./paint/color
 import ./rules/light
@@ -100,4 +101,27 @@ test "a double click that closes a dialog does nothing to what's behind it" {
 
   slice(tab, 270.0, 0.7)
   expect slices(tab) == "2 slices"
+}
+
+test "the help explains the other side and kept stones, and the coach points to them on night 2" {
+  tab = open_still()
+  slice(tab, 300.0, 0.56)
+  for phrase in ["Keep this stone", "Swap sides", "double-click a handle"] {
+    expect tab.has_text(css(".coach"), phrase)
+  }
+
+  tab.click("How to play")
+  for phrase in [
+    "Swap sides moves",
+    "double-tap a handle",
+    "Keep sets aside",
+    "Use makes",
+    "Discard removes",
+  ] {
+    expect tab.has_text(role(:dialog), phrase)
+  }
+
+  expect ["S", "X", "K"].all(key => tab.texts(css("dialog kbd kbd")).has(key))
+  for key in ["s", "k", "escape"] { tab.press(key) }
+  expect saved_cuts(tab) == [(300, 5600)] and kept(tab).is_empty()
 }

@@ -98,7 +98,8 @@ view NextStep() {
   } else {
     <h3>"Night {play.game.nights_seen} sees the stone from the side"</h3>
     <p>
-      "A flat face now flashes as a peak. On the first night a slice looked much like its opposite, so one of yours may belong across the stone."
+      "A flat face now flashes as a peak. On night 1 a slice looked much like its opposite, so "
+      "Keep this stone, then try Swap sides, or double-click a handle to send it across."
     </p>
   }
 }

@@ -34,10 +34,24 @@ pub view Help(on.close) {
         <strong>"Fit every night. "</strong>
         "Later nights look from other angles. Any shape that fits all the readings wins, even if it isn't the real one."
       </li>
+      <li>
+        <strong>"Try the other side. "</strong>
+        "Night 1 can hardly tell a slice from its opposite. Swap sides moves every slice half a turn round. "
+        "Double-click or double-tap a handle to send just that slice across, if there's stone there to cut."
+      </li>
+      <li>
+        <strong>"Keep rivals. "</strong>
+        "Keep sets aside a copy of your stone, up to three for each moon, and shows how many readings each fits. "
+        "Choose one to see its outline and its curves in dots, and choose it again to stop. "
+        "Use makes your stone a copy of it, which Undo takes back. Discard removes it for good."
+      </li>
     </ol>
+    <p>
+      "Where a curve goes beyond a graph's range, it runs faintly along the edge."
+    </p>
     <h3>"Keys"</h3>
     <p>
-      "On the stone, the arrows aim a slice, Enter cuts, N grips the next slice and Delete removes it. "
+      "On the stone, the arrows aim a slice, Enter cuts, N grips the next slice, X sends it across and Delete removes it. "
       "On a graph, Left and Right step through the readings."
     </p>
     <shortcuts.Sheet commands={commands.all}/>
