@@ -1,8 +1,11 @@
 // Plays long sessions on the page and on a plain model of the rules, and compares them after each
-// move. That mixes slices, Undo, nights, hints, reloads and moons in orders that nobody thought of.
+// move. That mixes slices, swaps, kept stones, Undo, nights, hints, reloads and moons in orders
+// that nobody thought of.
 import random
 import test_tabs { BrowserTab, css }
-import ./helpers { aim, choose_moon, coach, legend, open_still, slices, warnings }
+import ./helpers {
+  aim, bench, choose_moon, coach, kept, kept_stone, legend, open_still, slices, warnings,
+}
 import ./rules/moons { Moon }
 import ./rules/plain
 import ./rules/shape { Cut }
@@ -10,7 +13,23 @@ import ./rules/bearing
 
 with test_tabs
 
-type Move = true_face | nick | gouge | fresh_stone | undo | redo | hint | look | reload | other_moon
+type Move =
+  | true_face
+  | nick
+  | gouge
+  | fresh_stone
+  | undo
+  | redo
+  | hint
+  | look
+  | reload
+  | other_moon
+  | swap
+  | send
+  | keep
+  | choose
+  | use
+  | discard
 
 // A nick is too slight to spoil a win, and a gouge isn't. Neither takes another slice away.
 data Work {
@@ -22,6 +41,7 @@ data Work {
   hints: Int = 0,
   // Each win's slices, and whether a hint came before it.
   wins: List<(Int, Bool)> = [],
+  kept: List<List<Cut>> = [],
 }
 
 data Session {
@@ -31,6 +51,23 @@ data Session {
   future: List<List<Cut>> = [],
   // How many slices the coach should be saying were cut away.
   lost: Int = 0,
+  // Whether it should be saying that there's nothing on the other side.
+  is_refused: Bool = false,
+  // The place of the kept stone that's chosen.
+  chosen: Int? = none,
+}
+
+fn across(cut: Cut) -> Cut {
+  Cut { facing: bearing.wrap(cut.facing - 180), reach: cut.reach }
+}
+
+fn Work.can_keep(self) -> Bool {
+  @kept.size < 3 and not @cuts.is_empty() and not @kept.any(it => Set.of(it) == Set.of(@cuts))
+}
+
+fn Session.hush(edit self) {
+  @lost = 0
+  @is_refused = false
 }
 
 fn Work.marks(self, night: Int) -> Text {
@@ -57,10 +94,11 @@ fn Work.set_cuts(edit self, cuts: [Cut]) {
 }
 
 fn Session.change_cuts(edit self, cuts: [Cut]) {
+  if Set.of(cuts) == Set.of(@work.cuts) { return }
   @past.push(@work.cuts)
   @future.clear()
   @work.set_cuts(cuts)
-  @lost = 0
+  @hush()
 }
 
 // Drags from a slice's handle, or else from outside the rim.
@@ -87,6 +125,26 @@ fn Session.slice(edit self, tab: BrowserTab, blade: Cut, moved: Cut? = none) {
   @lost = lost
 }
 
+fn Session.send(edit self, tab: BrowserTab, sent: Cut) {
+  aim(tab, F64(sent.facing), F64(sent.reach) / 10_000.0)
+  tab.double_click(bench())
+  others = @work.cuts.filter(cut => cut != sent)
+  after = plain.showing(others + [across(sent)])
+  if others.has(across(sent)) or not after.has(across(sent)) {
+    @lost = 0
+    @is_refused = true
+  } else {
+    @change_cuts(after)
+    @lost = others.count(cut => not after.has(cut))
+  }
+}
+
+// Returns the place of the stone that's chosen, after choosing the oldest if none was.
+fn Session.take_choice(edit self, tab: BrowserTab) -> Int {
+  if @chosen is none { tab.click(kept_stone(1)) }
+  @chosen.take() else 0
+}
+
 // Keys are used where there are any, since they're pressed even when the button is disabled.
 fn Session.play(edit self, tab: BrowserTab, move: Move) {
   match move {
@@ -104,24 +162,49 @@ fn Session.play(edit self, tab: BrowserTab, move: Move) {
       earlier = @past.pop() else return
       @future.push(@work.cuts)
       @work.set_cuts(earlier)
-      @lost = 0
+      @hush()
     }
     :redo => {
       tab.press("ctrl+shift+z")
       later = @future.pop() else return
       @past.push(@work.cuts)
       @work.set_cuts(later)
+      @hush()
     }
     :hint => {
       tab.press("r")
       if @work.is_won() or @work.hints == @work.faces().size { return }
       @work.hints += 1
-      @lost = 0
+      @hush()
     }
     :look => if @work.nights < @work.moon.nights.size {
       tab.click("Look now")
       @work.nights += 1
-      @lost = 0
+      @hush()
+    }
+    :swap => {
+      tab.press("s")
+      @change_cuts(@work.cuts.map(across))
+    }
+    :send => if @work.cuts.first() is some(oldest) { @send(tab, copy oldest) }
+    :keep => {
+      tab.press("k")
+      if @work.can_keep() { @work.kept.push(@work.cuts) }
+    }
+    :choose => if not @work.kept.is_empty() {
+      newest = @work.kept.size - 1
+      tab.click(kept_stone(newest + 1))
+      @chosen = if @chosen == newest { none } else { newest }
+    }
+    :use => if not @work.kept.is_empty() {
+      place = @take_choice(tab)
+      tab.click("Use")
+      @change_cuts(copy @work.kept[place])
+    }
+    :discard => if not @work.kept.is_empty() {
+      place = @take_choice(tab)
+      tab.click("Discard")
+      _ = @work.kept.remove(place)
     }
     :reload => {
       tab.reload()
@@ -154,14 +237,26 @@ fn Session.expect_on(self, tab: BrowserTab) {
   expect tab.is_enabled("Undo") != @past.is_empty() and tab.is_enabled("Redo") != @future.is_empty()
   expect warnings(tab).is_empty() == (@lost == 0 or @work.is_won())
 
+  seen = @work.moon.readings.filter(reading => reading.night < @work.nights)
+  expect kept(tab)
+    == @work.kept.map(cuts => "{tally(plain.verdicts(cuts, seen), '.')} of {seen.size} fit")
+  expect tab.is_enabled("Keep") == @work.can_keep()
+  expect tab.is_enabled("Swap sides") != @work.cuts.is_empty()
+  expect tab.is_visible("kept stone") == (@chosen is not none)
+  if @chosen is some(place) {
+    expect tab.attribute(kept_stone(place + 1), "aria-pressed") == "true"
+  }
+
   headline = coach(tab)[0]
+  expect (headline == "There's nothing to slice on the other side.")
+    == (@is_refused and not @work.is_won())
   if @work.is_won() {
     expect headline == "You've carved {@work.moon.name}!"
   } else if @lost == 1 {
     expect headline == "That cut away 1 other slice. Undo brings it back."
   } else if @lost > 1 {
     expect headline == "That cut away {@lost} other slices. Undo brings them back."
-  } else if @work.hints > 0 {
+  } else if @work.hints > 0 and not @is_refused {
     expect headline == "Radar has found {@work.hints} of {@work.faces().size} flat faces"
   } else {
     expect not headline.starts_with("You've carved") and not headline.starts_with("Radar")
@@ -188,9 +283,10 @@ test "the page agrees with a plain model through a long session" {
   var rng = random.new(each(1, 2)), wins = 0, session = flint_and_biscuit()
   tab = open_still(logbook: `{"current": 3}`)
 
-  // Each round has every move, and enough true faces and Undos that wins come and go.
+  // Each round has every move before the swap, and enough true faces and Undos that wins come and
+  // go.
   for _ in 0..4 {
-    var moves = Move.all[..] + [Move.true_face, :true_face, :true_face, :undo]
+    var moves = Move.all[..Int(Move.swap)] + [Move.true_face, :true_face, :true_face, :undo]
     rng.shuffle(edit moves)
     for move in moves {
       session.play(tab, move)
@@ -223,4 +319,42 @@ test "the coach counts the slices that any stroke takes, and says so for as long
   }
 
   expect [0, 1, 2].all(count => losses.has(count))
+}
+
+test "the page agrees with a plain model through a session of swaps and kept stones" {
+  set_time_limit(5m)
+  var rng = random.new(4), most_kept = 0, session = flint_and_biscuit()
+  tab = open_still(logbook: `{"current": 3}`)
+
+  // The usual gouge, beside a swapped face, puts a reading within rounding of its margin's edge.
+  // The plain stone's floats can't call that.
+  session.shelved.gouge = Cut { facing: 255, reach: 7900 }
+  for _ in 0..3 {
+    var moves = Move.all[..] + [Move.true_face, :true_face, :keep, :keep, :keep, :choose]
+    rng.shuffle(edit moves)
+    for move in moves {
+      session.play(tab, move)
+      session.expect_on(tab)
+      most_kept = max(most_kept, session.work.kept.size)
+    }
+  }
+
+  expect most_kept == 3
+}
+
+test "a refusal outlasts keeping, comparing and discarding, and so does Redo" {
+  set_time_limit(3m)
+  var session = flint_and_biscuit()
+  (tab, shallow) = (open_still(logbook: `{"current": 3}`), Cut { facing: 90, reach: 7500 })
+  for blade in [Cut { facing: 270, reach: 3000 }, shallow, session.work.gouge] {
+    session.slice(tab, blade)
+  }
+
+  session.play(tab, :undo)
+  session.send(tab, shallow)
+  for move in [Move.keep, :choose, :use, :choose, :discard, :redo] {
+    expect session.is_refused
+    session.play(tab, move)
+    session.expect_on(tab)
+  }
 }
