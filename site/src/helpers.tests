@@ -99,8 +99,13 @@ pub fn point_at_reading(tab: BrowserTab, moon: Moon, night: Int, degrees: F64) {
 pub fn brightness_labels(tab: BrowserTab, night: Int) -> Int {
   // Each label ends in a percent sign, which one of these columns crosses all the way down.
   height = tab.bounding_box(graph(night)).height.to_int_clamped()
-  is_inked = List.filled_by(height - 14, y => [24.0, 27.0, 29.0].any(x => tab.color_at(graph(night), x, F64(y)).a > 10))
-  List.filled_by(is_inked.size, y => is_inked[y] and (y == 0 or not is_inked[y - 1])).count(it => it)
+  is_inked = List.filled_by(
+    height - 14,
+    y => [24.0, 27.0, 29.0].any(x => tab.color_at(graph(night), x, F64(y)).a > 10),
+  )
+  List
+    .filled_by(is_inked.size, y => is_inked[y] and (y == 0 or not is_inked[y - 1]))
+    .count(it => it)
 }
 
 pub fn coach(tab: BrowserTab) -> List<Text> { tab.texts(css(".coach :is(h3, p)")) }

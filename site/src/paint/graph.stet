@@ -33,13 +33,23 @@ pub fn paint(pen: Pen, size: Point, graph: Graph) {
     paint_reading(pen, frame, reading, graph.model)
   }
 
-  paint_curve(frame, graph.curve, color.sunlight, (points, shade) => ink.line(pen, points, shade, width: 2.25))
+  paint_curve(
+    frame,
+    graph.curve,
+    color.sunlight,
+    (points, shade) => ink.line(pen, points, shade, width: 2.25),
+  )
   if graph.rival_curve is some(rival) {
     paint_curve(frame, rival, color.rival, (points, shade) => ink.dotted_line(pen, points, shade))
   }
 
   if graph.ghost_curve is some(ghost) {
-    paint_curve(frame, ghost, color.starlight, (points, shade) => ink.line(pen, points, shade, width: 1.5, dash: 4.0))
+    paint_curve(
+      frame,
+      ghost,
+      color.starlight,
+      (points, shade) => ink.line(pen, points, shade, width: 1.5, dash: 4.0),
+    )
   }
 
   paint_playhead(pen, frame, graph)

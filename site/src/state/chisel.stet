@@ -210,11 +210,11 @@ fn is_held_by_another(event: PointerEvent) -> Bool {
   @pose is :cutting(stroke) and stroke.pointer != event.id
 }
 
-fn point_under(event: PointerEvent, stage: Stage) -> Point {
-  stage.point_under(pixel_of(event))
-}
+fn point_under(event: PointerEvent, stage: Stage) -> Point { stage.point_under(pixel_of(event)) }
 
-fn grip_of(event: PointerEvent) -> F64 { if event.touch { finger_grip } else { mouse_grip } }
+fn grip_of(event: PointerEvent) -> F64 {
+  if event.touch { finger_grip } else { mouse_grip }
+}
 
 // A second press beside a click is on the same handle, even if the stone has spun that away.
 fn handle_pressed(event: PointerEvent, stage: Stage) -> Cut? {

@@ -46,9 +46,7 @@ pub view Help(on.close) {
         "Use makes your stone a copy of it, which Undo takes back. Discard removes it for good."
       </li>
     </ol>
-    <p>
-      "Where a curve goes beyond a graph's range, it runs faintly along the edge."
-    </p>
+    <p>"Where a curve goes beyond a graph's range, it runs faintly along the edge."</p>
     <h3>"Keys"</h3>
     <p>
       "On the stone, the arrows aim a slice, Enter cuts, N grips the next slice, X sends it across and Delete removes it. "

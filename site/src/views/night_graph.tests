@@ -1,7 +1,7 @@
 import test_tabs { BrowserTab, css, wait }
 import ../helpers {
-  aim, bench, coach, color_at, glow, graph, has_handle, is_like, kept_stone, opacity_near, open_sliced,
-  open_still, plot_of, settle, point_at_reading, slice,
+  aim, bench, coach, color_at, glow, graph, has_handle, is_like, kept_stone, opacity_near,
+  open_sliced, open_still, plot_of, settle, point_at_reading, slice,
 }
 import ../paint/color
 import ../rules/bearing
@@ -170,7 +170,5 @@ test "a curve is faint where it's beyond the range, whether it's mine or a kept 
   settle()
   tint = if is_kept { color.rival } else { color.sunlight }
   expect opacity_near(tab, stone, 45, tint) > 200
-  for turn in [130, 310] {
-    expect 40 < opacity_near(tab, stone, turn, tint) < 110
-  }
+  for turn in [130, 310] { expect 40 < opacity_near(tab, stone, turn, tint) < 110 }
 }

@@ -28,7 +28,12 @@ view KeptStone(number: Int, cuts: List<Cut>) {
   live score = play.game.score_of(@stone)
   live count = "{@score.fitting} of {@score.seen()} fit"
 
-  <button class="plain kept" aria-label="Kept stone {number}: {@count}" aria-pressed={if keeping.chosen == cuts { "true" } else { "false" }} on.click={keeping.toggle_choice(cuts)}>
+  <button
+    class="plain kept"
+    aria-label="Kept stone {number}: {@count}"
+    aria-pressed={if keeping.chosen == cuts { "true" } else { "false" }}
+    on.click={keeping.toggle_choice(cuts)}
+  >
     <Outline stone={@stone}/><span>{@count}</span>
   </button>
 }
