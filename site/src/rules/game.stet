@@ -140,6 +140,24 @@ pub proof fn cutting_along_every_hint_wins(game: Game) {
   }
 }
 
+// A stone was the model when it was kept, and a game's nights only grow. So using it brings no
+// night, and its count is the score that it then gets.
+pub proof fn a_kept_stone_scores_its_count(when_kept: Game, now: Game) {
+  require identical(now.moon, when_kept.moon) and now.nights_seen >= when_kept.nights_seen
+
+  spec used = after_cutting(now, when_kept.model.cuts())
+  claim identical(used.model, when_kept.model) and used.nights_seen == now.nights_seen
+  claim used.score().fitting == now.score_of(when_kept.model).fitting
+
+  shape.own_cuts_make_the_same_stone(when_kept.model)
+}
+
+fn after_cutting(game: Game, cuts: [Cut]) -> Game {
+  var after = game
+  after.recut(cuts)
+  after
+}
+
 // These are all that a logbook has to keep.
 pub proof fn cuts_nights_and_echoes_make_the_same_game(game: Game) {
   spec again =

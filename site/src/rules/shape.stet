@@ -90,6 +90,17 @@ pub fn Shape.swapped_cuts(self) -> List<Cut> { @cuts().map(cut => cut.opposite()
 
 // The cuts that make this stone with one slice sent across, or none if it would cut nothing there.
 pub fn Shape.cuts_sending(self, slice: Cut) -> List<Cut>? {
+  spec wanted = @cuts().filter(cut => cut != slice) + [slice.opposite()]
+  claim if result is some(cuts) { cuts == wanted and carve(cuts).cuts().has(slice.opposite()) }
+  claim if result is none {
+    @cuts().has(slice.opposite()) or not carve(wanted).cuts().has(slice.opposite())
+  }
+
+  // A slice is never given up for nothing.
+  claim if result is some(cuts) {
+    any cut in carve(cuts).cuts() { not @cuts().has(cut) }
+  }
+
   across = slice.opposite()
   cuts = @cuts().filter(cut => cut != slice) + [across]
   if @cuts().has(across) or not carve(cuts).cuts().has(across) { return none }
@@ -110,6 +121,89 @@ pub proof fn every_slice_is_accounted_for(stone: Shape, cuts: [Cut]) {
   spec kept = stone.cuts().count(cut => carve(cuts).cuts().has(cut))
   spec taken_off = stone.cuts().count(cut => not cuts.has(cut))
   claim kept + taken_off + stone.count_cut_away(cuts, carve(cuts)) == stone.cuts().size
+}
+
+pub proof fn swapping_loses_no_slice(stone: Shape) {
+  spec swapped = carve(stone.swapped_cuts())
+  claim every cut: Cut { swapped.cuts().has(cut.opposite()) == stone.cuts().has(cut) }
+
+  spec (cuts, opposites) = (stone.cuts(), stone.swapped_cuts())
+  prove are_opposite(cuts, opposites)
+  opposite_cuts_show_alike(cuts, opposites)
+  own_cuts_make_the_same_stone(stone)
+  prove cuts_among(outline(cuts)) == cuts
+  prove every cut in opposites { cuts_among(outline(opposites)).has(cut) }
+  pigeonhole(opposites, cut => cut, cuts_among(outline(opposites)))
+  prove identical(swapped.facets, outline(opposites))
+}
+
+pub proof fn swapping_twice_makes_the_same_stone(stone: Shape) {
+  spec swapped = carve(stone.swapped_cuts())
+  claim identical(carve(swapped.swapped_cuts()), stone)
+
+  spec back = carve(swapped.swapped_cuts())
+  swapping_loses_no_slice(stone)
+  swapping_loses_no_slice(swapped)
+  prove every cut: Cut { back.cuts().has(cut) == stone.cuts().has(cut) }
+  same_members_sorted(back.cuts(), stone.cuts(), (a, b) => a.facing < b.facing)
+}
+
+spec fn are_opposite(a: [Cut], b: [Cut]) -> Bool {
+  (every cut in a { b.has(cut.opposite()) }) and (every cut in b { a.has(cut.opposite()) })
+}
+
+proof fn opposite_cuts_show_alike(a: [Cut], b: [Cut]) {
+  require are_opposite(a, b)
+
+  claim are_opposite(cuts_among(outline(a)), cuts_among(outline(b)))
+
+  spec (lines, others) = (deepest_lines(a), deepest_lines(b))
+  prove are_opposite(lines, others)
+  prove every line in lines {
+    (facet_on(line, lines) is none) == (facet_on(line.opposite(), others) is none)
+  } by {
+    opposite_lines_are_trimmed_alike(line, lines, others)
+  }
+
+  showing_cuts_are_trimmed_lines(a)
+  showing_cuts_are_trimmed_lines(b)
+  prove every cut: Cut { cut.opposite().opposite() == cut }
+  prove every cut: Cut {
+    cuts_among(outline(a)).has(cut) == cuts_among(outline(b)).has(cut.opposite())
+  }
+}
+
+proof fn showing_cuts_are_trimmed_lines(cuts: [Cut]) {
+  spec lines = deepest_lines(cuts)
+  claim every cut: Cut {
+    cuts_among(outline(cuts)).has(cut)
+      == (cut.reach < radius and lines.has(cut) and facet_on(cut, lines) is not none)
+  }
+}
+
+proof fn opposite_lines_are_trimmed_alike(line: Cut, a: [Cut], b: [Cut]) {
+  require are_opposite(a, b)
+
+  claim (facet_on(line, a) is none) == (facet_on(line.opposite(), b) is none)
+
+  spec (here, there) = (ends_of(line, a), ends_of(line.opposite(), b))
+  prove every other: Cut {
+    degrees_between(line.opposite(), other.opposite()) == degrees_between(line, other)
+  }
+
+  prove every other: Cut { other.opposite().opposite() == other }
+  prove is_start(there.0, line, a)
+  prove is_end(there.1, line, a)
+  prove is_same(here.0, there.0)
+  prove is_same(here.1, there.1)
+  prove is_same(here.1 - here.0, there.1 - there.0)
+  same_spans_round_alike(here.1 - here.0, there.1 - there.0)
+}
+
+proof fn same_spans_round_alike(a: F64, b: F64) {
+  require is_same(a, b)
+
+  claim a.round().to_int() == b.round().to_int()
 }
 
 fn cuts_among(facets: [Facet]) -> List<Cut> {
@@ -158,17 +252,59 @@ fn deepest_lines(cuts: [Cut]) -> List<Cut> {
 
 // What's left of a line once all the others have trimmed it.
 fn facet_on(line: Cut, lines: [Cut]) -> Facet? {
-  // These are distances along the line, clockwise from its foot.
-  var from = -F64.infinity(), to = F64.infinity()
-  for other in lines {
-    degrees = bearing.wrap(other.facing - line.facing)
-    if degrees == 0 or degrees == 180 { continue }
-    angle = F64(degrees).to_radians()
-    crossing = (F64(other.reach) - F64(line.reach) * angle.cos()) / angle.sin()
-    if degrees < 180 { to = min(to, crossing) } else { from = max(from, crossing) }
-  }
-
+  (from, to) = ends_of(line, lines)
   length = try Length.of(try (to - from).round().to_int())
   along = bearing.toward(F64(line.facing + 90))
   Facet { cut: line, length, start: line.foot() + along * from, end: line.foot() + along * to }
+}
+
+// These are distances along the line, clockwise from its foot.
+fn ends_of(line: Cut, lines: [Cut]) -> (F64, F64) {
+  claim is_start(result.0, line, lines) and is_end(result.1, line, lines)
+
+  var from = -F64.infinity(), to = F64.infinity()
+  for at, other in lines {
+    invariant is_start(from, line, lines[..at]) and is_end(to, line, lines[..at])
+
+    degrees = degrees_between(line, other)
+    if degrees == 0 or degrees == 180 { continue }
+    distance = crossing(line.reach, other.reach, degrees)
+    if degrees < 180 { to = min(to, distance) } else { from = max(from, distance) }
+  }
+
+  (from, to)
+}
+
+fn degrees_between(line: Cut, other: Cut) -> Bearing { bearing.wrap(other.facing - line.facing) }
+
+// How far along a line another one crosses it. Only the angle between them counts.
+fn crossing(reach: Reach, other_reach: Reach, degrees: Bearing) -> F64 {
+  angle = F64(degrees).to_radians()
+  (F64(other_reach) - F64(reach) * angle.cos()) / angle.sin()
+}
+
+spec fn crossing_of(line: Cut, other: Cut) -> F64 {
+  crossing(line.reach, other.reach, degrees_between(line, other))
+}
+
+spec fn is_same(a: F64, b: F64) -> Bool { a == b or (a.is_nan() and b.is_nan()) }
+
+// It's the last crossing by a line that faces counterclockwise of this one, whatever their order.
+spec fn is_start(from: F64, line: Cut, lines: [Cut]) -> Bool {
+  (every other in lines {
+    degrees_between(line, other) <= 180 or from.is_nan() or from >= crossing_of(line, other)
+  })
+    and (from == -F64.infinity() or any other in lines {
+      degrees_between(line, other) > 180 and is_same(from, crossing_of(line, other))
+    })
+}
+
+// It's the first crossing by a line that faces clockwise of this one.
+spec fn is_end(to: F64, line: Cut, lines: [Cut]) -> Bool {
+  (every other in lines {
+    not (0 < degrees_between(line, other) < 180) or to.is_nan() or to <= crossing_of(line, other)
+  })
+    and (to == F64.infinity() or any other in lines {
+      0 < degrees_between(line, other) < 180 and is_same(to, crossing_of(line, other))
+    })
 }
