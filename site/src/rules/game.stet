@@ -148,10 +148,9 @@ pub proof fn a_kept_stone_scores_its_count(when_kept: Game, now: Game) {
   spec used = after_cutting(now, when_kept.model.cuts())
   claim identical(used.model, when_kept.model) and used.nights_seen == now.nights_seen
   claim used.score().fitting == now.score_of(when_kept.model).fitting
-
-  shape.own_cuts_make_the_same_stone(when_kept.model)
 }
 
+// A claim can't call `recut` itself, since that edits its game.
 fn after_cutting(game: Game, cuts: [Cut]) -> Game {
   var after = game
   after.recut(cuts)

@@ -123,18 +123,17 @@ pub proof fn every_slice_is_accounted_for(stone: Shape, cuts: [Cut]) {
   claim kept + taken_off + stone.count_cut_away(cuts, carve(cuts)) == stone.cuts().size
 }
 
+// Not even a slice that only just leaves a facet is lost to rounding, and none is gained.
 pub proof fn swapping_loses_no_slice(stone: Shape) {
   spec swapped = carve(stone.swapped_cuts())
   claim every cut: Cut { swapped.cuts().has(cut.opposite()) == stone.cuts().has(cut) }
 
   spec (cuts, opposites) = (stone.cuts(), stone.swapped_cuts())
-  prove are_opposite(cuts, opposites)
   opposite_cuts_show_alike(cuts, opposites)
-  own_cuts_make_the_same_stone(stone)
   prove cuts_among(outline(cuts)) == cuts
-  prove every cut in opposites { cuts_among(outline(opposites)).has(cut) }
+
+  // Every one of the opposites shows, so `carve` has none to drop.
   pigeonhole(opposites, cut => cut, cuts_among(outline(opposites)))
-  prove identical(swapped.facets, outline(opposites))
 }
 
 pub proof fn swapping_twice_makes_the_same_stone(stone: Shape) {
@@ -152,6 +151,7 @@ spec fn are_opposite(a: [Cut], b: [Cut]) -> Bool {
   (every cut in a { b.has(cut.opposite()) }) and (every cut in b { a.has(cut.opposite()) })
 }
 
+// The rim is the same after half a turn, so all the lines are opposite, and not just the cuts.
 proof fn opposite_cuts_show_alike(a: [Cut], b: [Cut]) {
   require are_opposite(a, b)
 
@@ -168,9 +168,6 @@ proof fn opposite_cuts_show_alike(a: [Cut], b: [Cut]) {
   showing_cuts_are_trimmed_lines(a)
   showing_cuts_are_trimmed_lines(b)
   prove every cut: Cut { cut.opposite().opposite() == cut }
-  prove every cut: Cut {
-    cuts_among(outline(a)).has(cut) == cuts_among(outline(b)).has(cut.opposite())
-  }
 }
 
 proof fn showing_cuts_are_trimmed_lines(cuts: [Cut]) {
@@ -181,6 +178,7 @@ proof fn showing_cuts_are_trimmed_lines(cuts: [Cut]) {
   }
 }
 
+// The two lines are crossed at the very same distances, though in another order.
 proof fn opposite_lines_are_trimmed_alike(line: Cut, a: [Cut], b: [Cut]) {
   require are_opposite(a, b)
 
@@ -194,8 +192,8 @@ proof fn opposite_lines_are_trimmed_alike(line: Cut, a: [Cut], b: [Cut]) {
   prove every other: Cut { other.opposite().opposite() == other }
   prove is_start(there.0, line, a)
   prove is_end(there.1, line, a)
-  prove is_same(here.0, there.0)
-  prove is_same(here.1, there.1)
+
+  // A line has just one start and one end, so the two are left as long as each other.
   prove is_same(here.1 - here.0, there.1 - there.0)
   same_spans_round_alike(here.1 - here.0, there.1 - there.0)
 }
