@@ -31,6 +31,10 @@ These are proved for every input, for calls that return.
 | The score counts every reading exactly once: as fitting, too bright or too dim if its night has come, and otherwise as still to come. | record.stet, game.stet |
 | A game's model is carved from the cuts that it's given. A stone has no facet twice and no slice that wasn't asked for, and its own slices carve the very same stone again. | game.stet, shape.stet |
 | The count of slices that a cut takes away is just those that you meant to keep and that are gone. Each of the stone's slices is still there, was moved or removed on purpose, or is counted once. | shape.stet |
+| Swapping sides gives a stone just the opposites of its slices, so it never loses one. Doing it twice gives back the very same stone. | shape.stet |
+| A slice that's sent across goes exactly half a turn round, at the same depth, and leaves a facet there. It's refused just when it would leave none, or would land on another slice. | shape.stet |
+| A moon has at most three kept stones, none uncut and none twice. Keeping adds your stone's slices after the others, unless one of those rules refuses it. Only discarding changes or removes a kept stone, and it takes just the one that's named. Other moons are left alone. | rivals.stet |
+| A kept stone's count is of the readings that have come, and no others. Using it gives the very stone that was kept, with that many fitting, and brings no night, so long as the game has the nights that it had then. | game.stet |
 | Every moon's hidden asteroid fits its own record, and a stone that's cut along all of a moon's hints, and nowhere else, wins. | moons.stet, game.stet |
 | Until the last night is in, some reading that you can see doesn't fit. A night comes only when you ask for it, or when the model fits all the earlier ones. | game.stet |
 | A radar hint adds one of the hidden asteroid's cuts that you didn't have, until there are none left, and changes nothing else. | radar.stet, game.stet |
@@ -40,9 +44,9 @@ These are proved for every input, for calls that return.
 | Writing a win keeps it as the best, unless the best has fewer slices, or as few and only the best was won without radar. The best and its radar mark change in no other way, and a new best fits every reading when it's carved again. | logbook.stet |
 | The shelf's list has every handmade moon, every moon that was visited, and the one after if there is one. | logbook.stet |
 
-The proofs stop at the rules' functions. That the page passes them the right values, and shows their answers, is only tested. The compiler does check that nothing writes to the browser's storage but saving the game and muting.
+The proofs stop at the rules' functions. That the page passes them the right values, and shows their answers, is only tested. The compiler does check that nothing writes to the browser's storage but saving the game, keeping, discarding and muting.
 
-A saved logbook is checked at run time, as it's read. One with a moon or a cut that's out of range gives a new game, and a hint that's false is dropped.
+A saved logbook is checked at run time, as it's read. One with a moon or a cut that's out of range gives a new game, and a hint that's false is dropped. Saved kept stones are checked too, and if they break a rule there are none.
 
 These are only tested.
 
@@ -50,9 +54,11 @@ These are only tested.
 - **How much light a facet gives,** which follows the Lommel-Seeliger law. It's checked against worked examples, the stone's width and the plain polygon.
 - **That a moon's number always gives the same asteroid and record,** without which saved slices and wins would mean nothing. All 9999 are pinned in moons.tests. It's proved that making one never calls `random`'s `between` or `chance`, which Stet may change.
 - **That the puzzles are fair:** the uncut stone never fits the first night, and no two nights share a view. That's tried on all 9999 moons.
-- **That a logbook reads back from its saved text,** including one that the first version saved.
+- **That a logbook and kept stones read back from their saved text,** including logbooks that earlier versions saved.
 - **Which face a hint picks,** and **the likeness** that's shown after a win.
-- **The page itself:** gestures, keys, Undo, saving, two tabs, and what's written and drawn. Page tests read the figures back, and the canvases' pixels, on moons of two nights and of three. sessions.tests plays long mixed sessions on the page and on a plain model. They cover what the coach says of slices that are cut away, how long it says it, and that one Undo brings them back.
+- **The page itself:** gestures, keys, Undo, saving, two tabs, and what's written and drawn. Page tests read the figures back, and the canvases' pixels, on moons of two nights and of three. sessions.tests plays long mixed sessions on the page and on a plain model. They cover what the coach says of slices that are cut away, how long it says it, and that one Undo brings them back. They also mix in swaps, double clicks and kept stones. Kept stones are tried in two tabs, and in a tab that has missed a save.
+- **The graphs:** that a curve is faint beyond the range, and that each graph has two brightness labels or more. The labels are tried on all 9999 moons, at six heights.
+- **That a phone shows it all at once.** At 390 by 700 and 375 by 667, the stone, the coach, three graphs and three kept stones are on the screen together. At 320 by 568 the graphs scroll, and nothing scrolls sideways.
 - **That no note starts while the sound is muted.** A fake speaker counts the notes. The compiler checks that only `ring`, which asks about Mute, reaches the speaker.
 - **That no words are hidden,** at 320 by 568 and above, either way up. Every moon's telescope labels are whole, and clear of the eyepieces and the sun's name. The coach's words fit their panel, and the stone doesn't move when they change. That's tried in the test browser's font, and in a much wider one the panel scrolls.
 
@@ -64,10 +70,11 @@ No test listens to the real speaker, kills the browser, or has two tabs save at 
 - A slice can be moved or removed afterward. None can come within a quarter of the radius from the axle, and one that's wholly cut away, or that only grazes a corner, is forgotten.
 - "That cut away…" stays until the stone changes, you get a hint or ask for a night, or Undo is emptied. A stroke that cuts nothing leaves it, and so does R when no hint is left. If the stone wins, the win shows instead, even if it had won before the cut.
 - "There's nothing to slice on the other side." lasts in just the same way, so a win shows instead of it too. The later of the two messages replaces the earlier. A slice that would land exactly on another cuts nothing.
-- A double click is two presses on one handle, within half a second, that are each brief and hardly move. If the first one nudged the slice, that's taken back, so the slice goes exactly across in one step of Undo. A double click on bare stone makes one slice, as it always did.
+- A double click is two presses on one handle, within half a second, that are each brief and hardly move. If the first one nudged the slice, that's taken back as Undo would, so the slice goes exactly across in one step. A double click on bare stone makes one slice, as it always did.
 - S and K do nothing while their buttons are disabled, so they don't drop a stroke then. X needs a slice that's gripped, by N or by a pointer that's down.
 - Swap sides, sending across and Use are each one step of Undo if they change the stone. Keeping, comparing and discarding are none, and leave the game and the coach alone.
 - Kept stones are saved under their moon's number, but apart from the logbook. So no move can overwrite them, even in a tab that still runs the earlier page. In a tab that has missed a save, Keep and Discard act on the stone that you see, and leave the other saved ones as they are.
+- A kept stone's outline and curves are pink dots. On an upright phone from 375 pixels wide, the kept stones stand beside the stage. On any other upright screen they're under the coach, and on a wide one they're under the graphs.
 - The part of a curve that's beyond its graph's range runs along the edge, and is faint. That goes for the ghost of a cut too.
 - While a reading's notes show, a stroke's "This also cuts away…" takes the place of their advice.
 - Margins are wider where the brightness changes fast, on nights that are lit from the side, and on the first three moons.
@@ -80,12 +87,12 @@ No test listens to the real speaker, kills the browser, or has two tabs save at 
 
 ## Known limits
 
-- A logbook with one value that's out of range, which this page never writes, hides every moon's work with no notice.
+- A logbook with one value that's out of range, which this page never writes, hides every moon's work with no notice. The same goes for the kept stones. Each outlasts the loss of the other, and a kept stone may then bring nights when it's used.
 - A saved best is trusted, so one that's edited by hand can read "Carved in 0 slices", and no real win replaces it.
-- If two tabs save within a few milliseconds, which takes moves in two windows at once, one's move may be lost.
+- If two tabs save within a few milliseconds, which takes moves in two windows at once, one's move may be lost. A kept stone is at risk only if both tabs keep or discard in that instant.
 
 ## The code
 
 site/src/rules has the rules, with no vars or views. state/ has the page's vars, paint/ draws the canvases, and views/ has the markup.
 
-It uses Stet's look, icons, dialog, shortcuts and extra/undo. It leaves out tabs, since a cut has to be watched on all the nights at once, and extra/zoomable, since a drag on the stage is a cut. The panel under the stage does the job of toasts and tooltips, which would cover a graph.
+It uses Stet's look, icons, dialog, shortcuts and extra/undo. It leaves out tabs, since a cut has to be watched on all the nights at once, and extra/zoomable, since a drag on the stage is a cut. extra/gestures tells a tap from a drag, but has no double tap, and holds back a stroke's first pixels. The panel under the stage does the job of toasts and tooltips, which would cover a graph.
