@@ -69,9 +69,10 @@ main.shielded { pointer-events: none }
 .toolbar { grid-area: tools; display: flex; flex-wrap: wrap; align-items: center; gap: 2px }
 .slices { margin: 0; margin-inline: auto 12px; white-space: nowrap }
 
-/* The stage gets the height that the toolbar leaves, so the count mustn't decide whether that wraps. */
+/* The stage gets the height that the toolbar leaves, so no words that change may decide whether that wraps. */
 @media (orientation: landscape) {
   .slices { min-width: 5em; text-align: end }
+  .pause { width: 3em; text-align: start }
 }
 
 .record { grid-area: record; display: flex; flex-direction: column; gap: 10px; min-height: 0 }
@@ -83,6 +84,10 @@ main.shielded { pointer-events: none }
 dialog { border: 1px solid var(--hairline); background: var(--panel) }
 dialog header { display: flex; justify-content: space-between; align-items: center }
 dialog h2 { margin: 0; font: 500 1.5rem var(--font-heading) }
+
+@media (max-width: 86rem) {
+  .toolbar button { padding-inline: 8px }
+}
 
 @media (max-width: 48rem), (orientation: landscape) and (max-width: 79rem), (pointer: coarse) {
   .toolbar { font-size: 0.8rem }

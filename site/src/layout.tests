@@ -1,6 +1,8 @@
 // What's on the screen at once, with three stones kept and one of them chosen.
 import test_tabs { BoundingBox, BrowserTab, css, open_blank_tab }
-import ./helpers { bench, brightness_labels, kept, kept_stone, opacity_near, settle, slice }
+import ./helpers {
+  bench, brightness_labels, kept, kept_stone, opacity_near, open_still, settle, slice,
+}
 import ./paint/color
 import ./rules/shape { Cut }
 
@@ -90,5 +92,17 @@ test "at any width, the controls stay in their rows, and the stage and the graph
       stage = tab.bounding_box(bench())
       expect stage.width >= 269.0 and stage.height >= 206.0
     }
+  }
+}
+
+test "Pause and Spin never move the stone, and the tools make one row on a laptop" {
+  set_time_limit(3m)
+  tab = open_still()
+  for width in 1088..=1408 by 8 {
+    tab.resize(width, 800)
+    stage = tab.bounding_box(bench())
+    tab.press("p")
+    expect tab.bounding_box(bench()) == stage
+    if width >= 1200 { expect tab.bounding_box(css(".toolbar")).height < 40.0 }
   }
 }

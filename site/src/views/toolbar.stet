@@ -7,7 +7,7 @@ pub view Toolbar() {
   <div class="toolbar">
     <button class="ghost" on.click={spin.toggle()}>
       <Icon name={if spin.is_stopped { icons.play } else { icons.pause }}/>
-      <span class="optional">
+      <span class="optional pause">
         if spin.is_stopped { "Spin" } else { "Pause" }
       </span>
     </button>
