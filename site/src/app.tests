@@ -80,13 +80,17 @@ test "random clicks and keys never break the page" {
 test "a double click that closes a dialog does nothing to what's behind it" {
   set_time_limit(3m)
   tab = open_still(logbook: `{"current": 3}`)
+
+  // In a shorter window, the help covers the toolbar.
+  tab.resize(1400, 1200)
   slice(tab, 90.0, 0.7)
   tab.hover(css("h1"))
   (dialog, untouched) = (each("Moons", "How to play"), tab.screen())
 
   // These shares of their widths are clear of both dialogs.
   for (target, share) in [
-    (bench(), 0.3), ("Fresh stone", 0.5), ("Radar hint", 0.5), (graph(1), 0.9),
+    (bench(), 0.3), ("Fresh stone", 0.5), ("Radar hint", 0.5), ("Swap sides", 0.5), ("Keep", 0.5),
+    (graph(1), 0.9),
   ] {
     behind = tab.bounding_box(target)
     tab.click(dialog)
