@@ -3,6 +3,7 @@
 A small asteroid is circling Earth, too far off to be more than a dot. You have a telescope's record of its brightness, and a flat, rounded stone. Slice the stone until its curve runs through every reading.
 
 - **Point at a reading** to turn the stone to that moment and light up the facets responsible. Click to hold it there.
+- **Each graph runs on to 390°,** so that a peak or a dip near 0° can be seen whole. Past 360° it shows just what it shows a turn earlier, and pointing there is pointing at that earlier reading. A night's heading says how many of its readings are too bright and how many too dim, as in "▼ 6 ▲ 3".
 - **Press on the stone, drag and let go** to slice. The graphs follow as you drag. Drag a slice's handle to move it, or off the stone to remove it. If a cut takes other slices with it, the coach says how many, during the stroke and after it.
 - **Try the other side.** "Swap sides" moves every slice exactly 180° round, at the same depth. A double click or a double tap on a handle sends just that slice across, unless it would cut nothing there.
 - **Keep up to three stones** on each moon. Choose one to compare its outline and its curves with yours, and then use it or discard it. It stays exactly as you kept it until you discard it.
@@ -75,6 +76,8 @@ No test listens to the real speaker, kills the browser, or has two tabs save at 
 - Swap sides, sending across and Use are each one step of Undo if they change the stone. Keeping, comparing and discarding are none, and leave the game and the coach alone.
 - Kept stones are saved under their moon's number, but apart from the logbook. So no move can overwrite them, even in a tab that still runs the earlier page. In a tab that has missed a save, Keep and Discard act on the stone that you see, and leave the other saved ones as they are.
 - A kept stone's outline and curves are pink dots. On an upright phone from 375 pixels wide, the kept stones stand beside the stage. On any other upright screen they're under the coach, and on a wide one they're under the graphs.
+- A reading that stands twice on a graph is still one reading. It's counted once in the heading's ▼ and ▲, as it is in the score, so a graph can show up to three more marks than its heading counts. Left and Right step through the 24 readings, from 345° to 0°.
+- Where a night's heading is narrow, on a phone or in a small window, it says "70° from the sun" for "seen 70° from the sun's direction".
 - The part of a curve that's beyond its graph's range runs along the edge, and is faint. That goes for the ghost of a cut too.
 - While a reading's notes show, a stroke's "This also cuts away…" takes the place of their advice.
 - Margins are wider where the brightness changes fast, on nights that are lit from the side, and on the first three moons.
