@@ -108,6 +108,17 @@ pub fn brightness_labels(tab: BrowserTab, night: Int) -> Int {
     .count(it => it)
 }
 
+// Whether the label "360°" is under a graph, with clear space on each side of it.
+pub fn has_whole_360_label(tab: BrowserTab, moon: Moon, night: Int) -> Bool {
+  frame = plot_of(tab, moon, night)
+  inked = List.filled_by(37, i => frame.x(360.0) + F64(i - 18)).filter(x => {
+    [7.0, 9.0, 12.0].any(y => tab.color_at(graph(night), x, frame.bottom() + y).a > 10)
+  })
+
+  [first, .., last] = inked else return false
+  20.0 <= last - first <= 30.0 and last < frame.size.x - 2.0
+}
+
 pub fn coach(tab: BrowserTab) -> List<Text> { tab.texts(css(".coach :is(h3, p)")) }
 
 // All that the coach says of other slices.
@@ -149,12 +160,18 @@ pub fn is_like(pixel: TestColor, tint: Color) -> Bool {
 
 // Reads each reading's color off a night's graph: `.` fits, `v` is too bright and `^` is too dim.
 pub fn verdicts(tab: BrowserTab, moon: Moon, night: Int) -> Text {
+  verdicts_from(tab, moon, night, 0)
+}
+
+// Reads on from 0° or from 360°, as far as the end of the turn or of the graph.
+pub fn verdicts_from(tab: BrowserTab, moon: Moon, night: Int, start: Int) -> Text {
   frame = plot_of(tab, moon, night)
   moon.readings_on(night - 1)
+    .filter(reading => start + reading.view.turn <= 390)
     .map(reading => {
       // The curve may cross one end of the bar, but not both.
       pixels = [-1, 1].map(side => {
-        at = frame.place(reading.view.turn, reading.brightness + side * reading.margin * 3 / 4)
+        at = frame.place(start + reading.view.turn, reading.brightness + side * reading.margin * 3 / 4)
         tab.color_at(graph(night), at.x + 3.0, at.y)
       })
 

@@ -4,12 +4,13 @@ import ../rules/bearing { Point }
 import ../rules/light { View }
 import ../rules/record { Reading }
 import ../rules/shape { Shape }
+import ../rules/span { Column }
 import ./color { Color }
 import ./ink { Pen }
 import ./plot { Plot, Range, first_degree, left_gutter }
 
 pub data Graph {
-  readings: List<Reading>,
+  columns: List<Column>,
   range: Range,
   model: Shape,
   curve: List<Int>,
@@ -27,10 +28,10 @@ pub data Graph {
 pub fn paint(pen: Pen, size: Point, graph: Graph) {
   frame = Plot { size, range: graph.range }
   paint_axes(pen, frame)
-  for reading in graph.readings {
-    is_pinned = reading == graph.pinned
-    if is_pinned or reading == graph.pointed { paint_column(pen, frame, reading, is_pinned) }
-    paint_reading(pen, frame, reading, graph.model)
+  for column in graph.columns {
+    is_pinned = column.reading == graph.pinned
+    if is_pinned or column.reading == graph.pointed { paint_column(pen, frame, column, is_pinned) }
+    paint_reading(pen, frame, column, graph.model)
   }
 
   paint_curve(
@@ -52,7 +53,9 @@ pub fn paint(pen: Pen, size: Point, graph: Graph) {
     )
   }
 
-  paint_playhead(pen, frame, graph)
+  // For most of a turn, the second of these is off the canvas.
+  turn = (graph.turn - first_degree).floor_mod(360.0) + first_degree
+  for degrees in [turn, turn + 360.0] { paint_playhead(pen, frame, graph, degrees) }
 }
 
 fn paint_axes(pen: Pen, plot: Plot) {
@@ -63,15 +66,15 @@ fn paint_axes(pen: Pen, plot: Plot) {
     ink.label(pen, "{percent}%", Point { x: left_gutter - 6.0, y }, lettering, align: :right)
   }
 
-  for degrees in 0..360 by 90 {
+  for degrees in 0..=span.last_degree by 90 {
     x = plot.x(F64(degrees))
     ink.line(pen, [Point { x, y: 0.0 }, Point { x, y: plot.bottom() }], faint)
     ink.label(pen, "{degrees}°", Point { x, y: plot.bottom() + 10.0 }, lettering)
   }
 }
 
-fn paint_column(pen: Pen, plot: Plot, reading: Reading, is_pinned: Bool) {
-  left = plot.x(F64(reading.view.turn)) - plot.column_width() / 2.0
+fn paint_column(pen: Pen, plot: Plot, column: Column, is_pinned: Bool) {
+  left = plot.x(F64(column.degrees)) - plot.column_width() / 2.0
   pen.begin_path()
   pen.round_rect(left, 1.0, plot.column_width(), plot.bottom() - 1.0, 4.0)
   pen.fill_style = color.starlight.css(opacity: 0.09)
@@ -83,10 +86,11 @@ fn paint_column(pen: Pen, plot: Plot, reading: Reading, is_pinned: Bool) {
 
 // A reading is a bar as tall as its margin. If the model misses the bar, a stalk leads from it to
 // the curve, and its mark is an arrowhead that points the way that the curve has to go.
-fn paint_reading(pen: Pen, plot: Plot, reading: Reading, model: Shape) {
+fn paint_reading(pen: Pen, plot: Plot, column: Column, model: Shape) {
+  reading = column.reading
   verdict = reading.judge(model)
   tint = color.of(verdict)
-  middle = plot.place(reading.view.turn, reading.brightness)
+  middle = plot.place(column.degrees, reading.brightness)
   top = plot.y(reading.brightness + reading.margin)
   bottom = plot.y(reading.brightness - reading.margin)
   half = min(plot.column_width() * 0.3, 6.0)
@@ -97,7 +101,7 @@ fn paint_reading(pen: Pen, plot: Plot, reading: Reading, model: Shape) {
   pen.fill()
   if verdict == :fits { return ink.disc(pen, middle, half * 0.55, tint.css()) }
 
-  modeled = plot.place(reading.view.turn, light.brightness(model, reading.view))
+  modeled = plot.place(column.degrees, light.brightness(model, reading.view))
   ink.line(pen, [middle, modeled], tint.css(opacity: 0.45))
   tip = Point { x: 0.0, y: if verdict == :too_bright { half } else { -half } } * 0.75
   wing = Point { x: half * 0.8, y: 0.0 }
@@ -121,8 +125,8 @@ fn samples_of(curve: [Int]) -> List<(Int, Int)> {
 }
 
 // Marks how far the model has turned, and how bright it is there.
-fn paint_playhead(pen: Pen, plot: Plot, graph: Graph) {
-  x = plot.x((graph.turn - first_degree).floor_mod(360.0) + first_degree)
+fn paint_playhead(pen: Pen, plot: Plot, graph: Graph, degrees: F64) {
+  x = plot.x(degrees)
   shade = color.sunlight.css(opacity: if graph.watched is none { 0.14 } else { 0.4 })
   ink.line(pen, [Point { x, y: 0.0 }, Point { x, y: plot.bottom() }], shade)
   if graph.watched is some(moment) {

@@ -3,6 +3,7 @@ import ../rules/bearing { Point }
 import ../rules/light
 import ../rules/record { Reading }
 import ../rules/shape
+import ../rules/span
 
 // These are in pixels. The gutters hold the axes' labels.
 pub const left_gutter = 38.0
@@ -10,9 +11,10 @@ const bottom_gutter = 18.0
 const label_height = 12.0
 
 // Each reading stands in the middle of a column of its own, so the graph begins half a column
-// before 0° and ends half a column before 360°.
+// before 0° and ends half a column after 390°.
 const column_degrees = F64(record.degrees_between_readings)
 pub const first_degree = -column_degrees / 2.0
+const degrees_across = column_degrees * F64(span.column_count)
 
 // The brightnesses at the bottom and the top of a graph.
 pub data Range { low: F64, high: F64 }
@@ -38,13 +40,13 @@ pub fn Plot.bottom(self) -> F64 { @size.y - bottom_gutter }
 pub fn Plot.column_width(self) -> F64 { @x(column_degrees) - @x(0.0) }
 
 pub fn Plot.x(self, degrees: F64) -> F64 {
-  left_gutter + (degrees - first_degree) / 360.0 * (@size.x - left_gutter)
+  left_gutter + (degrees - first_degree) / degrees_across * (@size.x - left_gutter)
 }
 
-// Which of a night's readings has the column that a pixel is in, or is nearest to.
+// The column that a pixel is in, or is nearest to.
 pub fn column_at(x: F64, width: F64) -> Int {
   share = (x - left_gutter) / (width - left_gutter)
-  (share * F64(record.readings_a_night)).floor().to_int_clamped(0, record.readings_a_night - 1)
+  (share * F64(span.column_count)).floor().to_int_clamped(0, span.column_count - 1)
 }
 
 // A model that's far too dim or bright runs along the edge, where it can still be seen.
@@ -122,14 +124,15 @@ fn Plot.with_crossings(self, points: [Point]) -> List<Point> {
 }
 
 test "a plot runs from half a column before 0°, and is brighter toward the top" {
-  plot = Plot { size: Point { x: 758.0, y: 118.0 }, range: Range { low: 100.0, high: 500.0 } }
+  plot = Plot { size: Point { x: 848.0, y: 118.0 }, range: Range { low: 100.0, high: 500.0 } }
   expect plot.place(0, 200) == Point { x: 53.0, y: 75.0 }
   expect plot.x(345.0).is_near(743.0, 0.001) and plot.y(9000).is_near(1.0, 0.001)
+  expect plot.x(397.5).is_near(848.0, 0.001)
 }
 
 test "a curve is split just where it leaves the range, even if it leaps from edge to edge" {
   // A degree is two pixels wide. The edges are at 1 and 99, which are brightnesses of 99 and 1.
-  plot = Plot { size: Point { x: 758.0, y: 118.0 }, range: Range { low: 0.0, high: 100.0 } }
+  plot = Plot { size: Point { x: 848.0, y: 118.0 }, range: Range { low: 0.0, high: 100.0 } }
   parts = plot.stretches([(0, 50), (10, 50), (20, -48), (30, -48), (50, 148)]).map(part => {
     (part.is_beyond, part.points.map(point => "{point.x.round()},{point.y.round()}").join(" "))
   })

@@ -112,7 +112,7 @@ test "a second finger neither steers nor ends the first one's stroke" {
 test "a tap holds a reading, and a second tap lets it go" {
   tab = open_touch_screen()
   tab.tap(graph(1))
-  expect coach(tab)[0].starts_with("Night 1 at 165°")
+  expect coach(tab)[0].starts_with("Night 1 at 180°")
   tab.tap(graph(1))
   expect coach(tab)[0].starts_with("Cut the stone")
 }

@@ -5,6 +5,7 @@ import ../paint/ink
 import ../paint/plot
 import ../rules/light
 import ../rules/record { Reading }
+import ../rules/span
 import ../state/chisel
 import ../state/keeping
 import ../state/play
@@ -15,6 +16,7 @@ import ./words
 pub view NightGraph(night: Int) {
   live telescope = play.game.moon.nights[night].telescope
   live readings = play.game.moon.readings_on(night)
+  live columns = span.columns(@readings)
   live range = plot.range_for(@readings)
   live curve = light.curve(chisel.shown_model, @telescope)
   live ghost_curve = chisel.ghost.map(ghost => light.curve(ghost, @telescope))
@@ -23,17 +25,17 @@ pub view NightGraph(night: Int) {
   live spoken = @readings[@pinned_column else 0]
 
   fn reading_under(event: PointerEvent) -> Reading {
-    @readings[plot.column_at(event.x, event.width)]
+    @columns[plot.column_at(event.x, event.width)].reading
   }
 
-  fn step(columns: Int) {
-    column = @pinned_column.map(it => it + columns) else 0
+  fn step(places: Int) {
+    column = @pinned_column.map(it => it + places) else 0
     pointing.pin(@readings[column.floor_mod(@readings.size)])
   }
 
   fn describe() -> Graph {
     Graph {
-      readings: @readings,
+      columns: @columns,
       range: @range,
       model: chisel.shown_model,
       curve: @curve,

@@ -56,7 +56,7 @@ test "the coach gives a reading's figures, and what to try" {
   expect coach(tab)[2].starts_with("Try a flat face across the middle")
 }
 
-test "a graph's two edges are its first and last readings" {
+test "a graph's left edge is its first reading, and 351° is still in its last one's column" {
   tab = open_still()
   tab.point_at(graph(1), 5.0, 40.0)
   expect coach(tab)[0] == "Night 1 at 0°: your model fits"
