@@ -199,8 +199,12 @@ pub fn glow(tab: BrowserTab) -> Text {
 // The greatest opacity of a tint round a point of a stone's curve, on Old Tooth's first night.
 pub fn opacity_near(tab: BrowserTab, stone: Shape, turn: Int, tint: Color) -> Int {
   view = light.View { telescope: 282, turn: bearing.wrap(turn) }
-  at = plot_of(tab, Moon(6), 1).place(turn, light.brightness(stone, view))
+  opacity_round(tab, 1, plot_of(tab, Moon(6), 1).place(turn, light.brightness(stone, view)), tint)
+}
+
+// The greatest opacity of a tint in a patch of a graph that's large enough to catch a dot.
+pub fn opacity_round(tab: BrowserTab, night: Int, at: Point, tint: Color) -> Int {
   pixels =
-    List.filled_by(15, i => tab.color_at(graph(1), at.x + F64(i % 5 - 2), at.y + F64(i / 5 - 1)))
+    List.filled_by(15, i => tab.color_at(graph(night), at.x + F64(i % 5 - 2), at.y + F64(i / 5 - 1)))
   pixels.filter(pixel => is_like(pixel, tint)).map(pixel => pixel.a).max() else 0
 }

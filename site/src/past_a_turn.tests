@@ -1,10 +1,17 @@
-// What a graph shows from 360° to 390°.
+// What a graph shows from 360° to 390°. The curves that are expected come from the plain stone in
+// rules/plain.tests.
+import random
 import test_tabs { BrowserTab, css, wait }
 import ./helpers {
-  coach, graph, has_handle, has_whole_360_label, open_sliced, open_still, plot_of, point_at_reading,
-  settle, verdicts, verdicts_from,
+  aim, coach, graph, has_handle, has_whole_360_label, kept_stone, opacity_round, open_sliced,
+  open_still, plot_of, point_at_reading, settle, slice, verdicts, verdicts_from,
 }
+import ./paint/color { Color }
+import ./rules/bearing
+import ./rules/light { View }
 import ./rules/moons { Moon }
+import ./rules/plain
+import ./rules/shape { Cut }
 
 with test_tabs
 
@@ -29,6 +36,17 @@ fn lit(tab: BrowserTab) -> List<Int> { columns_inked(tab, 4.0, 3.0, 15) }
 fn outlined(tab: BrowserTab) -> List<Int> { columns_inked(tab, 2.5, 1.0, 70) }
 
 fn with_playhead(tab: BrowserTab) -> List<Int> { columns_inked(tab, 0.0, 3.0, 55) }
+
+fn brightness_on_pip(night: Int, cuts: [Cut], degrees: Int) -> Int {
+  view = View { telescope: Moon(1).nights[night - 1].telescope, turn: bearing.wrap(degrees) }
+  plain.brightness(plain.carve(cuts), view)
+}
+
+// How strongly a tint shows where the curve of these cuts should be, on one of Pip's graphs.
+fn opacity_of(tab: BrowserTab, night: Int, cuts: [Cut], degrees: Int, tint: Color) -> Int {
+  at = plot_of(tab, Moon(1), night).place(degrees, brightness_on_pip(night, cuts, degrees))
+  opacity_round(tab, night, at, tint)
+}
 
 test "Pip's first graph has a 360° label and three more green bars, which are the first three" {
   tab = open_still()
@@ -89,4 +107,89 @@ test "bars past a full turn have the colors that they have a turn earlier" {
   }
 
   expect [".", "v", "^"].all(mark => marks.join("").contains(mark))
+}
+
+test "a kept stone's curve dips near 350°, and climbs with no break to the graph's end" {
+  set_time_limit(2m)
+  (tab, cuts) = (open_sliced(1, [(300.0, 0.56)]), [Cut { facing: 300, reach: 5600 }])
+  for button in ["Keep", "Swap sides", kept_stone(1)] { tab.click(button) }
+  settle()
+  for (degrees, percent) in [(350, 26), (375, 43)] {
+    expect (100.0 * F64(brightness_on_pip(2, cuts, degrees)) / F64(light.full)).round()
+      == F64(percent)
+  }
+
+  expect opacity_of(tab, 2, cuts, 15, color.rival) > 150
+  for degrees in 340..=390 by 5 { expect opacity_of(tab, 2, cuts, degrees, color.rival) > 150 }
+}
+
+test "a curve that's beyond the range is faint at 375° as at 15°, be it mine, kept or a preview" {
+  set_time_limit(2m)
+  cuts = [Cut { facing: 165, reach: 4000 }, Cut { facing: 345, reach: 4000 }]
+  (tab, tint) = (open_sliced(1, [(165.0, 0.4)]), each(color.sunlight, color.rival, color.starlight))
+  if tint == color.starlight { aim(tab, 345.0, 0.4) } else { slice(tab, 345.0, 0.4) }
+  if tint == color.rival {
+    for button in ["Keep", "Fresh stone", kept_stone(1)] { tab.click(button) }
+  }
+
+  settle()
+  expect F64(brightness_on_pip(1, cuts, 15)) < plot_of(tab, Moon(1), 1).range.low
+
+  // These are clear of the playhead's glow at 0°.
+  for degrees in [15, 21, 375, 381] { expect 40 < opacity_of(tab, 1, cuts, degrees, tint) < 110 }
+}
+
+test "my curve and the preview of a cut run on to the graph's end" {
+  set_time_limit(2m)
+  (tab, cuts) = (open_still(), [Cut { facing: 165, reach: 7000 }])
+  tint = each(color.starlight, color.sunlight)
+  aim(tab, 165.0, 0.7)
+  if tint == color.sunlight { tab.pointer_down() }
+  settle()
+  for degrees in [353, 368, 383, 393] { expect opacity_of(tab, 1, cuts, degrees, tint) > 150 }
+}
+
+// Compares a graph from 0° to 35° with what it has a turn later, pixel by pixel. The browser
+// smooths a curve's edge by up to 8 in 255 differently from place to place, and a lit column
+// adds 23.
+fn expect_same_a_turn_later(tab: BrowserTab, moon: Moon, night: Int) {
+  frame = plot_of(tab, moon, night)
+  a_turn = frame.x(360.0) - frame.x(0.0)
+  expect a_turn.is_near(a_turn.round(), 0.001)
+  for degrees in 0..=35 by 5 {
+    x = frame.x(F64(degrees)).floor() + 0.5
+    for y in 1..frame.bottom().to_int_clamped() by 3 {
+      earlier = tab.color_at(graph(night), x, F64(y))
+      later = tab.color_at(graph(night), x + a_turn.round(), F64(y))
+      for (a, b) in [(earlier.r, later.r), (earlier.g, later.g), (earlier.b, later.b)] {
+        expect (a * earlier.a - b * later.a).abs() <= 12 * 255
+      }
+    }
+  }
+}
+
+test "whatever is carved, held or pointed at, a graph is the same past a full turn" {
+  set_time_limit(5m)
+  var rng = random.new(1)
+  tab = open_still(logbook: `{"current":5,"entries":[[5,{"nights_seen":3}]]}`)
+
+  // At this width, a turn is a whole number of pixels.
+  tab.resize(391, 700)
+  for i, degrees in [375.0, 30.0, 360.0, 45.0, 15.0, 390.0] {
+    night = i % 3 + 1
+    slice(tab, F64(rng.below(360)), 0.4 + 0.4 * rng.float())
+    point_at_reading(tab, Moon(5), night, degrees)
+
+    // Every other reading is held, and is then looked at in the middle of a stroke.
+    if i % 2 == 0 {
+      tab.pointer_down()
+      tab.pointer_up()
+      aim(tab, F64(rng.below(360)), 0.5)
+      tab.pointer_down()
+    }
+
+    wait(1s)
+    expect_same_a_turn_later(tab, Moon(5), night)
+    if i % 2 == 0 { tab.pointer_up() }
+  }
 }

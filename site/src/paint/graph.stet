@@ -110,18 +110,9 @@ fn paint_reading(pen: Pen, plot: Plot, column: Column, model: Shape) {
 
 // What's beyond the range is faint, or it would pass for a stretch that's really flat.
 fn paint_curve(plot: Plot, curve: [Int], tint: Color, draw: fn([Point], Str)) {
-  for stretch in plot.stretches(samples_of(curve)) {
+  for stretch in plot.stretches(span.samples(curve)) {
     draw(stretch.points, tint.css(opacity: if stretch.is_beyond { 0.3 } else { 1.0 }))
   }
-}
-
-// The curve repeats, so the samples just before 360° are drawn just before 0°.
-fn samples_of(curve: [Int]) -> List<(Int, Int)> {
-  early = record.degrees_between_readings / 2 / light.degrees_between_samples
-  List.filled_by(curve.size, i => {
-    sample = i - early
-    (sample * light.degrees_between_samples, curve[sample.floor_mod(curve.size)])
-  })
 }
 
 // Marks how far the model has turned, and how bright it is there.
