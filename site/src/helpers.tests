@@ -126,6 +126,9 @@ pub fn warnings(tab: BrowserTab) -> List<Text> {
   coach(tab).filter(line => line.contains("other slice"))
 }
 
+// What each night's heading says of the readings that are too bright and too dim.
+pub fn misses(tab: BrowserTab) -> List<Text> { tab.texts(css(".misses")) }
+
 pub fn score(tab: BrowserTab) -> Text { tab.texts(css(".score")).join("") }
 
 // The slices that are saved for the current moon, as degrees and ten-thousandths of the radius.

@@ -3,8 +3,8 @@
 import random
 import test_tabs { BrowserTab, css, wait }
 import ./helpers {
-  aim, coach, graph, has_handle, has_whole_360_label, kept_stone, opacity_round, open_sliced,
-  open_still, plot_of, point_at_reading, settle, slice, verdicts, verdicts_from,
+  aim, coach, graph, has_handle, has_whole_360_label, kept, kept_stone, misses, opacity_round,
+  open_sliced, open_still, plot_of, point_at_reading, settle, slice, verdicts, verdicts_from,
 }
 import ./paint/color { Color }
 import ./rules/bearing
@@ -147,6 +147,24 @@ test "my curve and the preview of a cut run on to the graph's end" {
   if tint == color.sunlight { tab.pointer_down() }
   settle()
   for degrees in [353, 368, 383, 393] { expect opacity_of(tab, 1, cuts, degrees, tint) > 150 }
+}
+
+test "using a kept stone that wins turns every bar green out to 390°, and leaves no misses" {
+  set_time_limit(2m)
+  tab = open_sliced(1, [(120.0, 0.56)])
+  for button in ["Keep", "Fresh stone", kept_stone(1)] { tab.click(button) }
+  expect misses(tab) == ["▼ 6 ▲ 0", "▼ 6 ▲ 3"]
+  tab.click("Use")
+  for is_reloaded in [false, true] {
+    if is_reloaded { tab.reload() }
+    settle()
+    expect coach(tab)[0] == "You've carved Pip!" and kept(tab) == ["48 of 48 fit"]
+    expect misses(tab) == ["▼ 0 ▲ 0", "▼ 0 ▲ 0"]
+    for night in [1, 2] {
+      marks = verdicts(tab, Moon(1), night) + verdicts_from(tab, Moon(1), night, 360)
+      expect marks == ".".repeat(27)
+    }
+  }
 }
 
 // Compares a graph from 0° to 35° with what it has a turn later, pixel by pixel. The browser

@@ -4,7 +4,7 @@
 import random
 import test_tabs { BrowserTab, css }
 import ./helpers {
-  aim, bench, choose_moon, coach, kept, kept_stone, legend, open_still, slices, warnings,
+  aim, bench, choose_moon, coach, kept, kept_stone, legend, misses, open_still, slices, warnings,
 }
 import ./rules/moons { Moon }
 import ./rules/plain
@@ -231,6 +231,7 @@ fn Session.expect_on(self, tab: BrowserTab) {
   nights = List.filled_by(@work.nights, night => @work.marks(night))
   (marks, awaited) = (nights.join(""), 24 * (@work.moon.nights.size - @work.nights))
   expect tab.texts(css(".count")) == nights.map(night => "{tally(night, '.')} of 24 fit")
+  expect misses(tab) == nights.map(night => "▼ {tally(night, 'v')} ▲ {tally(night, '^')}")
   expect legend(tab)
     == "{tally(marks, '.')} fit, {tally(marks, 'v')} too bright, {tally(marks, '^')} too dim, {awaited} to come"
   expect slices(tab) == @work.cuts.size.with_noun("slice", "slices")

@@ -23,6 +23,10 @@ p { margin: 0; font-size: 0.85rem }
 .count { flex: none; margin-inline-start: auto; font-variant-numeric: tabular-nums }
 .count.fits { color: var(--fits) }
 
+.misses { flex: none; font-variant-numeric: tabular-nums }
+.too-bright { color: var(--too-bright) }
+.too-dim { color: var(--too-dim) }
+
 .night :global(canvas) { width: 100%; height: 100%; border-radius: 6px; cursor: pointer; touch-action: pan-y }
 
 @media (prefers-reduced-motion: no-preference) {

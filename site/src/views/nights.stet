@@ -28,6 +28,14 @@ view SeenNight(night: Int) {
       <p class="count" class.fits={@score.fitting == @score.seen()}>
         "{@score.fitting} of {@score.seen()} fit"
       </p>
+      <p
+        class="misses"
+        role="img"
+        aria-label="{@score.too_bright} too bright, {@score.too_dim} too dim"
+      >
+        <span class="too-bright">"▼"</span>" {@score.too_bright} "
+        <span class="too-dim">"▲"</span>" {@score.too_dim}"
+      </p>
     </header>
     <NightGraph night={night}/>
   </section>

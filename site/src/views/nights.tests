@@ -2,8 +2,8 @@
 // expected marks and figures come from the plain stone in rules/plain.tests.
 import test_tabs { BrowserTab, css }
 import ../helpers {
-  brightness_labels, coach, color_at, glow, graph, is_like, legend, open_still, plot_of,
-  point_at_reading, settle, slice, verdicts,
+  aim, brightness_labels, coach, color_at, glow, graph, is_like, legend, misses, open_still,
+  plot_of, point_at_reading, settle, slice, verdicts,
 }
 import ../paint/color
 import ../rules/bearing
@@ -49,6 +49,32 @@ test "each of three nights has its own count, and together they make the score" 
   slice(tab, 200.0, 0.74)
   expect tab.texts(css(".count.fits")) == ["24 of 24 fit", "24 of 24 fit", "24 of 24 fit"]
   expect coach(tab)[1].starts_with("All 72 readings fit, with 3 slices.")
+}
+
+test "a heading's misses count each reading once, and a night that hasn't come has none" {
+  tab = open_still()
+  expect misses(tab) == ["▼ 6 ▲ 0"] and not tab.has_text(css(".awaited"), "▼")
+
+  // Night 2 is too bright at 30°, so its graph has seven red marks.
+  tab.click("Look now")
+  expect misses(tab) == ["▼ 6 ▲ 0", "▼ 6 ▲ 3"]
+  expect tab.name_of(css(".night:nth-of-type(3) .misses")) == "6 too bright, 3 too dim"
+}
+
+test "the headings' misses follow a stroke but not a preview, and come back if it's dropped" {
+  tab = open_flint()
+  look_at_every_night(tab)
+  before = misses(tab)
+  expect before == ["▼ 2 ▲ 0", "▼ 3 ▲ 0", "▼ 2 ▲ 3"]
+  aim(tab, 200.0, 0.74)
+  expect misses(tab) == before
+
+  aim(tab, 200.0, 1.1)
+  tab.pointer_down()
+  aim(tab, 200.0, 0.74)
+  expect misses(tab) == ["▼ 0 ▲ 0", "▼ 0 ▲ 0", "▼ 0 ▲ 0"]
+  tab.press("escape")
+  expect misses(tab) == before
 }
 
 test "each of three graphs has its own title, readings and curve" {
