@@ -1,9 +1,11 @@
-// What's on the screen at once, with three stones kept and one of them chosen.
+// What's on the screen at once, mostly with three stones kept and one of them chosen.
 import test_tabs { BoundingBox, BrowserTab, css, open_blank_tab }
 import ./helpers {
-  bench, brightness_labels, kept, kept_stone, opacity_near, open_still, settle, slice,
+  bench, brightness_labels, has_whole_360_label, kept, kept_stone, opacity_near, open_sliced,
+  open_still, settle, slice,
 }
 import ./paint/color
+import ./rules/moons { Moon }
 import ./rules/shape { Cut }
 
 with test_tabs
@@ -37,6 +39,13 @@ fn are_apart(boxes: [BoundingBox]) -> Bool {
   boxes.all(box => boxes.count(other => other.overlaps(box)) == 1)
 }
 
+// Each heading keeps to one line, and no part of it is cut off or covers another.
+fn expect_whole_headings(tab: BrowserTab) {
+  expect not tab.overflows_horizontally(css("html, .night header, .night header > *"))
+  expect tab.bounding_boxes(css(".night small")).all(words => words.height < 22.0)
+  expect are_apart(tab.bounding_boxes(css(".night header > *")))
+}
+
 test "on a phone, the stone, the coach, three graphs and every control are on the screen at once" {
   set_time_limit(3m)
   (width, height, has_touch) = each((390, 700, true), (390, 700, false), (375, 667, true))
@@ -54,6 +63,7 @@ test "on a phone, the stone, the coach, three graphs and every control are on th
   }
 
   settle()
+  expect_whole_headings(tab)
   for night in 1..=3 { expect brightness_labels(tab, night) >= 2 }
   stone = shape.carve([
     Cut { facing: 50, reach: 4000 },
@@ -76,6 +86,40 @@ test "on the smallest phone, every new control can be reached without scrolling 
   }
 
   expect tab.texts(css(".slices")) == ["1 slice"] and kept(tab).size == 3
+}
+
+test "on a phone, Flint's three graphs have whole headings and whole 360° labels" {
+  set_time_limit(2m)
+  tab = open_sliced(3, [(75.0, 0.48), (310.0, 0.52)])
+  for _ in 0..2 { tab.click("Look now") }
+  tab.resize(390, 700)
+  expect tab.bounding_boxes(css("canvas, .coach")).all(box => is_within(box, 390, 700))
+  for (width, height) in [(390, 700), (320, 568)] {
+    tab.resize(width, height)
+    settle()
+    expect_whole_headings(tab)
+    expect tab.texts(css(".night header")) == [
+      "Night 1 10° from the sun 22 of 24 fit ▼ 2 ▲ 0",
+      "Night 2 60° from the sun 21 of 24 fit ▼ 3 ▲ 0",
+      "Night 3 100° from the sun 19 of 24 fit ▼ 2 ▲ 3",
+    ]
+    for night in 1..=3 { expect has_whole_360_label(tab, Moon(3), night) }
+  }
+}
+
+test "the longest heading is whole, on an upright screen, in a small window and on a phone's side" {
+  set_time_limit(3m)
+  tab = open_still(logbook: `{"current":8,"entries":[[8,{"nights_seen":3}]]}`)
+
+  // Its angle has three digits. Its counts add up to 24, so no more than two have two digits.
+  expect tab.texts(css(".night header"))[2]
+    == "Night 3 seen 105° from the sun's direction 11 of 24 fit ▼ 10 ▲ 3"
+  for (least_width, most_width, height) in [(320, 600, 900), (736, 1200, 600), (592, 960, 360)] {
+    for width in least_width..=most_width by 8 {
+      tab.resize(width, height)
+      expect_whole_headings(tab)
+    }
+  }
 }
 
 test "at any width, the controls stay in their rows, and the stage and the graphs keep their room" {

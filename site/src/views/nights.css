@@ -1,4 +1,5 @@
 .night {
+  container-type: inline-size;
   display: grid;
   flex: 1 1 0;
   grid-template: auto minmax(0, 1fr) / minmax(0, 1fr);
@@ -25,9 +26,19 @@ p { margin: 0; font-size: 0.85rem }
 
 .misses { flex: none; font-variant-numeric: tabular-nums }
 .too-bright { color: var(--too-bright) }
-.too-dim { color: var(--too-dim) }
+.too-dim { margin-inline-start: 0.2em; color: var(--too-dim) }
 
 .night :global(canvas) { width: 100%; height: 100%; border-radius: 6px; cursor: pointer; touch-action: pan-y }
+
+/* A narrow heading has fewer words, and then smaller ones. */
+@container (max-width: 26.5rem) {
+  .wordy { display: none }
+}
+
+@container (max-width: 20.5rem) {
+  header { gap: 6px }
+  header > * { font-size: 0.72rem }
+}
 
 @media (prefers-reduced-motion: no-preference) {
   .seen { animation: arrive 0.9s ease-out }
@@ -40,6 +51,9 @@ p { margin: 0; font-size: 0.85rem }
 @media (orientation: portrait), (max-height: 34rem) {
   .night { flex: none; padding-inline: 8px }
   .seen { height: max(9rem, 18svh) }
+
+  /* In a font that's much wider, the words take a second line and aren't cut off. */
+  small { white-space: normal }
 }
 
 /* On an upright phone, the nights share the height that's left, and those to come take little. */

@@ -59,5 +59,9 @@ view Title(night: Int) {
   live sidelight = bearing.gap(light.sun, play.game.moon.nights[night].telescope)
 
   <h3>"Night {night + 1}"</h3>
-  <small>"seen {@sidelight}° from the sun's direction"</small>
+  <small>
+    <span class="wordy">"seen "</span>
+    "{@sidelight}° from the sun"
+    <span class="wordy">"'s direction"</span>
+  </small>
 }
