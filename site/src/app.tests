@@ -129,3 +129,11 @@ test "the help explains the other side and kept stones, and the coach points to 
   for key in ["s", "k", "escape"] { tab.press(key) }
   expect saved_cuts(tab) == [(300, 5600)] and kept(tab).is_empty()
 }
+
+test "the help explains the longer graphs and their headings' marks" {
+  tab = open_still()
+  tab.click("How to play")
+  for phrase in ["past a full turn to 390°", "too bright (▼) or too dim (▲)", "count once"] {
+    expect tab.has_text(role(:dialog), phrase)
+  }
+}

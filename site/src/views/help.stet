@@ -20,7 +20,9 @@ pub view Help(on.close) {
       <li>
         <strong>"Read the record. "</strong>
         "Each bar is one reading, as tall as its margin, and 100% is the uncut stone in full sun. "
-        "The gold curve is your model through one turn."
+        "The gold curve is your model as it turns. "
+        "Each graph runs on past a full turn to 390°, so that a peak or a dip near 0° shows whole. "
+        "A night's heading counts the readings where your model is too bright (▼) or too dim (▲), and those that repeat count once."
       </li>
       <li>
         <strong>"Point at a mismatch. "</strong>
