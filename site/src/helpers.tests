@@ -174,7 +174,10 @@ pub fn verdicts_from(tab: BrowserTab, moon: Moon, night: Int, start: Int) -> Tex
     .map(reading => {
       // The curve may cross one end of the bar, but not both.
       pixels = [-1, 1].map(side => {
-        at = frame.place(start + reading.view.turn, reading.brightness + side * reading.margin * 3 / 4)
+        at = frame.place(
+          start + reading.view.turn,
+          reading.brightness + side * reading.margin * 3 / 4,
+        )
         tab.color_at(graph(night), at.x + 3.0, at.y)
       })
 
@@ -207,7 +210,9 @@ pub fn opacity_near(tab: BrowserTab, stone: Shape, turn: Int, tint: Color) -> In
 
 // The greatest opacity of a tint in a patch of a graph that's large enough to catch a dot.
 pub fn opacity_round(tab: BrowserTab, night: Int, at: Point, tint: Color) -> Int {
-  pixels =
-    List.filled_by(15, i => tab.color_at(graph(night), at.x + F64(i % 5 - 2), at.y + F64(i / 5 - 1)))
+  pixels = List.filled_by(
+    15,
+    i => tab.color_at(graph(night), at.x + F64(i % 5 - 2), at.y + F64(i / 5 - 1)),
+  )
   pixels.filter(pixel => is_like(pixel, tint)).map(pixel => pixel.a).max() else 0
 }
