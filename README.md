@@ -28,8 +28,9 @@ These are proved for every input, for calls that return.
 | A facet adds brightness when it faces both the sun and the telescope, and never otherwise. Edge-on counts as not facing. | light.stet |
 | The facets that are picked to light up are just those, and their light adds up to the model's brightness. | light.stet |
 | The game is won just when the model fits every reading within its margin, whatever the hidden shape is. The very edge of a margin fits. | game.stet, record.stet |
-| Every moon has at least one night, and has each moment of each night once, so 360° doesn't repeat 0°. Each reading is in just one night's share of the record. | moons.stet, record.stet |
+| Every moon has at least one night, and has each moment of each night once, so its record doesn't repeat 0° at 360°. Each reading is in just one night's share of the record. | moons.stet, record.stet |
 | The score counts every reading exactly once: as fitting, too bright or too dim if its night has come, and otherwise as still to come. | record.stet, game.stet |
+| A graph's columns go every 15° from 0° to 390°, and each has that night's reading for its angle. A curve has the stone's brightness every 5° across them all. Past 360°, both are just what they are a turn earlier. Drawing them is only tested. | span.stet |
 | A game's model is carved from the cuts that it's given. A stone has no facet twice and no slice that wasn't asked for, and its own slices carve the very same stone again. | game.stet, shape.stet |
 | The count of slices that a cut takes away is just those that you meant to keep and that are gone. Each of the stone's slices is still there, was moved or removed on purpose, or is counted once. | shape.stet |
 | Swapping sides gives a stone just the opposites of its slices, so it never loses one. Doing it twice gives back the very same stone. | shape.stet |
@@ -59,9 +60,11 @@ These are only tested.
 - **Which face a hint picks,** and **the likeness** that's shown after a win.
 - **The page itself:** gestures, keys, Undo, saving, two tabs, and what's written and drawn. Page tests read the figures back, and the canvases' pixels, on moons of two nights and of three. sessions.tests plays long mixed sessions on the page and on a plain model. They cover what the coach says of slices that are cut away, how long it says it, and that one Undo brings them back. They also mix in swaps, double clicks and kept stones. Kept stones are tried in two tabs, and in a tab that has missed a save.
 - **The graphs:** that a curve is faint beyond the range, and that each graph has two brightness labels or more. The labels are tried on all 9999 moons, at six heights.
+- **That a graph is drawn the same past a full turn.** Its pixels are compared with those a turn earlier, while stones are carved and readings are held or pointed at. A kept stone's curve and the preview are compared with the plain polygon instead, since their dots and dashes run on unbroken and needn't fall in the same places.
+- **That a heading's ▼ and ▲ are that night's share of the score,** also during a stroke. The sessions compare them with the plain model after every move.
 - **That a phone shows it all at once.** At 390 by 700 and 375 by 667, the stone, the coach, three graphs and three kept stones are on the screen together. At 320 by 568 the graphs scroll, and nothing scrolls sideways.
 - **That no note starts while the sound is muted.** A fake speaker counts the notes. The compiler checks that only `ring`, which asks about Mute, reaches the speaker.
-- **That no words are hidden,** at 320 by 568 and above, either way up. Every moon's telescope labels are whole, and clear of the eyepieces and the sun's name. The coach's words fit their panel, and the stone doesn't move when they change. That's tried in the test browser's font, and in a much wider one the panel scrolls.
+- **That no words are hidden,** at 320 by 568 and above, either way up. Every moon's telescope labels are whole, and clear of the eyepieces and the sun's name. The longest heading that a night can have is whole, but see the known limits. The coach's words fit their panel, and the stone doesn't move when they change. That's tried in the test browser's font, and in a much wider one the panel scrolls.
 
 No test listens to the real speaker, kills the browser, or has two tabs save at the same instant. For a crash, the tests only check that every move is saved in the area that Stet copies to disk.
 
@@ -77,7 +80,7 @@ No test listens to the real speaker, kills the browser, or has two tabs save at 
 - Kept stones are saved under their moon's number, but apart from the logbook. So no move can overwrite them, even in a tab that still runs the earlier page. In a tab that has missed a save, Keep and Discard act on the stone that you see, and leave the other saved ones as they are.
 - A kept stone's outline and curves are pink dots. On an upright phone from 375 pixels wide, the kept stones stand beside the stage. On any other upright screen they're under the coach, and on a wide one they're under the graphs.
 - A reading that stands twice on a graph is still one reading. It's counted once in the heading's ▼ and ▲, as it is in the score, so a graph can show up to three more marks than its heading counts. Left and Right step through the 24 readings, from 345° to 0°.
-- Where a night's heading is narrow, on a phone or in a small window, it says "70° from the sun" for "seen 70° from the sun's direction".
+- Where a night's heading is narrow, on a phone or in a small window, it says "70° from the sun" for "seen 70° from the sun's direction", and the narrowest have smaller words. On a phone, words that still don't fit take a second line.
 - The part of a curve that's beyond its graph's range runs along the edge, and is faint. That goes for the ghost of a cut too.
 - While a reading's notes show, a stroke's "This also cuts away…" takes the place of their advice.
 - Margins are wider where the brightness changes fast, on nights that are lit from the side, and on the first three moons.
@@ -92,6 +95,7 @@ No test listens to the real speaker, kills the browser, or has two tabs save at 
 
 - A logbook with one value that's out of range, which this page never writes, hides every moon's work with no notice. The same goes for the kept stones. Each outlasts the loss of the other, and a kept stone may then bring nights when it's used.
 - A saved best is trusted, so one that's edited by hand can read "Carved in 0 slices", and no real win replaces it.
+- In a window that's wider than it's tall, over 544 pixels tall and under about 730 wide, a heading's "70° from the sun" may end in an ellipsis. Its counts stay whole.
 - If two tabs save within a few milliseconds, which takes moves in two windows at once, one's move may be lost. A kept stone is at risk only if both tabs keep or discard in that instant.
 
 ## The code
