@@ -1,0 +1,41 @@
+# Reviews
+
+## 2027-01-09, of 67b8777
+
+A slice is given as its direction, clockwise from the top of the unturned stone, and its distance from the axle, as a share of the radius.
+
+### Bug: a double click near the axle makes two slices, and hides that it cut one away
+
+- **Input.** With a mouse at 1280 by 800, on Old Tooth with the stone still, slice at 30° 0.72, 95° 0.52, 170° 0.78 and 235° 0.56. Double-click bare stone at 50° 0.1, with the second click one pixel to the right of the first. Those are (371, 333) and (372, 333) in the window, 120 ms apart.
+- **The right answer** is 4 slices, and "That cut away 1 other slice. Undo brings it back." One Undo gives the first four again. README.md says "A double click on bare stone makes one slice", and that's what happens when both clicks are on the same pixel.
+- **What it did.** There are 5 slices, with two new ones at 50° 0.25 and 52° 0.25. The slice at 30° is gone, and the coach says "Keep going until every bar is green". One Undo doesn't bring it back, though two would.
+
+On an uncut stone, such a double click made two slices at 0.05, 0.1 and 0.15 of the radius, and one at 0.2, 0.3 and 0.6.
+
+### For the owner to decide
+
+Each of these was seen, and none breaks a stated rule.
+
+- **A shaky double click further out also hides the warning.** From the same four slices, double-click at 50° 0.4, and slip one pixel while the second press is down. That makes one slice, but the slip counts as moving it. So "That cut away 1 other slice" goes at once, and one Undo doesn't bring back the slice at 30°.
+- **A stone that's kept while the storage is full isn't saved once there's room.** The page says that it couldn't save. Dismiss that, free the storage and make a slice. The slices are saved, no notice shows, and the kept stone is still on show. After a reload it's gone.
+- **The telescope can read less than nothing.** On Old Tooth's night 3 at 45°, "The telescope read -1.6% ± 7.3". Of the 9999 moons, 3387 have such a reading. Real noise does that too, but the help doesn't say so.
+- **The advice can speak of a glow when there's none.** On Flint, slice at 0°, 120° and 240°, all at 0.3. Night 3 at 0° says "from 0 glowing facets. Try a flat face across the middle of the glow".
+- **A page can open on another moon than the one that it had.** A reload goes to the moon that any tab last played. After a browser was killed on Biscuit, it opened on Pip. No work was lost either way.
+
+README.md's known limits are all real. The owner has already accepted the first three of these.
+
+- One cut that's out of range hides every moon's work with no notice. If there's a logbook that the first version saved, that one shows in place of a new game.
+- A best that's edited by hand reads "Carved in 0 slices", even after a real win.
+- When two tabs sliced in the same millisecond, one slice was lost, in three tries of three, though they were on different moons. From 5 ms apart, none was.
+- At 620 by 580, the headings read "14° fro…" and "105° …".
+
+### What was tried, and held
+
+The built site was played in Chromium in real time, by mouse, touch and keys.
+
+- **The proved rules, on the page.** For 20 random stones on four moons, the coach's brightness matched a separate polygon model in all 1620 columns, out to 390°. The verdicts and the headings' counts agreed with its figures. Swapping twice gave each stone back, and a kept stone scored its count. Cutting along every hint won nine moons, including Stray 9999.
+- **Saving.** A browser that was killed within a second of a move, twice, lost no slice, hint, best or kept stone. Also tried: two tabs, a frozen tab, one that came back by Back, storage that was blocked, and saved kept stones that break each rule.
+- **Doing it twice.** Double clicks on Look now, Next moon and each dialog's buttons, at nine sizes. Shortcuts with Caps Lock, after the focused button had gone, and behind the shelf.
+- **Layout.** About 480 sizes from 320 by 568 up, with touch and without, and with three stones kept. Nothing scrolls sideways, and Discard never appears where a kept stone was just clicked. With touch, the coach's words were whole at twelve sizes.
+
+No other browser, real screen reader or real speaker was tried.
