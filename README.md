@@ -21,32 +21,34 @@ It's written in Stet, whose pages are experimental, and it has only been tried i
 
 ## The rules that it keeps
 
-These are proved for every input, for calls that return.
+These are proved for every input, unless the code panics or never ends. The *logbook* is your saved work on every moon, and a moon's *best* is the win that the shelf shows.
 
 | Rule | Where, in site/src/rules |
 |-|-|
 | A facet adds brightness when it faces both the sun and the telescope, and never otherwise. Edge-on counts as not facing. | light.stet |
 | The facets that are picked to light up are just those, and their light adds up to the model's brightness. | light.stet |
 | The game is won just when the model fits every reading within its margin, whatever the hidden shape is. The very edge of a margin fits. | game.stet, record.stet |
-| Every moon has at least one night, and has each moment of each night once, so its record doesn't repeat 0° at 360°. Each reading is in just one night's share of the record. | moons.stet, record.stet |
+| Every moon has at least one night. Each night has one reading every 15° from 0° to 345°, and no reading belongs to two nights. | moons.stet, record.stet |
 | The score counts every reading exactly once: as fitting, too bright or too dim if its night has come, and otherwise as still to come. | record.stet, game.stet |
-| A graph's columns go every 15° from 0° to 390°, and each has that night's reading for its angle. A curve has the stone's brightness every 5° across them all. Past 360°, both are just what they are a turn earlier. Drawing them is only tested. | span.stet |
-| A game's model is carved from the cuts that it's given. A stone has no facet twice and no slice that wasn't asked for, and its own slices carve the very same stone again. | game.stet, shape.stet |
-| The count of slices that a cut takes away is just those that you meant to keep and that are gone. Each of the stone's slices is still there, was moved or removed on purpose, or is counted once. | shape.stet |
+| A graph's columns go every 15° from 0° to 390°, and each has that night's reading for its angle. A curve has the stone's brightness every 5° across them all. Past 360°, both are just what they are a turn earlier. | span.stet |
+| Your stone has no facet twice, and no slice that you didn't ask for. Carving its slices again gives the very same stone. | game.stet, shape.stet |
+| The number of slices that a cut takes away is exact. Each slice that you had is still there, was moved or removed on purpose, or is counted once. | shape.stet |
 | Swapping sides gives a stone just the opposites of its slices, so it never loses one. Doing it twice gives back the very same stone. | shape.stet |
 | A slice that's sent across goes exactly half a turn round, at the same depth, and leaves a facet there. It's refused just when it would leave none, or would land on another slice. | shape.stet |
-| A moon has at most three kept stones, none uncut and none twice. Keeping adds your stone's slices after the others, unless one of those rules refuses it. Only discarding changes or removes a kept stone, and it takes just the one that's named. Other moons are left alone. | rivals.stet |
-| A kept stone's count is of the readings that have come, and no others. Using it gives the very stone that was kept, with that many fitting, and brings no night, so long as the game has the nights that it had then. | game.stet |
+| A moon has at most three kept stones, none uncut and none twice. Keep adds your stone after the others, unless that would break one of those rules. Only Discard changes or removes a kept stone, and it takes just that one. Neither touches another moon's. | rivals.stet |
+| A kept stone's count is of the readings that have come, and no others. Using it gives the very stone that was kept, with that many fitting, and brings no night. That holds so long as the moon's nights haven't been lost with the logbook. | game.stet |
 | Every moon's hidden asteroid fits its own record, and a stone that's cut along all of a moon's hints, and nowhere else, wins. | moons.stet, game.stet |
 | Until the last night is in, some reading that you can see doesn't fit. A night comes only when you ask for it, or when the model fits all the earlier ones. | game.stet |
-| A radar hint adds one of the hidden asteroid's cuts that you didn't have, until there are none left, and changes nothing else. | radar.stet, game.stet |
+| A radar hint marks one more true face, until all are marked, and changes nothing else. It may be a face that you've already cut. | radar.stet, game.stet |
 | No move in a game changes its moon, or takes away a night or a hint. | game.stet |
-| A game that's written in the logbook resumes just as it was, and the other moons are left alone. | logbook.stet |
-| A move is written just when the logbook still has the game that it was made from. So it never replaces work that the player hasn't seen. | logbook.stet |
-| Writing a win keeps it as the best, unless the best has fewer slices, or as few and only the best was won without radar. The best and its radar mark change in no other way, and a new best fits every reading when it's carved again. | logbook.stet |
-| The shelf's list has every handmade moon, every moon that was visited, and the one after if there is one. | logbook.stet |
+| The logbook gives back a moon's slices, nights and hints just as they were written. Writing one moon leaves the others alone. | logbook.stet |
+| A move goes into the logbook just when the logbook still has the game that you made it from. Otherwise it's refused, and the work that's there stays. | logbook.stet |
+| A win becomes the best, unless the best has fewer slices. Between equals the newer wins, unless it alone came after a hint. Nothing else changes the best or its "with radar", and a new best fits every reading. | logbook.stet |
+| The shelf lists every handmade moon, every moon that you've visited, and the one after the furthest, if there is one. | logbook.stet |
 
-The proofs stop at the rules' functions. That the page passes them the right values, and shows their answers, is only tested. The compiler does check that nothing writes to the browser's storage but saving the game, keeping, discarding and muting.
+The proofs stop at the rules' functions. That the page passes them the right values, and shows and draws their answers, is only tested.
+
+Saving in the browser is only tested too, so the rules about the logbook and kept stones don't promise that work is never lost. It can be lost if the storage is full, which the page tells you, or as "Known limits" says. The compiler does check that nothing writes to the browser's storage but saving the game, keeping, discarding and muting.
 
 A saved logbook is checked at run time, as it's read. One with a moon or a cut that's out of range gives a new game, and a hint that's false is dropped. Saved kept stones are checked too, and if they break a rule there are none.
 
