@@ -36,6 +36,6 @@ The built site was played in Chromium in real time, by mouse, touch and keys.
 - **The proved rules, on the page.** For 20 random stones on four moons, the coach's brightness matched a separate polygon model in all 1620 columns, out to 390°. The verdicts and the headings' counts agreed with its figures. Swapping twice gave each stone back, and a kept stone scored its count. Cutting along every hint won nine moons, including Stray 9999.
 - **Saving.** A browser that was killed within a second of a move, twice, lost no slice, hint, best or kept stone. Also tried: two tabs, a frozen tab, one that came back by Back, storage that was blocked, and saved kept stones that break each rule.
 - **Doing it twice.** Double clicks on Look now, Next moon and each dialog's buttons, at nine sizes. Shortcuts with Caps Lock, after the focused button had gone, and behind the shelf.
-- **Layout.** About 480 sizes from 320 by 568 up, with touch and without, and with three stones kept. Nothing scrolls sideways, and Discard never appears where a kept stone was just clicked. With touch, the coach's words were whole at twelve sizes.
+- **Layout.** 450 sizes from 320 by 568 up, with touch and without, and with three stones kept. Nothing scrolls sideways, and Discard never appears where a kept stone was just clicked. With touch, the coach's words were whole at twelve sizes.
 
 No other browser, real screen reader or real speaker was tried.
