@@ -39,3 +39,38 @@ The built site was played in Chromium in real time, by mouse, touch and keys.
 - **Layout.** 450 sizes from 320 by 568 up, with touch and without, and with three stones kept. Nothing scrolls sideways, and Discard never appears where a kept stone was just clicked. With touch, the coach's words were whole at twelve sizes.
 
 No other browser, real screen reader or real speaker was tried.
+
+## 2027-01-09, a second review, of ac34f74
+
+The code is the same as for the review above, and slices are given in the same way.
+
+### Bug: on a large screen, a graph's brightness labels are false
+
+- **Input.** Open a new game in a window of 1920 by 945, about what a maximized browser has on a 1080p monitor. Point at Pip's night 1 at 60°. The coach says "The telescope read 74.9% ± 7.0".
+- **The right answer** is labels that stand at the brightness they name, so that this reading is level with 75%. At 1920 by 931 the labels are "75%" and "100%", and it is.
+- **What it did.** The only labels are "109%" at the top and "0%" at the bottom, where the brightness is really about 64%. By that axis the reading is about 25%, so the asteroid seems to lose three quarters of its light when it loses a quarter. The bars, the curve and the score are right.
+
+It begins when a graph is 419 pixels tall, which for Pip's first night is a window 932 tall. From a window 1232 tall the top label is false too, and says "150%" at about 110%. Biscuit has it at 1920 by 945, and Flint at 2560 by 1300. A false label can also stand among true ones. At 2560 by 1300, Pip's night 2 has "0%" at about 14%, under a true "25%", "50%" and "75%".
+
+### For the owner to decide
+
+Each of these was seen. The first two are ways to lose slices and see no warning, though Undo brings them back.
+
+- **With a reading held, sending a slice across shows no warning at all.** On Flint, slice at 60° 0.8, 90° 0.75, 120° 0.8 and 270° 0.3. Click night 1 at 0°, and double-click the handle at 270°. Three slices go, and the coach says "Nothing needs mending here." The message waits behind the reading, as you asked. But a drag warns while it lasts, and this doesn't. Make one more slice before letting the reading go, and the message never shows. "There's nothing to slice on the other side." waits in the same way.
+- **On a phone 360 wide, the stage covers the coach once you scroll to the graphs.** At 360 by 660, on Old Tooth with three nights in, slice at 30° 0.72, 95° 0.52, 170° 0.78 and 235° 0.56. Scroll to the bottom, and slice at 50° 0.2. It still has four slices, and "That cut away 1 other slice" is out of sight. So are a reading's figures, and on Pip, the win and "Next moon". At that size, the coach can't be seen with all of night 2's graph or night 3's.
+- **The stage can cover the button that has the focus.** At 700 by 760, press Shift+Tab back from night 3's graph. Swap sides, Radar hint, Fresh stone and Spin each take the focus unseen.
+- **Nothing that the coach says is marked for a screen reader to announce.** Only the score is. That leaves out the warnings about lost slices, and "You've carved Pip!"
+- **In a light high-contrast theme, the graphs' labels are almost white on white.** The score's pips and most of the legend's marks vanish too. That's with Chromium's emulation of forced colors.
+- **If the browser's graphics process restarts while the stone is still, the stage and the graphs go blank.** They come back when the picture next changes, as when you point at the stone.
+
+### What was tried, and held
+
+The released site was played in Chromium in real time.
+
+- **Mixed input.** About 4200 random steps, by mouse, pen, two fingers and keys, with both mouse buttons at once, and with shortcuts and resizing in the middle of strokes. Nothing threw and no stroke stuck. The saved slices were as many as the page said, and reloads kept the scores and the kept stones.
+- **Earlier versions.** Games that were played on builds of 344d64b and 99648b6 opened with their slices, nights, hints and best. A slice in a tab that still ran either build lost no kept stone.
+- **The rules as JavaScript.** Their 50 tests pass with `stet test --js`, including the pins of all 9999 moons.
+- **Size.** A stone of 360 slices followed a drag at about 20 moves a second, and a shelf of 300 moons opened in 0.2 s. Over 45 changes of moon, the heap stayed near 4 MB. Windows from 60 by 200 to 2560 by 1440 threw nothing, and nothing scrolled sideways with the browser's font at 20 or 24 pixels.
+- **Pointing.** At 400 half-pixel steps along a graph, a click held the reading that was pointed at.
+
+No other browser, real phone or real screen reader was tried.
