@@ -95,17 +95,16 @@ pub fn point_at_reading(tab: BrowserTab, moon: Moon, night: Int, degrees: F64) {
   tab.point_at(graph(night), plot_of(tab, moon, night).x(degrees), 40.0)
 }
 
-// How many separate lines of lettering there are in a graph's left gutter.
-pub fn brightness_labels(tab: BrowserTab, night: Int) -> Int {
-  // Each label ends in a percent sign, which one of these columns crosses all the way down.
-  height = tab.bounding_box(graph(night)).height.to_int_clamped()
-  is_inked = List.filled_by(
-    height - 14,
-    y => [24.0, 27.0, 29.0].any(x => tab.color_at(graph(night), x, F64(y)).a > 10),
-  )
-  List
-    .filled_by(is_inked.size, y => is_inked[y] and (y == 0 or not is_inked[y - 1]))
-    .count(it => it)
+// The middle of each separate line of lettering in a graph's left gutter, from the top down.
+pub fn brightness_labels(tab: BrowserTab, night: Int) -> List<F64> {
+  var lines = List<(Int, Int)>()
+  for y in 0..tab.bounding_box(graph(night)).height.to_int_clamped() - 14 {
+    // Each label ends in a percent sign, which one of these columns crosses all the way down.
+    if not [24.0, 27.0, 29.0].any(x => tab.color_at(graph(night), x, F64(y)).a > 10) { continue }
+    if lines.last()?.1 == y { lines[lines.size - 1].1 += 1 } else { lines.push((y, y + 1)) }
+  }
+
+  lines.map(((top, bottom)) => F64(top + bottom) / 2.0)
 }
 
 // Whether the label "360°" is under a graph, with clear space on each side of it.

@@ -64,7 +64,7 @@ test "on a phone, the stone, the coach, three graphs and every control are on th
 
   settle()
   expect_whole_headings(tab)
-  for night in 1..=3 { expect brightness_labels(tab, night) >= 2 }
+  for night in 1..=3 { expect brightness_labels(tab, night).size >= 2 }
   stone = shape.carve([
     Cut { facing: 50, reach: 4000 },
     Cut { facing: 95, reach: 5200 },

@@ -1,7 +1,7 @@
 import test_tabs { BrowserTab, css, wait }
 import ../helpers {
-  aim, bench, coach, color_at, glow, graph, has_handle, is_like, kept_stone, opacity_near,
-  open_sliced, open_still, plot_of, settle, point_at_reading, slice,
+  aim, bench, brightness_labels, coach, color_at, glow, graph, has_handle, is_like, kept_stone,
+  opacity_near, open_sliced, open_still, plot_of, settle, point_at_reading, slice,
 }
 import ../paint/color
 import ../rules/bearing
@@ -171,4 +171,35 @@ test "a curve is faint where it's beyond the range, whether it's mine or a kept 
   tint = if is_kept { color.rival } else { color.sunlight }
   expect opacity_near(tab, stone, 45, tint) > 200
   for turn in [130, 310] { expect 40 < opacity_near(tab, stone, turn, tint) < 110 }
+}
+
+// The graph has just these labels, and each is level with the brightness that it names.
+fn expect_labels_on_pip(tab: BrowserTab, night: Int, percents: [Int]) {
+  settle()
+  frame = plot_of(tab, Moon(1), night)
+  expect frame.labeled_percents() == percents
+  middles = brightness_labels(tab, night).reversed()
+  expect middles.size == percents.size
+  for i, percent in percents {
+    expect middles[i].is_near(frame.y(light.full * percent / 100), 2.0)
+  }
+}
+
+test "on a large screen, Pip's first graph has the same labels as on a smaller one" {
+  set_time_limit(3m)
+  (tab, (width, height)) = (open_still(), each((1920, 900), (1920, 945), (2560, 1300)))
+  tab.resize(width, height)
+  expect_labels_on_pip(tab, 1, [75, 100])
+
+  // The reading at 60° is 74.9%, and its arrowhead is the only solid mark in its bar.
+  (x, level) = (plot_of(tab, Moon(1), 1).x(60.0), brightness_labels(tab, 1)[1])
+  expect tab.color_at(graph(1), x, level).a == 255
+}
+
+test "on a large screen, Pip's second graph has no label for a brightness that it doesn't reach" {
+  set_time_limit(2m)
+  tab = open_still()
+  tab.resize(2560, 1300)
+  slice(tab, 300.0, 0.56)
+  expect_labels_on_pip(tab, 2, [25, 50, 75])
 }

@@ -144,5 +144,5 @@ test "a night's heading keeps to one line at any width, and leaves the graph its
 test "Old Tooth's first graph, which had one brightness label, has two" {
   tab = open_still(logbook: `{"current": 6}`)
   look_at_every_night(tab)
-  expect brightness_labels(tab, 1) == 2
+  expect brightness_labels(tab, 1).size == 2
 }
