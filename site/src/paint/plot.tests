@@ -1,18 +1,34 @@
+import random
 import ../rules/moons { Moon }
 
-test "every moon's graphs have two brightness labels or more, whole and apart, at any height" {
-  set_time_limit(3m)
+// The percentage that a height stands for, on a scale that runs evenly from one end to the other.
+fn percent_at(plot: Plot, y: F64) -> F64 {
+  brightness = plot.range.high - y / plot.bottom() * (plot.range.high - plot.range.low)
+  100.0 * brightness / F64(light.full)
+}
+
+test "every moon's graphs have two brightness labels or more, true, whole and apart, at any height" {
+  set_time_limit(5m)
+  var rng = random.new(1)
   for number in 1..=moons.last_number {
     moon = Moon(number)
     for night in 0..moon.nights.size {
       range = range_for(moon.readings_on(night))
 
       // The page never makes a graph less than 56 high.
-      for height in [56.0, 64.0, 80.0, 110.0, 170.0, 500.0] {
+      drawn_heights = [400, 4000].map(spread => F64(56 + rng.below(spread)))
+      for height in [56.0, 64.0, 80.0, 110.0, 170.0, 500.0] + drawn_heights {
         plot = Plot { size: Point { x: 300.0, y: height }, range }
-        places = plot.labeled_percents().map(percent => plot.y(light.full * percent / 100))
+        percents = plot.labeled_percents()
+        places = percents.map(percent => plot.y_of_percent(percent))
         expect places.size >= 2 and places.all(y => 5.5 < y < plot.bottom())
         for i in 1..places.size { expect places[i - 1] - places[i] >= 11.0 }
+        for i, percent in percents {
+          expect percent_at(plot, places[i]).is_near(F64(percent), 0.001)
+
+          // A bar or a curve of that brightness is level with its label.
+          expect plot.y(light.full * percent / 100) == places[i]
+        }
       }
     }
   }
