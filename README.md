@@ -61,7 +61,7 @@ These are only tested.
 - **That a logbook and kept stones read back from their saved text,** including logbooks that earlier versions saved.
 - **Which face a hint picks,** and **the likeness** that's shown after a win.
 - **The page itself:** gestures, keys, Undo, saving, two tabs, and what's written and drawn. Page tests read the figures back, and the canvases' pixels, on moons of two nights and of three. sessions.tests plays long mixed sessions on the page and on a plain model. They cover what the coach says of slices that are cut away, how long it says it, and that one Undo brings them back. They also mix in swaps, double clicks and kept stones. Kept stones are tried in two tabs, and in a tab that has missed a save.
-- **The graphs:** that a curve is faint beyond the range, and that each graph has two brightness labels or more. The labels are tried on all 9999 moons, at six heights.
+- **The graphs:** that a curve is faint beyond the range, and that each graph has two brightness labels or more, each at the brightness that it names. The labels are tried on all 9999 moons, at six fixed heights and at random ones up to about 4000 pixels.
 - **That a graph is drawn the same past a full turn.** Its pixels are compared with those a turn earlier, while stones are carved and readings are held or pointed at. A kept stone's curve and the preview are compared with the plain polygon instead, since their dots and dashes run on unbroken and needn't fall in the same places.
 - **That a heading's ▼ and ▲ are that night's share of the score,** also during a stroke. The sessions compare them with the plain model after every move.
 - **That a phone shows it all at once.** At 390 by 700 and 375 by 667, the stone, the coach, three graphs and three kept stones are on the screen together. At 320 by 568 the graphs scroll, and nothing scrolls sideways.

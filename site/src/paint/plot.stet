@@ -69,9 +69,11 @@ pub fn Plot.place(self, degrees: Int, brightness: Int) -> Point {
 // The percentages of brightness that get a label. They're round ones if two of those are in view
 // and clear of each other, and otherwise they're the least and the greatest that are in view.
 pub fn Plot.labeled_percents(self) -> List<Int> {
+  // A label needs room for its letters, and mustn't stand beyond where a curve can go.
+  (highest, lowest) = (max(6.0, @top_edge()), min(@bottom() - 4.0, @bottom_edge()))
   in_view = List
     .filled_by(151, percent => Int(percent))
-    .filter(percent => { 6.0 < @y_of_percent(percent) < @bottom() - 4.0 })
+    .filter(percent => { highest < @y_of_percent(percent) < lowest })
 
   is_wide = @range.high - @range.low > 0.45 * F64(light.full)
   for step in [if is_wide { 25 } else { 10 }, 20, 10, 5] {
@@ -84,7 +86,8 @@ pub fn Plot.labeled_percents(self) -> List<Int> {
   in_view.filter(percent => percent == in_view.first() or percent == in_view.last())
 }
 
-pub fn Plot.y_of_percent(self, percent: Int) -> F64 { @y(light.full * percent / 100) }
+// Unlike a curve, a label is never moved to the edge.
+pub fn Plot.y_of_percent(self, percent: Int) -> F64 { @true_y(light.full * percent / 100) }
 
 // A part of a curve that's all within the graph's range, or all beyond it and along an edge.
 pub data Stretch { points: List<Point>, is_beyond: Bool }
