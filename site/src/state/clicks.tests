@@ -77,6 +77,44 @@ test "a double click on bare stone makes one slice, and leaves it there" {
   expect saved_cuts(tab) == [(270, 6000)]
 }
 
+const four_faces = [(30.0, 0.72), (95.0, 0.52), (170.0, 0.78), (235.0, 0.56)]
+const four_cuts: List<(Int, Int)> = [(30, 7200), (95, 5200), (170, 7800), (235, 5600)]
+
+fn to_the_right(pixels: F64) -> Point { Point { x: pixels, y: 0.0 } }
+
+test "a shaky double click or tap on bare stone makes one slice, and says what that cut away" {
+  set_time_limit(2m)
+  (hand, radii, apart, slip, reach) = each(
+    (Hand.mouse, 0.1, 1.0, 0.0, 2500),
+    (Hand.mouse, 0.4, 0.0, 1.0, 4000),
+    (Hand.finger, 0.4, 3.0, 2.0, 4000),
+  )
+  tab = open_sliced(6, four_faces)
+  if hand == :finger { tab.resize(390, 700) }
+  at = pixel_at(tab, 50.0, radii)
+  click_at(tab, hand, at)
+  wait(120ms)
+  click_at(tab, hand, at + to_the_right(apart), slip: slip)
+  expect saved_cuts(tab) == [(50, reach)] + four_cuts[1..]
+  expect coach(tab) == ["That cut away 1 other slice. Undo brings it back."]
+  tab.click("Undo")
+  expect saved_cuts(tab) == four_cuts
+}
+
+test "a second press on bare stone that's dragged moves the new slice, as a step of its own" {
+  tab = open_sliced(6, four_faces)
+  click_at(tab, :mouse, pixel_at(tab, 50.0, 0.4))
+  wait(120ms)
+  tab.pointer_down()
+  aim(tab, 50.0, 0.6)
+  tab.pointer_up()
+  expect saved_cuts(tab) == [(50, 6000)] + four_cuts[1..]
+  tab.click("Undo")
+  expect saved_cuts(tab) == [(50, 4000)] + four_cuts[1..]
+  tab.click("Undo")
+  expect saved_cuts(tab) == four_cuts
+}
+
 type Spoiler = pause | other_handle | long_press | drag_and_back | swap
 
 test "two presses aren't a double click if either is more than a click, or something comes between" {
