@@ -1,7 +1,9 @@
+import random
 import test_tabs { BrowserTab, wait }
 import ../helpers {
-  aim, bench, coach, open_sliced, open_still, pixel_at, saved_cuts, slice, slices,
+  aim, bench, coach, open_sliced, open_still, pixel_at, saved_cuts, slice, slices, warnings,
 }
+import ../rules/bearing
 
 with test_tabs
 
@@ -99,6 +101,51 @@ test "a shaky double click or tap on bare stone makes one slice, and says what t
   expect coach(tab) == ["That cut away 1 other slice. Undo brings it back."]
   tab.click("Undo")
   expect saved_cuts(tab) == four_cuts
+}
+
+test "any double click or tap on bare stone does just what its first click does alone" {
+  set_time_limit(5m)
+  (hand, grip, slip, seed) = each((Hand.mouse, 15.0, 4.0, 1), (Hand.finger, 26.0, 10.0, 2))
+  tab = open_sliced(6, four_faces)
+  handles = four_faces.map(((degrees, radii)) => pixel_at(tab, degrees, radii))
+  var rng = random.new(seed), losses = 0
+
+  // The clicks go from the axle out to the rim.
+  for step in 0..20 {
+    at = pixel_at(tab, 360.0 * rng.float(), 0.05 * F64(step))
+    if handles.any(handle => (handle - at).length() <= grip + 1.0) { continue }
+    click_at(tab, hand, at, slip: 0.95 * slip * rng.float())
+    (cuts, screen) = (saved_cuts(tab), tab.screen())
+    if not warnings(tab).is_empty() { losses += 1 }
+
+    wait(Duration.from_ms(rng.below(400)))
+    beside = at + bearing.toward(360.0 * rng.float(), distance: 0.95 * grip * rng.float())
+    click_at(tab, hand, beside, slip: 0.95 * slip * rng.float())
+    expect saved_cuts(tab) == cuts and tab.screen() == screen
+    if cuts != four_cuts { tab.press("ctrl+z") }
+    expect saved_cuts(tab) == four_cuts
+  }
+
+  expect losses > 0
+}
+
+type Excess = late | far | long_press | dragged
+
+test "a second press on bare stone is a stroke if it's later, further or longer than a click" {
+  set_time_limit(2m)
+  (tab, excess) = (open_sliced(3, []), each(Excess.all))
+  at = pixel_at(tab, 0.0, 0.1)
+  click_at(tab, :mouse, at)
+  wait(if excess == :late { 600ms } else { 100ms })
+  beside = at + to_the_right(if excess == :far { 17.0 } else { 3.0 })
+  tab.point_at(bench(), beside.x, beside.y)
+  tab.pointer_down()
+  if excess == :long_press { wait(600ms) }
+  if excess == :dragged { tab.point_at(bench(), beside.x + 5.0, beside.y) }
+  tab.pointer_up()
+  expect slices(tab) == "2 slices"
+  tab.click("Undo")
+  expect saved_cuts(tab) == [(0, 2500)]
 }
 
 test "a second press on bare stone that's dragged moves the new slice, as a step of its own" {
