@@ -76,7 +76,7 @@ No test listens to the real speaker, kills the browser, or has two tabs save at 
 - A slice can be moved or removed afterward. None can come within a quarter of the radius from the axle, and one that's wholly cut away, or that only grazes a corner, is forgotten.
 - "That cut away…" stays until the stone changes, you get a hint or ask for a night, or Undo is emptied. A stroke that cuts nothing leaves it, and so does R when no hint is left. If the stone wins, the win shows instead, even if it had won before the cut.
 - "There's nothing to slice on the other side." lasts in just the same way, so a win shows instead of it too. The later of the two messages replaces the earlier. A slice that would land exactly on another cuts nothing.
-- A double click is two presses on one handle, within half a second, that are each brief and hardly move. If the first one nudged the slice, that's taken back as Undo would, so the slice goes exactly across in one step. A double click on bare stone makes one slice, as it always did.
+- A double click is two presses within half a second, that are each brief and hardly move. The second is within 15 pixels of the first, or 26 for a finger, or else on the same slice's handle. If the first one was on a handle and nudged its slice, that's taken back as Undo would, so the slice goes exactly across in one step. If it was anywhere else on the stage, the second adds nothing to it. A second press that's dragged, or held for longer, is a stroke of its own.
 - S and K do nothing while their buttons are disabled, so they don't drop a stroke then. X needs a slice that's gripped, by N or by a pointer that's down.
 - Swap sides, sending across and Use are each one step of Undo if they change the stone. Keeping, comparing and discarding are none, and leave the game and the coach alone.
 - Kept stones are saved under their moon's number, but apart from the logbook. So no move can overwrite them, even in a tab that still runs the earlier page. In a tab that has missed a save, Keep and Discard act on the stone that you see, and leave the other saved ones as they are.

@@ -24,7 +24,7 @@ pub type Pose = away | aiming(Cut) | over_handle(Cut) | cutting(Stroke)
 
 pub var pose = Pose.away
 
-// The press that's under way, for as long as it could be a click on a handle.
+// The press that's under way, for as long as it could be a click.
 var clicking: Press? = none
 
 // The click before it, for as long as the two could be a double click.
@@ -83,10 +83,9 @@ pub fn press(event: PointerEvent, stage: Stage) {
   if @clicked is some(click) and not click.press.is_recent(event) { @clicked = none }
   point = point_under(event, stage)
   handle = handle_pressed(event, stage)
-  if @clicked?.left_at != handle { @clicked = none }
-  @clicking = handle.map(slice => {
-    Press { pixel: pixel_of(event), time: event.time_stamp, slice, before: play.checkpoint() }
-  })
+  if @clicked?.left_at != handle and click_beside(event) is none { @clicked = none }
+  @clicking =
+    Press { pixel: pixel_of(event), time: event.time_stamp, slice: handle, before: play.checkpoint() }
 
   @pose = :cutting(match handle {
     some(cut) => Stroke { blade: cut, replaces: cut, pointer: event.id, offset: cut.foot() - point }
@@ -116,11 +115,13 @@ pub fn release(event: PointerEvent, stage: Stage) {
   hover(event, stage)
 }
 
-// A single click is a stroke like any other, so a second one first takes back what that did.
+// A single click is a stroke like any other. On bare stone, a second one adds nothing, even if the
+// first was dropped. On a handle, it takes back what the first did, and sends the slice across.
 fn click(take latest: Click) {
   if @clicked.take() is some(first) {
-    if play.rewind(first.press.before) { play.send_across(first.press.slice) }
-  } else if strike() {
+    slice = first.press.slice else return put_down()
+    if play.rewind(first.press.before) { play.send_across(slice) }
+  } else if strike() or latest.press.slice is none {
     @clicked = latest
   }
 }
@@ -216,12 +217,15 @@ fn grip_of(event: PointerEvent) -> F64 {
   if event.touch { finger_grip } else { mouse_grip }
 }
 
-// A second press beside a click is on the same handle, even if the stone has spun that away.
-fn handle_pressed(event: PointerEvent, stage: Stage) -> Cut? {
-  if @clicked is some(first) and first.press.is_within(grip_of(event), event) {
-    return first.left_at
-  }
+// The click that came just before this press, if it was within a grip of it.
+fn click_beside(event: PointerEvent) -> Click? {
+  first = try @clicked
+  if first.press.is_within(grip_of(event), event) { first } else { none }
+}
 
+// A second press beside a click on a handle is on that handle, even if the stone has spun it away.
+fn handle_pressed(event: PointerEvent, stage: Stage) -> Cut? {
+  if click_beside(event) is some(first) and first.press.slice is not none { return first.left_at }
   handle_under(event, stage)
 }
 

@@ -1,5 +1,5 @@
-// Tells a double click on a handle from two strokes. The browser's own event won't do, since not
-// every phone sends it, and it doesn't say what was under the first click.
+// Tells a double click from two strokes. The browser's own event won't do, since not every
+// phone sends it, and it doesn't say what was under the first click.
 import ../rules/bearing { Point }
 import ../rules/shape { Cut }
 import ./play { Checkpoint }
@@ -11,10 +11,10 @@ const click_time = 500.0
 const mouse_slip = 4.0
 const finger_slip = 10.0
 
-// A press on a slice's handle, and how things stood before it.
-pub data Press { pixel: Point, time: F64, slice: Cut, before: Checkpoint }
+// A press on a slice's handle, or on bare stone if that's none, and how things stood before it.
+pub data Press { pixel: Point, time: F64, slice: Cut?, before: Checkpoint }
 
-// A press that's been let go. Any slip has nudged its slice to `left_at`.
+// A press that's been let go. After any slip, its blade was at `left_at`.
 pub data Click { press: Press, left_at: Cut }
 
 pub fn pixel_of(event: PointerEvent) -> Point { Point { x: event.x, y: event.y } }

@@ -218,3 +218,11 @@ test "a double click doesn't take back what another tab has saved, before it or 
   expect saved_cuts(tab) == [(0, 7000), (if is_sent { 270 } else { 90 }, 6000)]
   expect slices(tab) == "2 slices" and tab.is_enabled("Undo") == is_sent
 }
+
+test "a double click on bare stone cuts nothing if its first click is dropped for another tab's work" {
+  tab = open_sliced(3, [])
+  theirs = `{"current":3,"entries":[[3,{"cuts":[{"facing":0,"reach":7000}]}]]}`
+  tab.store(:unsent, "chisel-logbook", theirs, is_heard: false)
+  double_click_at(tab, :mouse, pixel_at(tab, 90.0, 0.6))
+  expect saved_cuts(tab) == [(0, 7000)] and slices(tab) == "1 slice"
+}
