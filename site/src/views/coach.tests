@@ -1,7 +1,7 @@
 import test_tabs { BoundingBox, BrowserTab, css }
 import ../helpers {
-  aim, bench, choose_moon, coach, graph, has_handle, open_still, pixel_at, point_at_reading,
-  press_all, slice, slices, warnings,
+  aim, bench, choose_moon, coach, graph, has_handle, open_sliced, open_still, pixel_at,
+  point_at_reading, press_all, saved_cuts, slice, slices, warnings,
 }
 import ../rules/moons { Moon }
 import ../rules/record { Verdict }
@@ -11,6 +11,7 @@ with test_tabs
 
 const took_one = "That cut away 1 other slice. Undo brings it back."
 const took_two = "That cut away 2 other slices. Undo brings them back."
+const nothing_there = "There's nothing to slice on the other side."
 const takes_one = "This also cuts away 1 other slice."
 const takes_two = "This also cuts away 2 other slices."
 
@@ -99,15 +100,54 @@ test "the slice that's moved isn't counted, by mouse, finger or keys" {
   expect three_in_a_row.all(((degrees, radii)) => has_handle(tab, degrees, radii))
 }
 
-test "a held reading doesn't hide the warning, and the message waits behind it" {
+test "a held reading hides neither the warning nor the message" {
   tab = open_flint()
   tab.click(graph(1))
   drag_the_middle_in(tab)
   expect coach(tab)[0].starts_with("Night 1 at") and warnings(tab) == [takes_two]
   tab.pointer_up()
-  expect coach(tab)[0].starts_with("Night 1 at") and warnings(tab).is_empty()
+  expect coach(tab)[0].starts_with("Night 1 at") and warnings(tab) == [took_two]
   tab.press("escape")
   expect coach(tab) == [took_two]
+}
+
+// On Flint, with the stone unturned. Night 1's first reading keeps it so.
+fn hold_first_reading(tab: BrowserTab) {
+  point_at_reading(tab, Moon(3), 1, 0.0)
+  tab.pointer_down()
+  tab.pointer_up()
+}
+
+fn double_click_handle(tab: BrowserTab, degrees: F64, radii: F64) {
+  aim(tab, degrees, radii)
+  tab.double_click(bench())
+}
+
+test "sending a slice across says what it cut away, in place of a held reading's advice" {
+  tab = open_sliced(3, three_in_a_row + [(270.0, 0.3)])
+  hold_first_reading(tab)
+  double_click_handle(tab, 270.0, 0.3)
+  expect saved_cuts(tab) == [(90, 3000)]
+  notes = coach(tab)
+  expect notes[0] == "Night 1 at 0°: your model fits" and notes[1].starts_with("The telescope read")
+  expect notes[2..] == ["That cut away 3 other slices. Undo brings them back."]
+
+  point_at_reading(tab, Moon(3), 1, 90.0)
+  expect coach(tab)[2..]
+    == ["Try easing back a slice at one end of the glow. Click to hold this view."]
+  tab.hover(css("h1"))
+  expect coach(tab) == notes
+  tab.click("Undo")
+  expect saved_cuts(tab) == [(60, 8000), (90, 7500), (120, 8000), (270, 3000)]
+  expect coach(tab)[0].starts_with("Night 1 at 0°") and warnings(tab).is_empty()
+}
+
+test "a slice with nothing across from it says so, under a held reading's figures" {
+  tab = open_sliced(3, [(90.0, 0.3), (270.0, 0.8)])
+  hold_first_reading(tab)
+  double_click_handle(tab, 270.0, 0.8)
+  expect saved_cuts(tab) == [(90, 3000), (270, 8000)]
+  expect coach(tab)[1].starts_with("The telescope read") and coach(tab)[2..] == [nothing_there]
 }
 
 test "the message comes back after a reading, and after a stroke that changes nothing" {
