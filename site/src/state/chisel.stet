@@ -84,8 +84,12 @@ pub fn press(event: PointerEvent, stage: Stage) {
   point = point_under(event, stage)
   handle = handle_pressed(event, stage)
   if @clicked?.left_at != handle and click_beside(event) is none { @clicked = none }
-  @clicking =
-    Press { pixel: pixel_of(event), time: event.time_stamp, slice: handle, before: play.checkpoint() }
+  @clicking = Press {
+    pixel: pixel_of(event),
+    time: event.time_stamp,
+    slice: handle,
+    before: play.checkpoint(),
+  }
 
   @pose = :cutting(match handle {
     some(cut) => Stroke { blade: cut, replaces: cut, pointer: event.id, offset: cut.foot() - point }

@@ -11,6 +11,7 @@ with test_tabs
 
 const took_one = "That cut away 1 other slice. Undo brings it back."
 const took_two = "That cut away 2 other slices. Undo brings them back."
+const took_three = "That cut away 3 other slices. Undo brings them back."
 const nothing_there = "There's nothing to slice on the other side."
 const takes_one = "This also cuts away 1 other slice."
 const takes_two = "This also cuts away 2 other slices."
@@ -118,7 +119,7 @@ fn hold_first_reading(tab: BrowserTab) {
   tab.pointer_up()
 }
 
-fn double_click_handle(tab: BrowserTab, degrees: F64, radii: F64) {
+fn double_click_at(tab: BrowserTab, degrees: F64, radii: F64) {
   aim(tab, degrees, radii)
   tab.double_click(bench())
 }
@@ -126,11 +127,11 @@ fn double_click_handle(tab: BrowserTab, degrees: F64, radii: F64) {
 test "sending a slice across says what it cut away, in place of a held reading's advice" {
   tab = open_sliced(3, three_in_a_row + [(270.0, 0.3)])
   hold_first_reading(tab)
-  double_click_handle(tab, 270.0, 0.3)
+  double_click_at(tab, 270.0, 0.3)
   expect saved_cuts(tab) == [(90, 3000)]
   notes = coach(tab)
   expect notes[0] == "Night 1 at 0°: your model fits" and notes[1].starts_with("The telescope read")
-  expect notes[2..] == ["That cut away 3 other slices. Undo brings them back."]
+  expect notes[2..] == [took_three]
 
   point_at_reading(tab, Moon(3), 1, 90.0)
   expect coach(tab)[2..]
@@ -145,9 +146,114 @@ test "sending a slice across says what it cut away, in place of a held reading's
 test "a slice with nothing across from it says so, under a held reading's figures" {
   tab = open_sliced(3, [(90.0, 0.3), (270.0, 0.8)])
   hold_first_reading(tab)
-  double_click_handle(tab, 270.0, 0.8)
+  double_click_at(tab, 270.0, 0.8)
   expect saved_cuts(tab) == [(90, 3000), (270, 8000)]
   expect coach(tab)[1].starts_with("The telescope read") and coach(tab)[2..] == [nothing_there]
+}
+
+type Attention = nothing | held | held_by_keys | pointed | held_and_pointed
+
+fn attend(tab: BrowserTab, attention: Attention) {
+  tab.hover(css("h1"))
+  tab.press("escape")
+  if attention is :held | :held_and_pointed { hold_first_reading(tab) }
+  if attention == :held_by_keys { tab.press_in(graph(1), "right") }
+  if attention is :pointed | :held_and_pointed { point_at_reading(tab, Moon(3), 2, 0.0) }
+}
+
+// Each of these gives the coach something to say, on three in a row with a fourth across from them.
+type Move = stroke | click | double_click | tap | handle | sent | sent_by_keys | keys | refused
+
+// Returns what the coach should say.
+fn make(tab: BrowserTab, move: Move) -> Str {
+  at = pixel_at(tab, 90.0, 0.3)
+  match move {
+    :stroke => slice(tab, 90.0, 0.3)
+    :click => {
+      aim(tab, 90.0, 0.3)
+      tab.pointer_down()
+      tab.pointer_up()
+    }
+    :double_click => double_click_at(tab, 90.0, 0.3)
+    :tap => {
+      tab.finger_down(bench(), at.x, at.y)
+      tab.finger_up()
+    }
+    :handle => {
+      drag_the_middle_in(tab)
+      tab.pointer_up()
+    }
+    :sent => double_click_at(tab, 270.0, 0.3)
+    :sent_by_keys => press_on_stone(tab, [("n", 4), ("x", 1)])
+    :keys => press_on_stone(tab, [("n", 2), ("shift+down", 5), ("enter", 1)])
+    :refused => press_on_stone(tab, [("n", 2), ("x", 1)])
+  }
+
+  match move {
+    :refused => nothing_there
+    :handle | :keys => took_two
+    else => took_three
+  }
+}
+
+fn press_on_stone(tab: BrowserTab, keys: [(Str, Int)]) {
+  tab.focus(bench())
+  press_all(tab, keys)
+}
+
+test "whatever reading I'm looking at, the coach says what any move cut away, and Undo brings it back" {
+  set_time_limit(5m)
+  (tab, attention) = (open_sliced(3, three_in_a_row + [(270.0, 0.3)]), each(Attention.all))
+  tab.click("Look now")
+  cuts = saved_cuts(tab)
+  for move in Move.all {
+    attend(tab, attention)
+    message = make(tab, move)
+    expect coach(tab).last() == message
+    if attention is not :nothing | :pointed { expect coach(tab)[0].starts_with("Night ") }
+    if move != :refused { tab.press("ctrl+z") }
+    expect saved_cuts(tab) == cuts
+  }
+}
+
+test "a reading that I point at or hold after the message has its advice, even the same one" {
+  set_time_limit(2m)
+  tab = open_sliced(3, three_in_a_row + [(270.0, 0.3)])
+  point_at_reading(tab, Moon(3), 1, 0.0)
+  _ = make(tab, :sent_by_keys)
+
+  // The pointer hasn't left the reading.
+  point_at_reading(tab, Moon(3), 1, 3.0)
+  expect coach(tab)[2..] == [took_three]
+  hold_first_reading(tab)
+  tab.hover(css("h1"))
+  expect coach(tab)[2..] == ["Nothing needs mending here."]
+
+  tab.press("ctrl+z")
+  expect make(tab, :sent) == coach(tab)[2]
+  point_at_reading(tab, Moon(3), 1, 0.0)
+  expect coach(tab)[2..] == ["Nothing needs mending here."]
+  tab.hover(css("h1"))
+  expect coach(tab)[2..] == [took_three]
+  tab.press_in(graph(1), "right")
+  expect coach(tab)[0].starts_with("Night 1 at 15°") and warnings(tab).is_empty()
+}
+
+test "a held reading keeps its advice through a cut that leaves the stone still winning" {
+  tab = open_sliced(1, [(120.0, 0.58)])
+  hold_first_reading(tab)
+  slice(tab, 120.0, 0.56)
+  expect saved_cuts(tab) == [(120, 5600)] and coach(tab)[2..] == ["Nothing needs mending here."]
+}
+
+test "a reading stays held with the message, even if the cut brings a night or spoils a win" {
+  set_time_limit(2m)
+  (degrees, first, second) = each((300.0, 0.8, 0.56), (120.0, 0.56, 0.3))
+  tab = open_sliced(1, [(degrees, first)])
+  hold_first_reading(tab)
+  slice(tab, degrees, second)
+  expect tab.count(graph(2)) == 1 and coach(tab)[0].starts_with("Night 1 at 0°")
+  expect coach(tab)[2..] == [took_one]
 }
 
 test "the message comes back after a reading, and after a stroke that changes nothing" {
