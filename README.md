@@ -60,7 +60,7 @@ These are only tested.
 - **That the puzzles are fair:** the uncut stone never fits the first night, and no two nights share a view. That's tried on all 9999 moons.
 - **That a logbook and kept stones read back from their saved text,** including logbooks that earlier versions saved.
 - **Which face a hint picks,** and **the likeness** that's shown after a win.
-- **The page itself:** gestures, keys, Undo, saving, two tabs, and what's written and drawn. Page tests read the figures back, and the canvases' pixels, on moons of two nights and of three. sessions.tests plays long mixed sessions on the page and on a plain model. They cover what the coach says of slices that are cut away, how long it says it, and that one Undo brings them back. They also mix in swaps, double clicks and kept stones. Kept stones are tried in two tabs, and in a tab that has missed a save.
+- **The page itself:** gestures, keys, Undo, saving, two tabs, and what's written and drawn. Page tests read the figures back, and the canvases' pixels, on moons of two nights and of three. sessions.tests plays long mixed sessions on the page and on a plain model. They cover what the coach says of slices that are cut away, how long it says it, and that one Undo brings them back. Each kind of move that can cut slices away is tried with a reading held, pointed at, both and neither. The sessions also mix in swaps, double clicks and kept stones. Kept stones are tried in two tabs, and in a tab that has missed a save.
 - **The graphs:** that a curve is faint beyond the range, and that each graph has two brightness labels or more, each at the brightness that it names. The labels are tried on all 9999 moons, at six fixed heights and at random ones up to about 4000 pixels.
 - **That a graph is drawn the same past a full turn.** Its pixels are compared with those a turn earlier, while stones are carved and readings are held or pointed at. A kept stone's curve and the preview are compared with the plain polygon instead, since their dots and dashes run on unbroken and needn't fall in the same places.
 - **That a heading's ▼ and ▲ are that night's share of the score,** also during a stroke. The sessions compare them with the plain model after every move.
@@ -84,7 +84,8 @@ No test listens to the real speaker, kills the browser, or has two tabs save at 
 - A reading that stands twice on a graph is still one reading. It's counted once in the heading's ▼ and ▲, as it is in the score, so a graph can show up to three more marks than its heading counts. Left and Right step through the 24 readings, from 345° to 0°.
 - Where a night's heading is narrow, on a phone or in a small window, it says "70° from the sun" for "seen 70° from the sun's direction", and the narrowest have smaller words. On a phone, words that still don't fit take a second line.
 - The part of a curve that's beyond its graph's range runs along the edge, and is faint. That goes for the ghost of a cut too.
-- While a reading's notes show, a stroke's "This also cuts away…" takes the place of their advice.
+- While a reading's notes show, a stroke's "This also cuts away…" takes the place of their advice. So does a move's "That cut away…" or "There's nothing to slice…", unless the stone wins. A reading that you point at or hold afterward has its advice, and when you stop pointing, the one that was held all along has the message again.
+- A held reading is let go when a night comes, or a win comes or goes. But it stays held if that same move brings "That cut away…".
 - Margins are wider where the brightness changes fast, on nights that are lit from the side, and on the first three moons.
 - Undo takes back slices, but not nights or hints.
 - The shelf says "with radar" if a hint was taken on that moon before its best win. For a win that the first version saved, any hint that was saved with it counts.

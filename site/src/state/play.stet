@@ -7,6 +7,7 @@ import ../rules/moons
 import ../rules/shape { Cut }
 import ./chisel
 import ./fanfare
+import ./pointing
 
 // The first version saved in `:local`, where a browser that's killed loses the latest saves. That
 // logbook stands in until there's one in `:unsent`, which outlasts a crash.
@@ -53,7 +54,7 @@ pub fn recut(cuts: [Cut]) -> ignorable Bool {
   if @game.model == before.model { return true }
   @history.record(before.model.cuts())
   lost = before.model.count_cut_away(cuts, @game.model)
-  if lost > 0 { @news = :cut_away(lost) }
+  if lost > 0 { tell(:cut_away(lost)) }
   if @is_won and not before.is_won() {
     fanfare.cheer_win()
   } else if @game.nights_seen > before.nights_seen {
@@ -73,8 +74,13 @@ pub fn send_across(slice: Cut) {
     recut(cuts)
   } else if apply(@game.model.cuts()) {
     // That changed nothing, but it showed that no other tab has changed the stone either.
-    @news = :nothing_across
+    tell(:nothing_across)
   }
+}
+
+fn tell(latest: News) {
+  @news = latest
+  pointing.make_way_for_news()
 }
 
 // The stone and its Undo, as they once were.

@@ -1,6 +1,6 @@
 // The reading that the player is asking about, and the night that the stage is watching.
 import ../rules/record { Reading }
-import ./play
+import ./play { News }
 
 var hovered: Reading? = none
 
@@ -8,10 +8,29 @@ var hovered: Reading? = none
 pub var pinned: Reading? = none
 var latest_night = 0
 
+// Whether the hovered reading, and the pinned one, were there before the latest news came.
+var was_hovered_first = false
+var was_pinned_first = false
+
 pub live reading: Reading? = @hovered else @pinned
 pub live night = min(@reading?.night else @latest_night, play.game.nights_seen - 1)
 
+live came_before_news = if @hovered is none {
+  @pinned is not none and @was_pinned_first
+} else {
+  @was_hovered_first
+}
+
+// The news that takes the place of the reading's advice. A stone that wins has none to tell.
+pub live news: News? = if @came_before_news and not play.is_won { play.news } else { none }
+
+pub fn make_way_for_news() {
+  @was_hovered_first = true
+  @was_pinned_first = true
+}
+
 pub fn hover(target: Reading) {
+  if @hovered != target { @was_hovered_first = false }
   @hovered = target
   @latest_night = target.night
 }
@@ -21,6 +40,7 @@ pub fn leave() { @hovered = none }
 pub fn pin(target: Reading) {
   @hovered = none
   @pinned = target
+  @was_pinned_first = false
   @latest_night = target.night
 }
 
@@ -33,10 +53,11 @@ pub fn clear() {
   @pinned = none
 }
 
-// News would be hidden behind a pinned reading, so it lets go of that.
+// A night or a win would be hidden behind a pinned reading, so this lets go of that, unless its
+// notes are telling what the same move cut away.
 task watch_the_newest_night {
   restart on play.game.moon.number, play.game.nights_seen, play.is_won
 
-  clear()
+  if @news is none { clear() }
   @latest_night = play.game.nights_seen - 1
 }

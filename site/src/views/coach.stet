@@ -1,7 +1,7 @@
 // The panel under the stage, which says what's going on and what to try.
 import ../rules/record { Reading }
 import ../state/chisel { Stroke }
-import ../state/play
+import ../state/play { News }
 import ../state/pointing
 import ./victory { Victory }
 import ./words
@@ -14,11 +14,8 @@ pub view Coach() {
       <StrokeNotes stroke={stroke}/>
     } else if play.is_won {
       <Victory/>
-    } else if play.news is some(:cut_away(count)) {
-      them = if count == 1 { "it" } else { "them" }
-      <h3 class="loss">"That cut away {other_slices(count)}. Undo brings {them} back."</h3>
-    } else if play.news is some(:nothing_across) {
-      <h3 class="loss">"There's nothing to slice on the other side."</h3>
+    } else if play.news is some(news) {
+      <h3 class="loss">{message(news)}</h3>
     } else {
       <NextStep/>
     }
@@ -31,9 +28,11 @@ view ReadingNotes(reading: Reading) {
   </h3>
   <p>{words.figures(reading, chisel.shown_model)}</p>
 
-  // A reading can be held through a stroke, and mustn't hide the warning.
+  // A reading can be held through a stroke, and mustn't hide the warning or the news.
   if chisel.cutting_away > 0 {
     <LossWarning/>
+  } else if pointing.news is some(news) {
+    <p class="loss">{message(news)}</p>
   } else {
     <p>
       {words.advice(reading, chisel.shown_model)}
@@ -69,6 +68,15 @@ view StrokeNotes(stroke: Stroke) {
 
 view LossWarning() {
   <p class="loss">"This also cuts away {other_slices(chisel.cutting_away)}."</p>
+}
+
+fn message(news: News) -> Text {
+  match news {
+    :cut_away(count) => {
+      "That cut away {other_slices(count)}. Undo brings {if count == 1 { "it" } else { "them" }} back."
+    }
+    :nothing_across => "There's nothing to slice on the other side."
+  }
 }
 
 fn other_slices(count: Int) -> Text { count.with_noun("other slice", "other slices") }
