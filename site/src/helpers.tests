@@ -1,6 +1,6 @@
 // What the page tests share.
 import json
-import test_tabs { BrowserTab, TestColor, css, open_blank_tab, wait }
+import test_tabs { BoundingBox, BrowserTab, TestColor, css, open_blank_tab, wait }
 import ./paint/color { Color }
 import ./paint/plot { Plot }
 import ./paint/stage { Stage }
@@ -28,6 +28,9 @@ pub fn settle() { wait(200ms) }
 pub const uncut = "18 fit, 6 too bright, 0 too dim, 24 to come"
 pub const solved = "48 fit, 0 too bright, 0 too dim, 0 to come"
 
+// Four of Old Tooth's faces. A deep slice at 50° cuts away the first.
+pub const four_faces = [(30.0, 0.72), (95.0, 0.52), (170.0, 0.78), (235.0, 0.56)]
+
 pub fn slices(tab: BrowserTab) -> Text { tab.texts(css(".slices")).join("") }
 
 // The game takes no clicks for a moment after the shelf has closed.
@@ -37,6 +40,13 @@ pub fn choose_moon(tab: BrowserTab, number: Int) {
 }
 
 pub fn bench() -> Text { css(".bench") }
+
+pub fn is_within(box: BoundingBox, width: Int, height: Int) -> Bool {
+  box.x >= 0.0
+    and box.x + box.width <= F64(width)
+    and box.y >= 0.0
+    and box.y + box.height <= F64(height)
+}
 
 // The pixel of the stage that's toward a bearing, at a share of the blank's radius.
 pub fn pixel_at(tab: BrowserTab, degrees: F64, radii: F64) -> Point {

@@ -1,8 +1,8 @@
 // What's on the screen at once, mostly with three stones kept and one of them chosen.
 import test_tabs { BoundingBox, BrowserTab, css, open_blank_tab }
 import ./helpers {
-  bench, brightness_labels, has_whole_360_label, kept, kept_stone, opacity_near, open_sliced,
-  open_still, settle, slice,
+  bench, brightness_labels, has_whole_360_label, is_within, kept, kept_stone, opacity_near,
+  open_sliced, open_still, settle, slice,
 }
 import ./paint/color
 import ./rules/moons { Moon }
@@ -26,13 +26,6 @@ fn open_old_tooth(width: Int, height: Int, has_touch: Bool) -> BrowserTab {
 
   expect kept(tab).size == 3
   tab
-}
-
-fn is_within(box: BoundingBox, width: Int, height: Int) -> Bool {
-  box.x >= 0.0
-    and box.x + box.width <= F64(width)
-    and box.y >= 0.0
-    and box.y + box.height <= F64(height)
 }
 
 fn are_apart(boxes: [BoundingBox]) -> Bool {

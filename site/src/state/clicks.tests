@@ -1,7 +1,8 @@
 import random
 import test_tabs { BrowserTab, wait }
 import ../helpers {
-  aim, bench, coach, open_sliced, open_still, pixel_at, saved_cuts, slice, slices, warnings,
+  aim, bench, coach, four_faces, open_sliced, open_still, pixel_at, saved_cuts, slice, slices,
+  warnings,
 }
 import ../rules/bearing
 
@@ -79,7 +80,6 @@ test "a double click on bare stone makes one slice, and leaves it there" {
   expect saved_cuts(tab) == [(270, 6000)]
 }
 
-const four_faces = [(30.0, 0.72), (95.0, 0.52), (170.0, 0.78), (235.0, 0.56)]
 const four_cuts: List<(Int, Int)> = [(30, 7200), (95, 5200), (170, 7800), (235, 5600)]
 
 fn to_the_right(pixels: F64) -> Point { Point { x: pixels, y: 0.0 } }

@@ -1,6 +1,6 @@
 import test_tabs { BoundingBox, BrowserTab, css }
 import ../helpers {
-  aim, bench, choose_moon, coach, graph, has_handle, open_sliced, open_still, pixel_at,
+  aim, bench, choose_moon, coach, four_faces, graph, has_handle, open_sliced, open_still, pixel_at,
   point_at_reading, press_all, saved_cuts, slice, slices, warnings,
 }
 import ../rules/moons { Moon }
@@ -16,7 +16,6 @@ const nothing_there = "There's nothing to slice on the other side."
 const takes_one = "This also cuts away 1 other slice."
 const takes_two = "This also cuts away 2 other slices."
 
-const four_faces = [(30.0, 0.72), (95.0, 0.52), (170.0, 0.78), (235.0, 0.56)]
 const three_in_a_row = [(60.0, 0.8), (90.0, 0.75), (120.0, 0.8)]
 
 fn open_old_tooth() -> BrowserTab {
