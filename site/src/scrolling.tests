@@ -1,6 +1,9 @@
 // What stays in view when an upright page is scrolled.
+import random
 import test_tabs { BrowserTab, css }
-import ./helpers { bench, coach, four_faces, graph, is_within, open_sliced, settle, slice }
+import ./helpers {
+  bench, coach, four_faces, graph, is_within, kept_stone, open_sliced, settle, slice,
+}
 
 with test_tabs
 
@@ -70,4 +73,49 @@ test "at the bottom of an upright page, I can see that I've won, and go on" {
   tab.pointer_down()
   tab.pointer_up()
   expect tab.texts(css("h2")) == ["Biscuit"]
+}
+
+// Three graphs, a kept stone that's chosen, and every tool but Redo.
+fn open_crowded() -> BrowserTab {
+  tab = open_sliced(6, four_faces)
+  for button in ["Look now", "Look now", "Keep", kept_stone(1)] { tab.click(button) }
+  tab.hover(css("h1"))
+  tab
+}
+
+// The styles change at 369, 375 and 577 pixels wide. Each width is tried in the shortest window
+// that's upright, and in a taller one.
+const widths = [320, 368, 369, 374, 375, 480, 576, 577, 769, 1089]
+
+test "at any upright size and however far I scroll, the stone and the coach are in view" {
+  set_time_limit(5m)
+  var rng = random.new(1)
+  tab = open_crowded()
+  for width in widths {
+    for height in [0, rng.below(500)].map(extra => max(568, width) + extra) {
+      screen = Screen(tab, width, height)
+      screen.scroll_by(-5000.0)
+      for pixels in [0, 20, 20, 30, rng.below(300), 5000] {
+        screen.scroll_by(F64(pixels))
+        expect screen.shows_stone_and_coach()
+      }
+
+      for night in 1..=3 { screen.expect_graph_can_be_seen(night) }
+    }
+  }
+}
+
+test "at any upright size, neither the stone nor the coach covers what Tab has reached" {
+  set_time_limit(5m)
+  (tab, key) = (open_crowded(), each("tab", "shift+tab"))
+  (first, last) = if key == "tab" { ("Moons", "Discard") } else { ("Discard", "Moons") }
+  for width in widths {
+    screen = Screen(tab, width, max(568, width))
+    tab.focus(first)
+    screen.scroll_to_bottom()
+    while not tab.is_focused(last) {
+      tab.press(key)
+      expect screen.shows(css(":focus")) and screen.shows_stone_and_coach()
+    }
+  }
 }
