@@ -65,6 +65,7 @@ These are only tested.
 - **That a graph is drawn the same past a full turn.** Its pixels are compared with those a turn earlier, while stones are carved and readings are held or pointed at. A kept stone's curve and the preview are compared with the plain polygon instead, since their dots and dashes run on unbroken and needn't fall in the same places.
 - **That a heading's ▼ and ▲ are that night's share of the score,** also during a stroke. The sessions compare them with the plain model after every move.
 - **That a phone shows it all at once.** At 390 by 700 and 375 by 667, the stone, the coach, three graphs and three kept stones are on the screen together. At 320 by 568 the graphs scroll, and nothing scrolls sideways.
+- **That the stone and the coach stay in view on an upright screen,** from 320 by 568 up, however far it's scrolled. Each graph can be scrolled whole into view with them, and neither covers what Tab has reached.
 - **That no note starts while the sound is muted.** A fake speaker counts the notes. The compiler checks that only `ring`, which asks about Mute, reaches the speaker.
 - **That no words are hidden,** at 320 by 568 and above, either way up. Every moon's telescope labels are whole, and clear of the eyepieces and the sun's name. The longest heading that a night can have is whole, but see the known limits. The coach's words fit their panel, and the stone doesn't move when they change. That's tried in the test browser's font, and in a much wider one the panel scrolls.
 
@@ -80,6 +81,7 @@ No test listens to the real speaker, kills the browser, or has two tabs save at 
 - S and K do nothing while their buttons are disabled, so they don't drop a stroke then. X needs a slice that's gripped, by N or by a pointer that's down.
 - Swap sides, sending across and Use are each one step of Undo if they change the stone. Keeping, comparing and discarding are none, and leave the game and the coach alone.
 - Kept stones are saved under their moon's number, but apart from the logbook. So no move can overwrite them, even in a tab that still runs the earlier page. In a tab that has missed a save, Keep and Discard act on the stone that you see, and leave the other saved ones as they are.
+- When an upright page is scrolled, the tools slide under the stage, and the coach stops just below it.
 - A kept stone's outline and curves are pink dots. On an upright phone from 375 pixels wide, the kept stones stand beside the stage. On any other upright screen they're under the coach, and on a wide one they're under the graphs.
 - A reading that stands twice on a graph is still one reading. It's counted once in the heading's ▼ and ▲, as it is in the score, so a graph can show up to three more marks than its heading counts. Left and Right step through the 24 readings, from 345° to 0°.
 - Where a night's heading is narrow, on a phone or in a small window, it says "70° from the sun" for "seen 70° from the sun's direction", and the narrowest have smaller words. On a phone, words that still don't fit take a second line.
@@ -99,6 +101,7 @@ No test listens to the real speaker, kills the browser, or has two tabs save at 
 - A logbook with one value that's out of range, which this page never writes, hides every moon's work with no notice. The same goes for the kept stones. Each outlasts the loss of the other, and a kept stone may then bring nights when it's used.
 - A saved best is trusted, so one that's edited by hand can read "Carved in 0 slices", and no real win replaces it.
 - In a window that's wider than it's tall, over 544 pixels tall and under about 730 wide, a heading's "70° from the sun" may end in an ellipsis. Its counts stay whole.
+- In an upright window that's under 480 pixels tall, or more with a larger font, the coach scrolls away with the tools, since there'd be no room left for a graph.
 - If two tabs save within a few milliseconds, which takes moves in two windows at once, one's move may be lost. A kept stone is at risk only if both tabs keep or discard in that instant.
 
 ## The code

@@ -102,22 +102,29 @@ dialog h2 { margin: 0; font: 500 1.5rem var(--font-heading) }
 
 /* On an upright screen, the stage stays in view while the graphs scroll under it. */
 @media (orientation: portrait) {
+  :root { --stage-height: 38svh }
   .page { height: auto; gap: 6px; padding: 6px 10px 16px }
   h1 { font-size: 1.2rem }
   main { display: flex; flex-direction: column; gap: 6px }
 
-  .bench { position: sticky; top: 0; z-index: 1; height: 38svh }
+  .bench { position: sticky; top: 0; z-index: 1; height: var(--stage-height) }
   .toolbar { order: 1 }
   .coach { order: 2 }
   .record { order: 3 }
 }
 
+/* So does the coach, if that leaves room for a graph. What takes the focus scrolls clear of both. */
+@media (orientation: portrait) and (min-height: 30rem) {
+  .coach { position: sticky; top: calc(var(--stage-height) + 1px); z-index: 1 }
+  :is(.toolbar, .record) * { scroll-margin-block: calc(var(--stage-height) + var(--coach-height) + 6px) 6px }
+}
+
 /* An upright phone packs it all closer. */
 @media (orientation: portrait) and (max-width: 36rem) {
+  :root { --stage-height: max(13.5rem, 31.5svh) }
   .page { gap: 0; padding-block: 2px 4px }
   .page > header button { height: 2rem; min-height: 0 }
   main, .record { gap: 3px }
-  .bench { height: max(13.5rem, 31.5svh) }
 }
 
 /* On a phone, either way up, the tools' names go under their icons, so that they make one row. */

@@ -1,11 +1,13 @@
-/* The height is fixed, so that the stage never changes size under the pointer. */
+/* The height is fixed, so that the stage never changes size under the pointer. style.css reads it too. */
+:global(:root) { --coach-height: 6.25rem }
+
 .coach {
   grid-area: coach;
   display: grid;
   align-content: safe center;
   gap: 2px 16px;
   box-sizing: border-box;
-  height: 6.25rem;
+  height: var(--coach-height);
   overflow: auto;
   padding: 6px 16px;
   border: 1px solid var(--hairline);
@@ -29,20 +31,21 @@ p { margin: 0; color: var(--soft-text); line-height: 1.35; font-variant-numeric:
 
 /* A narrower panel needs more lines. On a wide screen, it has only about half of the width. */
 @media (orientation: landscape) and (max-width: 68rem) {
-  .coach { height: 6.875rem }
+  :global(:root) { --coach-height: 6.875rem }
 }
 
 @media (max-width: 36rem) {
-  .coach { height: 7.25rem }
+  :global(:root) { --coach-height: 7.25rem }
 }
 
 @media (max-width: 23rem), (orientation: landscape) and (max-width: 46rem) {
-  .coach { height: 9.25rem }
+  :global(:root) { --coach-height: 9.25rem }
 }
 
 /* On an upright phone, smaller words leave room for three graphs. */
 @media (orientation: portrait) and (min-width: 23.4rem) and (max-width: 36rem) {
-  .coach { height: 5.875rem; padding: 3px 10px; gap: 1px; border-radius: 10px; font-size: 0.76rem }
+  :global(:root) { --coach-height: 5.875rem }
+  .coach { padding: 3px 10px; gap: 1px; border-radius: 10px; font-size: 0.76rem }
   h3 { font-size: 0.84rem }
   h3, p { line-height: 1.25 }
 }
