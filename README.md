@@ -64,6 +64,7 @@ These are only tested.
 - **The graphs:** that a curve is faint beyond the range, and that each graph has two brightness labels or more, each at the brightness that it names. The labels are tried on all 9999 moons, at six fixed heights and at random ones up to about 4000 pixels.
 - **That a graph is drawn the same past a full turn.** Its pixels are compared with those a turn earlier, while stones are carved and readings are held or pointed at. A kept stone's curve and the preview are compared with the plain polygon instead, since their dots and dashes run on unbroken and needn't fall in the same places.
 - **That a heading's ▼ and ▲ are that night's share of the score,** also during a stroke. The sessions compare them with the plain model after every move.
+- **That a reading's notes agree with its verdict.** The figures add "just inside the margin" or "just outside the margin" exactly when their printed digits suggest the opposite, and the advice never speaks of a glow that isn't there. That's tried on random readings and stones.
 - **That a phone shows it all at once.** At 390 by 700 and 375 by 667, the stone, the coach, three graphs and three kept stones are on the screen together. At 320 by 568 the graphs scroll, and nothing scrolls sideways.
 - **That the stone and the coach stay in view on an upright screen,** from 320 by 568 up, however far it's scrolled. Each graph can be scrolled whole into view with them, and neither covers what Tab has reached.
 - **That no note starts while the sound is muted.** A fake speaker counts the notes. The compiler checks that only `ring`, which asks about Mute, reaches the speaker.
@@ -88,6 +89,7 @@ No test listens to the real speaker, kills the browser, or has two tabs save at 
 - The part of a curve that's beyond its graph's range runs along the edge, and is faint. That goes for the ghost of a cut too.
 - While a reading's notes show, a stroke's "This also cuts away…" takes the place of their advice. So does a move's "That cut away…" or "There's nothing to slice…", unless the stone wins. A reading that you point at or hold afterward has its advice, and when you stop pointing, the one that was held all along has the message again.
 - A held reading is let go when a night comes, or a win comes or goes. But it stays held if that same move brings "That cut away…".
+- Printed figures that differ by exactly the printed margin suggest a fit, since the very edge of a margin fits. Notes that say "just inside" or "just outside" have their lines a little closer, so that the coach's panel needn't grow.
 - Margins are wider where the brightness changes fast, on nights that are lit from the side, and on the first three moons.
 - Undo takes back slices, but not nights or hints.
 - The shelf says "with radar" if a hint was taken on that moon before its best win. For a win that the first version saved, any hint that was saved with it counts.

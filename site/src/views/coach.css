@@ -49,3 +49,7 @@ p { margin: 0; color: var(--soft-text); line-height: 1.35; font-variant-numeric:
   h3 { font-size: 0.84rem }
   h3, p { line-height: 1.25 }
 }
+
+/* A close call's figures can take a line more, in a panel that mustn't grow. */
+.coach.crowded { padding-block: 2px; row-gap: 1px }
+.crowded h3, .crowded p { line-height: 1.2 }

@@ -7,7 +7,10 @@ import ./victory { Victory }
 import ./words
 
 pub view Coach() {
-  <section class="coach">
+  live is_close_call =
+    pointing.reading is some(reading) and words.is_close_call(reading, chisel.shown_model)
+
+  <section class="coach" class.crowded={@is_close_call}>
     if pointing.reading is some(reading) {
       <ReadingNotes reading={reading}/>
     } else if chisel.pose is :cutting(stroke) {

@@ -424,17 +424,20 @@ test "on a wide screen, all that the coach says is whole, and never moves the st
   expect_every_speech_whole(width, height)
 }
 
-test "the coach's longest notes are whole at every width" {
+test "the coach's longest notes are whole at every width, with a close call and without" {
   set_time_limit(5m)
   (least_width, height) = each((321, 1200), (577, 568), (577, 360))
-  tab = open_still(logbook: `{"current": 3}`)
+  (number, degrees, is_close_call) = each((3, 15.0, false), (392, 300.0, true))
+  (tab, moon) = (open_sliced(number, []), Moon(number))
   tab.click("Look now")
   tab.click("Look now")
 
   // The styles change at whole rems, so the panel is at its tightest a pixel past one.
   for width in least_width..1120 by 16 {
     tab.resize(width, height)
-    point_at_reading(tab, Moon(3), 3, 15.0)
-    expect coach(tab)[2].ends_with("at its end. Click to hold this view.") and is_whole(tab)
+    point_at_reading(tab, moon, 3, degrees)
+    notes = coach(tab)
+    expect notes[1].contains("just outside") == is_close_call
+    expect notes[2].ends_with("at its end. Click to hold this view.") and is_whole(tab)
   }
 }
