@@ -105,6 +105,14 @@ No test listens to the real speaker, kills the browser, or has two tabs save at 
 - In a window that's wider than it's tall, over 544 pixels tall and under about 730 wide, a heading's "70° from the sun" may end in an ellipsis. Its counts stay whole.
 - In an upright window that's under 480 pixels tall, or more with a larger font, the coach scrolls away with the tools, since there'd be no room left for a graph.
 - If two tabs save within a few milliseconds, which takes moves in two windows at once, one's move may be lost. A kept stone is at risk only if both tabs keep or discard in that instant.
+- A stone that's kept while the storage is full isn't saved once there's room.
+- Noise can put a reading below zero.
+- A reload opens the moon that any tab last played.
+- A screen reader announces the score, but not the coach.
+- A light high-contrast theme all but hides the graphs' labels, the pips and the legend's marks.
+- Still canvases may go blank after the browser's graphics process restarts.
+- A third quick click is a new one, and may replace the coach's message.
+- On a scrolled upright page, the stage may cover Undo.
 
 ## The code
 
