@@ -143,3 +143,23 @@ test "Pause and Spin never move the stone, and the tools make one row on a lapto
     if width >= 1200 { expect tab.bounding_box(css(".toolbar")).height < 40.0 }
   }
 }
+
+fn has_size(box: BoundingBox, size: (Int, Int)) -> Bool {
+  box.width.is_near(F64(size.0), 1.0) and box.height.is_near(F64(size.1), 1.0)
+}
+
+test "each layout gives the stage and the coach their sizes" {
+  tab = open_sliced(3, [])
+  for (window, stage_size, coach_size, is_side_by_side) in [
+    ((1280, 800), (671, 580), (671, 100), false),
+    ((844, 390), (407, 310), (407, 110), true),
+    ((768, 1024), (748, 389), (748, 100), false),
+    ((390, 700), (284, 220), (370, 94), false),
+    ((360, 660), (340, 216), (340, 148), false),
+  ] {
+    tab.resize(window.0, window.1)
+    (stage, panel) = (tab.bounding_box(bench()), tab.bounding_box(css(".coach")))
+    expect has_size(stage, stage_size) and has_size(panel, coach_size)
+    expect (panel.y == stage.y and panel.x > stage.x + stage.width) == is_side_by_side
+  }
+}

@@ -120,6 +120,25 @@ test "the refusal outlasts a reading, and a stroke that changes nothing" {
   expect coach(tab) == [nothing_there]
 }
 
+test "a refusal makes its moon the one that a reload opens, as a move does" {
+  tab = open_sliced(3, lopsided)
+  other = open_still()
+  other.click("Moons")
+  choose_moon(other, 2)
+  press_all(tab, [("n", 2), ("x", 1)])
+  expect coach(tab) == [nothing_there]
+  tab.reload()
+  expect tab.texts(css(".scoreboard h2")) == ["Flint"]
+}
+
+test "a tab that has missed a save shows that work in place of a refusal" {
+  tab = open_sliced(3, lopsided)
+  theirs = `{"current":3,"entries":[[3,{"cuts":[{"facing":0,"reach":7000}]}]]}`
+  tab.store(:unsent, "chisel-logbook", theirs, is_heard: false)
+  press_all(tab, [("n", 2), ("x", 1)])
+  expect has_handle(tab, 0.0, 0.7) and coach(tab)[0].starts_with("Keep going")
+}
+
 type Ending = slice | undo | hint | look | reload | other_moon | other_tab
 
 test "the refusal goes with the next move, or when Undo is emptied" {

@@ -2,7 +2,7 @@ import random
 import test_tabs { BrowserTab, wait }
 import ../helpers {
   aim, bench, coach, four_faces, open_sliced, open_still, pixel_at, saved_cuts, slice, slices,
-  warnings,
+  warnings, has_handle, score, shelf_label,
 }
 import ../rules/bearing
 
@@ -225,4 +225,36 @@ test "a double click on bare stone cuts nothing if its first click is dropped fo
   tab.store(:unsent, "chisel-logbook", theirs, is_heard: false)
   double_click_at(tab, :mouse, pixel_at(tab, 90.0, 0.6))
   expect saved_cuts(tab) == [(0, 7000)] and slices(tab) == "1 slice"
+}
+
+test "of four quick clicks on bare stone, the third is a new one, and the fourth sends the slice across" {
+  tab = open_sliced(3, [])
+  at = pixel_at(tab, 90.0, 0.6)
+  for degrees in [90, 90, 90, 270] {
+    click_at(tab, :mouse, at)
+    expect saved_cuts(tab) == [(degrees, 6000)]
+    wait(120ms)
+  }
+
+  tab.click("Undo")
+  expect saved_cuts(tab) == [(90, 6000)]
+  tab.click("Undo")
+  expect saved_cuts(tab).is_empty() and tab.is_disabled("Undo")
+}
+
+test "a second click on the handle that the first one made adds nothing, however far off that is" {
+  tab = open_sliced(3, [])
+  click_at(tab, :mouse, pixel_at(tab, 90.0, 0.05))
+  wait(120ms)
+  click_at(tab, :mouse, pixel_at(tab, 90.0, 0.25), slip: 3.0)
+  expect saved_cuts(tab) == [(90, 2500)]
+}
+
+test "sending a winning slice across is saved, and leaves the win on the shelf" {
+  tab = open_sliced(1, [(120.0, 0.56)])
+  double_click_at(tab, :mouse, pixel_at(tab, 120.0, 0.56))
+  expect saved_cuts(tab) == [(300, 5600)] and score(tab) == "32 of 48 readings fit"
+  expect coach(tab)[0] == "Night 2 sees the stone from the side"
+  tab.reload()
+  expect has_handle(tab, 300.0, 0.56) and shelf_label(tab, 1) == "Carved in 1 slice"
 }

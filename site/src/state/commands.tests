@@ -1,9 +1,10 @@
 import test_tabs { css }
 import ../helpers {
   aim, bench, coach, color_at, is_like, settle, has_handle, legend, open_still, press_all, slice,
-  slices, solved, uncut,
+  slices, solved, uncut, open_sliced, point_at_reading, saved_cuts,
 }
 import ../paint/color
+import ../rules/moons { Moon }
 
 with test_tabs
 
@@ -168,4 +169,51 @@ test "N grips a slice with Caps Lock or Shift on too" {
   slice(tab, 90.0, 0.6)
   press_all(tab, [("N", 1), ("delete", 1)])
   expect slices(tab) == "0 slices"
+}
+
+test "Escape drops a stroke first, and a held reading next" {
+  tab = open_sliced(3, [(90.0, 0.6)])
+  point_at_reading(tab, Moon(3), 1, 0.0)
+  tab.pointer_down()
+  tab.pointer_up()
+  aim(tab, 200.0, 0.5)
+  tab.pointer_down()
+  tab.press("escape")
+  tab.pointer_up()
+  expect saved_cuts(tab) == [(90, 6000)] and coach(tab)[0].starts_with("Night 1 at 0°")
+  tab.press("escape")
+  expect coach(tab)[0] == "Keep going until every bar is green"
+}
+
+test "P lets a held reading go and spins the stone, once however long it's held" {
+  tab = open_sliced(3, [(90.0, 0.6)])
+  point_at_reading(tab, Moon(3), 1, 0.0)
+  tab.pointer_down()
+  tab.pointer_up()
+  tab.hover(css("h1"))
+  expect tab.texts(css(".pause")) == ["Spin"] and coach(tab)[0].starts_with("Night 1 at 0°")
+  tab.key_down("p")
+  tab.key_repeat("p")
+  tab.key_up("p")
+  expect tab.texts(css(".pause")) == ["Pause"] and coach(tab)[0].starts_with("Keep going")
+  tab.press("p")
+  expect tab.texts(css(".pause")) == ["Spin"]
+}
+
+test "an arrow with Ctrl or Alt doesn't steer, and Backspace removes the gripped slice" {
+  tab = open_sliced(3, [(90.0, 0.6), (200.0, 0.7)])
+  for key in ["n", "ctrl+right", "alt+down", "enter"] { tab.press(key) }
+  expect saved_cuts(tab) == [(90, 6000), (200, 7000)]
+  for key in ["n", "backspace"] { tab.press(key) }
+  expect saved_cuts(tab) == [(200, 7000)]
+}
+
+test "the keys neither steer nor end the mouse's stroke" {
+  tab = open_sliced(3, [(200.0, 0.7)])
+  aim(tab, 0.0, 0.5)
+  tab.pointer_down()
+  for key in ["shift+right", "enter"] { tab.press(key) }
+  expect saved_cuts(tab) == [(200, 7000)]
+  tab.pointer_up()
+  expect saved_cuts(tab) == [(0, 5000), (200, 7000)]
 }

@@ -181,6 +181,17 @@ fn saved_text(facings: [Int]) -> Text {
   `{"by_moon":[[3,[` + texts.join(",") + "]]]}"
 }
 
+test "saved kept stones that break a rule give none, and the game and Keep go on" {
+  tab = open_sliced(3, [(90.0, 0.6)])
+  stone = `[{"facing":90,"reach":6000}]`
+  tab.store(:unsent, "chisel-kept", `{"by_moon":[[3,[` + "{stone},{stone}]]]}")
+  tab.reload()
+  expect kept(tab).is_empty() and has_handle(tab, 90.0, 0.6)
+  tab.click("Keep")
+  tab.reload()
+  expect kept(tab) == ["6 of 24 fit"]
+}
+
 type Move = slice | keep | discard | use
 
 test "in a tab that has missed a save, no move loses a kept stone or brings one back" {

@@ -238,6 +238,18 @@ test "a reading that I point at or hold after the message has its advice, even t
   expect coach(tab)[0].starts_with("Night 1 at 15°") and warnings(tab).is_empty()
 }
 
+test "a hint ends the message, and the held reading stays, with its advice" {
+  tab = open_flint()
+  hold_first_reading(tab)
+  slice(tab, 90.0, 0.3)
+  expect coach(tab)[2..] == [took_three]
+  tab.press("r")
+  expect coach(tab)[0].starts_with("Night 1 at 0°")
+  expect coach(tab)[2..] == ["Nothing needs mending here."]
+  tab.press("escape")
+  expect coach(tab)[0] == "Radar has found 1 of 3 flat faces"
+}
+
 test "a held reading keeps its advice through a cut that leaves the stone still winning" {
   tab = open_sliced(1, [(120.0, 0.58)])
   hold_first_reading(tab)
