@@ -33,7 +33,8 @@ claim never uses sound.start_tone except [Speaker]
 
 type Overlay = shelf | help
 
-const double_click_time = 400ms
+// How long the game takes no clicks after a dialog has closed.
+const shield_time = 400ms
 
 task animate {
   var last_frame = await Window.next_frame()
@@ -51,13 +52,12 @@ task animate {
 view Page() {
   var overlay: Overlay? = none
 
-  // While this runs, the game takes no clicks, or the second half of a double click would land on
-  // it.
+  // The game is shielded while this runs, or the second half of a double click would land on it.
   action close_overlay() {
     restart if running
 
     @overlay = none
-    await sleep(double_click_time)
+    await sleep(shield_time)
   }
 
   <div class="page dark" on.keydown={commands.hear(event)}>

@@ -2,13 +2,10 @@
 import ../paint/stage { Stage }
 import ../rules/bearing { Bearing, Point }
 import ../rules/shape { Cut, Shape }
-import ./clicks { Click, Press, pixel_of }
+import ./clicks { Gesture }
 import ./fanfare
+import ./hand
 import ./play
-
-// How near a pointer has to come to a slice's handle, in pixels.
-const mouse_grip = 15.0
-const finger_grip = 26.0
 
 // How far an arrow key moves the blade in or out.
 const key_depth = shape.radius / 100
@@ -23,12 +20,6 @@ pub data Stroke { blade: Cut, replaces: Cut?, pointer: Int?, offset: Point = Poi
 pub type Pose = away | aiming(Cut) | over_handle(Cut) | cutting(Stroke)
 
 pub var pose = Pose.away
-
-// The press that's under way, for as long as it could be a click.
-var clicking: Press? = none
-
-// The click before it, for as long as the two could be a double click.
-var clicked: Click? = none
 
 // The model as it would be if the chisel cut now.
 pub live trial: Shape? = match @pose {
@@ -64,8 +55,7 @@ fn cuts_with(blade: Cut, replaces: Cut?) -> List<Cut> {
 // Every change of the stone comes here, so no double click reaches back past one.
 pub fn put_down() {
   @pose = :away
-  @clicking = none
-  @clicked = none
+  clicks.forget()
 }
 
 // A button that's let go in another window may never be reported.
@@ -80,17 +70,8 @@ pub fn press(event: PointerEvent, stage: Stage) {
   if event.button != 0 { return }
   put_down_keys()
   if is_held_by_another(event) { return }
-  if @clicked is some(click) and not click.press.is_recent(event) { @clicked = none }
   point = point_under(event, stage)
-  handle = handle_pressed(event, stage)
-  if @clicked?.left_at != handle and click_beside(event) is none { @clicked = none }
-  @clicking = Press {
-    pixel: pixel_of(event),
-    time: event.time_stamp,
-    slice: handle,
-    before: play.checkpoint(),
-  }
-
+  handle = clicks.press(event, handle_under(event, stage))
   @pose = :cutting(match handle {
     some(cut) => Stroke { blade: cut, replaces: cut, pointer: event.id, offset: cut.foot() - point }
     none => Stroke { blade: Cut.through(point), replaces: none, pointer: event.id }
@@ -99,7 +80,7 @@ pub fn press(event: PointerEvent, stage: Stage) {
 
 pub fn move(event: PointerEvent, stage: Stage) {
   if is_held_by_another(event) { return }
-  if @clicking is some(press) and not press.is_still_a_click(event) { @clicking = none }
+  clicks.move(event)
   if edit @pose is :cutting(stroke) {
     stroke.blade = Cut.through(point_under(event, stage) + stroke.offset)
   } else {
@@ -109,24 +90,21 @@ pub fn move(event: PointerEvent, stage: Stage) {
 
 pub fn release(event: PointerEvent, stage: Stage) {
   if is_held_by_another(event) { return }
-  match (@pose, @clicking) {
-    (:cutting(stroke), some(press)) if press.is_still_a_click(event) => {
-      click(Click { press, left_at: stroke.blade })
-    }
-    else => strike()
-  }
-
+  if @pose is :cutting(stroke) { finish(clicks.release(event, stroke.blade)) }
   hover(event, stage)
 }
 
-// A single click is a stroke like any other. On bare stone, a second one adds nothing, even if the
-// first was dropped. On a handle, it takes back what the first did, and sends the slice across.
-fn click(take latest: Click) {
-  if @clicked.take() is some(first) {
-    slice = first.press.slice else return put_down()
-    if play.rewind(first.press.before) { play.send_across(slice) }
-  } else if strike() or latest.press.slice is none {
-    @clicked = latest
+// A single click is a stroke like any other. On bare stone, a second one adds nothing. On a handle,
+// it takes back what the first did, and sends the slice across.
+fn finish(take gesture: Gesture) {
+  match gesture {
+    :drag => strike()
+    :single(click) => {
+      is_made = strike()
+      clicks.remember(click, is_made)
+    }
+    :double_on_bare_stone => put_down()
+    :double_on_handle(slice, before) => if play.rewind(before) { play.send_across(slice) }
   }
 }
 
@@ -215,27 +193,13 @@ fn is_held_by_another(event: PointerEvent) -> Bool {
   @pose is :cutting(stroke) and stroke.pointer != event.id
 }
 
-fn point_under(event: PointerEvent, stage: Stage) -> Point { stage.point_under(pixel_of(event)) }
-
-fn grip_of(event: PointerEvent) -> F64 {
-  if event.touch { finger_grip } else { mouse_grip }
-}
-
-// The click that came just before this press, if it was within a grip of it.
-fn click_beside(event: PointerEvent) -> Click? {
-  first = try @clicked
-  if first.press.is_within(grip_of(event), event) { first } else { none }
-}
-
-// A second press beside a click on a handle is on that handle, even if the stone has spun it away.
-fn handle_pressed(event: PointerEvent, stage: Stage) -> Cut? {
-  if click_beside(event) is some(first) and first.press.slice is not none { return first.left_at }
-  handle_under(event, stage)
+fn point_under(event: PointerEvent, stage: Stage) -> Point {
+  stage.point_under(hand.pixel_of(event))
 }
 
 fn handle_under(event: PointerEvent, stage: Stage) -> Cut? {
   point = point_under(event, stage)
-  grip = grip_of(event) / stage.scale()
+  grip = hand.of(event).grip / stage.scale()
   near = play.game.model.cuts().filter(cut => (cut.foot() - point).length() <= grip)
   near.min_by(cut => (cut.foot() - point).length())
 }
