@@ -19,7 +19,7 @@ pub data Graph {
   // The curve of the kept stone that's being compared with the model.
   rival_curve: List<Int>?,
   pointed: Reading?,
-  pinned: Reading?,
+  held: Reading?,
   turn: F64,
   // The moment that's on the stage, if it's from this night.
   watched: View?,
@@ -29,8 +29,8 @@ pub fn paint(pen: Pen, size: Point, graph: Graph) {
   frame = Plot { size, range: graph.range }
   paint_axes(pen, frame)
   for column in graph.columns {
-    is_pinned = column.reading == graph.pinned
-    if is_pinned or column.reading == graph.pointed { paint_column(pen, frame, column, is_pinned) }
+    is_held = column.reading == graph.held
+    if is_held or column.reading == graph.pointed { paint_column(pen, frame, column, is_held) }
     paint_reading(pen, frame, column, graph.model)
   }
 
@@ -73,13 +73,13 @@ fn paint_axes(pen: Pen, plot: Plot) {
   }
 }
 
-fn paint_column(pen: Pen, plot: Plot, column: Column, is_pinned: Bool) {
+fn paint_column(pen: Pen, plot: Plot, column: Column, is_held: Bool) {
   left = plot.x(F64(column.degrees)) - plot.column_width() / 2.0
   pen.begin_path()
   pen.round_rect(left, 1.0, plot.column_width(), plot.bottom() - 1.0, 4.0)
   pen.fill_style = color.starlight.css(opacity: 0.09)
   pen.fill()
-  if is_pinned {
+  if is_held {
     ink.stroke_path(pen, color.starlight.css(opacity: 0.7), 1.0, 0.0)
   }
 }

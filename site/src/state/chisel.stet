@@ -69,7 +69,7 @@ task put_down_on_blur {
 pub fn press(event: PointerEvent, stage: Stage) {
   if event.button != 0 { return }
   put_down_keys()
-  if is_held_by_another(event) { return }
+  if is_another_cutting(event) { return }
   point = point_under(event, stage)
   handle = clicks.press(event, handle_under(event, stage))
   @pose = :cutting(match handle {
@@ -79,7 +79,7 @@ pub fn press(event: PointerEvent, stage: Stage) {
 }
 
 pub fn move(event: PointerEvent, stage: Stage) {
-  if is_held_by_another(event) { return }
+  if is_another_cutting(event) { return }
   clicks.move(event)
   if edit @pose is :cutting(stroke) {
     stroke.blade = Cut.through(point_under(event, stage) + stroke.offset)
@@ -89,7 +89,7 @@ pub fn move(event: PointerEvent, stage: Stage) {
 }
 
 pub fn release(event: PointerEvent, stage: Stage) {
-  if is_held_by_another(event) { return }
+  if is_another_cutting(event) { return }
   if @pose is :cutting(stroke) { finish(clicks.release(event, stroke.blade)) }
   hover(event, stage)
 }
@@ -114,7 +114,7 @@ pub fn leave() {
 }
 
 pub fn cancel(event: PointerEvent) {
-  if not is_held_by_another(event) { put_down() }
+  if not is_another_cutting(event) { put_down() }
 }
 
 // An arrow key begins a stroke near the top of the stage, and then steers it.
@@ -189,7 +189,8 @@ fn hover(event: PointerEvent, stage: Stage) {
   }
 }
 
-fn is_held_by_another(event: PointerEvent) -> Bool {
+// Whether another pointer, or the keyboard, is in the middle of a stroke.
+fn is_another_cutting(event: PointerEvent) -> Bool {
   @pose is :cutting(stroke) and stroke.pointer != event.id
 }
 

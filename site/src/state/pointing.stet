@@ -4,19 +4,19 @@ import ./play { News }
 
 var hovered: Reading? = none
 
-// A pinned reading stays while the pointer goes off to cut the stone.
-pub var pinned: Reading? = none
+// A held reading stays while the pointer goes off to cut the stone.
+pub var held: Reading? = none
 var latest_night = 0
 
-// Whether the hovered reading, and the pinned one, were there before the latest news came.
+// Whether the hovered reading, and the held one, were there before the latest news came.
 var was_hovered_first = false
-var was_pinned_first = false
+var was_held_first = false
 
-pub live reading: Reading? = @hovered else @pinned
+pub live reading: Reading? = @hovered else @held
 pub live night = min(@reading?.night else @latest_night, play.game.nights_seen - 1)
 
 live came_before_news = if @hovered is none {
-  @pinned is not none and @was_pinned_first
+  @held is not none and @was_held_first
 } else {
   @was_hovered_first
 }
@@ -26,7 +26,7 @@ pub live news: News? = if @came_before_news and not play.is_won { play.news } el
 
 pub fn make_way_for_news() {
   @was_hovered_first = true
-  @was_pinned_first = true
+  @was_held_first = true
 }
 
 pub fn hover(target: Reading) {
@@ -37,23 +37,23 @@ pub fn hover(target: Reading) {
 
 pub fn leave() { @hovered = none }
 
-pub fn pin(target: Reading) {
+pub fn hold(target: Reading) {
   @hovered = none
-  @pinned = target
-  @was_pinned_first = false
+  @held = target
+  @was_held_first = false
   @latest_night = target.night
 }
 
-pub fn toggle_pin(target: Reading) {
-  if @pinned == target { @pinned = none } else { pin(target) }
+pub fn toggle_hold(target: Reading) {
+  if @held == target { @held = none } else { hold(target) }
 }
 
 pub fn clear() {
   @hovered = none
-  @pinned = none
+  @held = none
 }
 
-// A night or a win would be hidden behind a pinned reading, so this lets go of that, unless its
+// A night or a win would be hidden behind a held reading, so this lets go of that, unless its
 // notes are telling what the same move cut away.
 task watch_the_newest_night {
   restart on play.game.moon.number, play.game.nights_seen, play.is_won

@@ -17,7 +17,7 @@ var is_paused = Window.matches_media("(prefers-reduced-motion: reduce)")
 
 var seconds_left_alone = seconds_of_rest + 1.0
 
-pub live is_stopped = @is_paused or pointing.pinned is not none
+pub live is_stopped = @is_paused or pointing.held is not none
 
 pub live moment = pointing.reading?.view else View {
   telescope: play.game.moon.nights[pointing.night].telescope,

@@ -39,7 +39,7 @@ view ReadingNotes(reading: Reading) {
   } else {
     <p>
       {words.advice(reading, chisel.shown_model)}
-      if pointing.pinned != reading { " Click to hold this view." }
+      if pointing.held != reading { " Click to hold this view." }
     </p>
   }
 }

@@ -21,16 +21,16 @@ pub view NightGraph(night: Int) {
   live curve = light.curve(chisel.shown_model, @telescope)
   live ghost_curve = chisel.ghost.map(ghost => light.curve(ghost, @telescope))
   live rival_curve = keeping.rival.map(rival => light.curve(rival, @telescope))
-  live pinned_column = @readings.find_where(reading => reading == pointing.pinned)
-  live spoken = @readings[@pinned_column else 0]
+  live held_column = @readings.find_where(reading => reading == pointing.held)
+  live spoken = @readings[@held_column else 0]
 
   fn reading_under(event: PointerEvent) -> Reading {
     @columns[plot.column_at(event.x, event.width)].reading
   }
 
   fn step(places: Int) {
-    column = @pinned_column.map(it => it + places) else 0
-    pointing.pin(@readings[column.floor_mod(@readings.size)])
+    column = @held_column.map(it => it + places) else 0
+    pointing.hold(@readings[column.floor_mod(@readings.size)])
   }
 
   fn describe() -> Graph {
@@ -42,7 +42,7 @@ pub view NightGraph(night: Int) {
       ghost_curve: @ghost_curve,
       rival_curve: @rival_curve,
       pointed: pointing.reading,
-      pinned: pointing.pinned,
+      held: pointing.held,
       turn: spin.turn,
       watched: if night == pointing.night { spin.moment } else { none },
     }
@@ -59,7 +59,7 @@ pub view NightGraph(night: Int) {
     on.mount={await ink.keep_painting(element, () => describe(), graph.paint)}
     on.pointermove={pointing.hover(reading_under(event))}
     on.pointerleave={pointing.leave()}
-    on.click={pointing.toggle_pin(reading_under(event))}
+    on.click={pointing.toggle_hold(reading_under(event))}
     on.keydown.left.prevent={step(-1)}
     on.keydown.right.prevent={step(1)}
   ></canvas>
