@@ -7,7 +7,7 @@ import ../rules/moons
 import ../rules/shape { Cut }
 import ./chisel
 import ./fanfare
-import ./pointing
+import ./message
 
 // The first version saved in `:local`, where a browser that's killed loses the latest saves. That
 // logbook stands in until there's one in `:unsent`, which outlasts a crash.
@@ -26,13 +26,6 @@ pub var game = @logbook.resume(@logbook.current)
 
 // Only the cuts are undone. A night or an echo that has come stays.
 var history = undo.History<List<Cut>>.new()
-
-// The latest cut took other slices with it, or the latest slice that was sent across stayed put.
-pub type News = cut_away(count: Int) | nothing_across
-
-// It lasts until the next move. One Undo brings back the slices that were cut away.
-pub var news: News? = none
-tested claim @news is not some(:cut_away(_)) or @can_undo
 
 pub live is_won = @game.is_won()
 pub live is_uncut = @game.model.cuts().is_empty()
@@ -54,7 +47,7 @@ pub fn recut(cuts: [Cut]) -> ignorable Bool {
   if @game.model == before.model { return true }
   @history.record(before.model.cuts())
   lost = before.model.count_cut_away(cuts, @game.model)
-  if lost > 0 { tell(:cut_away(lost)) }
+  if lost > 0 { message.tell(:cut_away(lost)) }
   if @is_won and not before.is_won() {
     fanfare.cheer_win()
   } else if @game.nights_seen > before.nights_seen {
@@ -74,13 +67,8 @@ pub fn send_across(slice: Cut) {
     recut(cuts)
   } else if apply(@game.model.cuts()) {
     // That changed nothing, but it showed that no other tab has changed the stone either.
-    tell(:nothing_across)
+    message.tell(:nothing_across)
   }
-}
-
-fn tell(latest: News) {
-  @news = latest
-  pointing.make_way_for_news()
 }
 
 // The stone and its Undo, as they once were.
@@ -133,10 +121,10 @@ fn switch_to(take next: Game) {
   show(next)
 }
 
-// The game changes only here, so news of a cut can't outlast the game that it's about.
+// The game changes only here, so a message can't outlast the game that it's about.
 fn show(take next: Game) {
   @game = next
-  @news = none
+  message.clear()
 }
 
 // Makes a move and saves it. If another tab has changed this moon meanwhile, it takes up that tab's

@@ -1,56 +1,52 @@
 // The reading that the player is asking about, and the night that the stage is watching.
 import ../rules/record { Reading }
-import ./play { News }
+import ./message
+import ./play
 
-var hovered: Reading? = none
+// One spell of pointing at a reading, or of holding it. They're numbered from 1 as they begin.
+data Look { reading: Reading, number: Int }
+
+pub var looks_taken = 0
+var hovering: Look? = none
 
 // A held reading stays while the pointer goes off to cut the stone.
-pub var held: Reading? = none
+var holding: Look? = none
 var latest_night = 0
 
-// Whether the hovered reading, and the held one, were there before the latest news came.
-var was_hovered_first = false
-var was_held_first = false
+live look: Look? = @hovering else @holding
 
-pub live reading: Reading? = @hovered else @held
+pub live reading: Reading? = @look?.reading
+pub live held: Reading? = @holding?.reading
 pub live night = min(@reading?.night else @latest_night, play.game.nights_seen - 1)
 
-live came_before_news = if @hovered is none {
-  @held is not none and @was_held_first
-} else {
-  @was_hovered_first
-}
-
-// The news that takes the place of the reading's advice. A stone that wins has none to tell.
-pub live news: News? = if @came_before_news and not play.is_won { play.news } else { none }
-
-pub fn make_way_for_news() {
-  @was_hovered_first = true
-  @was_held_first = true
-}
+// Whether a reading shows, and the player turned to it after taking that many looks.
+pub fn is_look_after(looks: Int) -> Bool { @look is some(it) and it.number > looks }
 
 pub fn hover(target: Reading) {
-  if @hovered != target { @was_hovered_first = false }
-  @hovered = target
+  if @hovering?.reading != target { @hovering = begin_look(target) }
   @latest_night = target.night
 }
 
-pub fn leave() { @hovered = none }
+pub fn leave() { @hovering = none }
 
 pub fn hold(target: Reading) {
-  @hovered = none
-  @held = target
-  @was_held_first = false
+  @hovering = none
+  @holding = begin_look(target)
   @latest_night = target.night
 }
 
 pub fn toggle_hold(target: Reading) {
-  if @held == target { @held = none } else { hold(target) }
+  if @held == target { @holding = none } else { hold(target) }
 }
 
 pub fn clear() {
-  @hovered = none
-  @held = none
+  @hovering = none
+  @holding = none
+}
+
+fn begin_look(target: Reading) -> Look {
+  @looks_taken += 1
+  Look { reading: target, number: @looks_taken }
 }
 
 // A night or a win would be hidden behind a held reading, so this lets go of that, unless its
@@ -58,6 +54,6 @@ pub fn clear() {
 task watch_the_newest_night {
   restart on play.game.moon.number, play.game.nights_seen, play.is_won
 
-  if @news is none { clear() }
+  if message.shown is none { clear() }
   @latest_night = play.game.nights_seen - 1
 }

@@ -1,7 +1,8 @@
 // The panel under the stage, which says what's going on and what to try.
 import ../rules/record { Reading }
 import ../state/chisel { Stroke }
-import ../state/play { News }
+import ../state/message { Message }
+import ../state/play
 import ../state/pointing
 import ./victory { Victory }
 import ./words
@@ -15,10 +16,10 @@ pub view Coach() {
       <ReadingNotes reading={reading}/>
     } else if chisel.pose is :cutting(stroke) {
       <StrokeNotes stroke={stroke}/>
+    } else if message.shown is some(told) {
+      <h3 class="loss">{words_for(told)}</h3>
     } else if play.is_won {
       <Victory/>
-    } else if play.news is some(news) {
-      <h3 class="loss">{message(news)}</h3>
     } else {
       <NextStep/>
     }
@@ -31,11 +32,11 @@ view ReadingNotes(reading: Reading) {
   </h3>
   <p>{words.figures(reading, chisel.shown_model)}</p>
 
-  // A reading can be held through a stroke, and mustn't hide the warning or the news.
+  // A reading can be held through a stroke, and mustn't hide the warning or the message.
   if chisel.cutting_away > 0 {
     <LossWarning/>
-  } else if pointing.news is some(news) {
-    <p class="loss">{message(news)}</p>
+  } else if message.shown is some(told) {
+    <p class="loss">{words_for(told)}</p>
   } else {
     <p>
       {words.advice(reading, chisel.shown_model)}
@@ -73,8 +74,8 @@ view LossWarning() {
   <p class="loss">"This also cuts away {other_slices(chisel.cutting_away)}."</p>
 }
 
-fn message(news: News) -> Text {
-  match news {
+fn words_for(told: Message) -> Text {
+  match told {
     :cut_away(count) => {
       "That cut away {other_slices(count)}. Undo brings {if count == 1 { "it" } else { "them" }} back."
     }
