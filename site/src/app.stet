@@ -18,10 +18,10 @@ import ./views/tray { Tray }
 
 with Speaker = WebAudio {}
 
-// No handler can write to the logbook but by `play.move_to`, which goes through `write_move`, or to
-// the kept stones but by keeping or discarding one.
+// No handler can write to the logbook but by `play.save_move`, which goes through `write_move`, or
+// to the kept stones but by keeping or discarding one.
 claim never uses Storage.set except [
-  play.move_to,
+  play.save_move,
   keeping.keep,
   keeping.discard_chosen,
   sound.toggle,

@@ -162,7 +162,7 @@ fn grip_next() {
 
 fn remove_gripped() {
   unwanted = gripped() else return
-  play.recut(play.game.model.cuts().filter(cut => cut != unwanted))
+  play.recut_with_undo(play.game.model.cuts().filter(cut => cut != unwanted))
 }
 
 // The slice goes from where it lay before the stroke, wherever the blade has got to.
@@ -177,7 +177,7 @@ fn strike() -> ignorable Bool {
     fanfare.chip(play.game.model, stroke.blade)
   }
 
-  play.recut(cuts_with(stroke.blade, stroke.replaces))
+  play.recut_with_undo(cuts_with(stroke.blade, stroke.replaces))
 }
 
 fn hover(event: PointerEvent, stage: Stage) {

@@ -29,7 +29,7 @@ pub fn toggle_choice(cuts: List<Cut>) {
 }
 
 pub fn use_chosen() {
-  if @chosen.take() is some(cuts) { play.recut(cuts) }
+  if @chosen.take() is some(cuts) { play.recut_with_undo(cuts) }
 }
 
 pub fn discard_chosen() {

@@ -17,7 +17,7 @@ pub view Toolbar() {
     <button class="ghost" disabled={not play.can_redo} on.click={play.step_forward()}>
       <Icon name={icons.redo_2}/><span class="optional">"Redo"</span>
     </button>
-    <button class="ghost" disabled={play.is_uncut} on.click={play.recut([])}>
+    <button class="ghost" disabled={play.is_uncut} on.click={play.recut_with_undo([])}>
       <Icon name={icons.circle}/><span>"Fresh stone"</span>
     </button>
     <button class="ghost" disabled={not play.can_ping} on.click={play.ping()}>
