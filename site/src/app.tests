@@ -1,11 +1,12 @@
 import test_tabs { css, role, wait }
 import ./helpers {
-  bench, graph, is_like, kept, legend, saved_cuts, open_still, plot_of, settle, slice, slices,
+  bench, graph, is_like, kept, legend, open_still, plot_of, saved_slices, settle, slice, slices,
   verdicts,
 }
 import ./paint/color
 import ./rules/light
 import ./rules/moons { Moon }
+import ./samples { pip_uncut }
 
 with test_tabs
 
@@ -14,7 +15,7 @@ test "the first night shows the blank too bright whenever Pip's flat side is edg
   tab = open_still()
   expect verdicts(tab, Moon(1), 1) == "...vvv.........vvv......"
   expect tab.texts(css(".score")) == ["18 of 48 readings fit"]
-  expect legend(tab) == "18 fit, 6 too bright, 0 too dim, 24 to come"
+  expect legend(tab) == pip_uncut
   expect tab.texts(css(".count")) == ["18 of 24 fit"]
   expect tab.count(css(".pips i")) == 48 and tab.count(css(".pips .part-too_bright")) == 6
 }
@@ -127,7 +128,7 @@ test "the help explains the other side and kept stones, and the coach points to 
 
   expect ["S", "X", "K"].all(key => tab.texts(css("dialog kbd kbd")).has(key))
   for key in ["s", "k", "escape"] { tab.press(key) }
-  expect saved_cuts(tab) == [(300, 5600)] and kept(tab).is_empty()
+  expect saved_slices(tab) == [(300.0, 0.56)] and kept(tab).is_empty()
 }
 
 test "the help explains the longer graphs and their headings' marks" {

@@ -9,6 +9,7 @@ import ./rules/light
 import ./rules/logbook { Logbook }
 import ./rules/moons { Moon }
 import ./rules/shape { Shape }
+import ./samples { Place, place_of }
 
 // The stone doesn't spin for someone who asks for less motion, so it stays at 0°.
 pub fn open_still(logbook: Str? = none) -> BrowserTab {
@@ -23,13 +24,6 @@ pub fn open_still(logbook: Str? = none) -> BrowserTab {
 
 // Gives the canvases time to be painted.
 pub fn settle() { wait(200ms) }
-
-// The legend for Pip, before any slice and once it's won.
-pub const uncut = "18 fit, 6 too bright, 0 too dim, 24 to come"
-pub const solved = "48 fit, 0 too bright, 0 too dim, 0 to come"
-
-// Four of Old Tooth's faces. A deep slice at 50° cuts away the first.
-pub const four_faces = [(30.0, 0.72), (95.0, 0.52), (170.0, 0.78), (235.0, 0.56)]
 
 pub fn slices(tab: BrowserTab) -> Text { tab.texts(css(".slices")).join("") }
 
@@ -68,10 +62,13 @@ pub fn slice(tab: BrowserTab, degrees: F64, radii: F64) {
   tab.pointer_up()
 }
 
-// Opens a moon, and makes each slice, which is a bearing and a share of the radius.
-pub fn open_sliced(moon: Int, cuts: [(F64, F64)]) -> BrowserTab {
+pub fn slice_all(tab: BrowserTab, places: [Place]) {
+  for (degrees, radii) in places { slice(tab, degrees, radii) }
+}
+
+pub fn open_sliced(moon: Int, places: [Place]) -> BrowserTab {
   tab = open_still(logbook: "\{\"current\": {moon}}")
-  for (degrees, radii) in cuts { slice(tab, degrees, radii) }
+  slice_all(tab, places)
   tab
 }
 
@@ -140,10 +137,14 @@ pub fn misses(tab: BrowserTab) -> List<Text> { tab.texts(css(".misses")) }
 
 pub fn score(tab: BrowserTab) -> Text { tab.texts(css(".score")).join("") }
 
-// The slices that are saved for the current moon, as degrees and ten-thousandths of the radius.
-pub fn saved_cuts(tab: BrowserTab) -> List<(Int, Int)> {
-  book = json.try_decode<Logbook>(tab.stored(:unsent, "chisel-logbook") else "") else Logbook {}
-  book.entry(book.current).cuts.map(cut => (Int(cut.facing), Int(cut.reach)))
+pub fn saved_logbook(tab: BrowserTab) -> Logbook {
+  json.try_decode<Logbook>(tab.stored(:unsent, "chisel-logbook") else "") else Logbook {}
+}
+
+// The slices that are saved for the current moon.
+pub fn saved_slices(tab: BrowserTab) -> List<Place> {
+  book = saved_logbook(tab)
+  book.entry(book.current).cuts.map(place_of)
 }
 
 // Each kept stone's count.

@@ -2,11 +2,12 @@
 import test_tabs { BoundingBox, BrowserTab, css, open_blank_tab }
 import ./helpers {
   bench, brightness_labels, has_whole_360_label, is_within, kept, kept_stone, opacity_near,
-  open_sliced, open_still, settle, slice,
+  open_sliced, open_still, settle, slice, slice_all,
 }
 import ./paint/color
 import ./rules/moons { Moon }
-import ./rules/shape { Cut }
+import ./rules/shape
+import ./samples { cuts_at, gouged_tooth, two_faces }
 
 with test_tabs
 
@@ -44,8 +45,7 @@ test "on a phone, the stone, the coach, three graphs and every control are on th
   (width, height, has_touch) = each((390, 700, true), (390, 700, false), (375, 667, true))
   tab = open_old_tooth(width, height, has_touch)
   tab.click("Fresh stone")
-  cuts = [(50.0, 0.4), (95.0, 0.52), (170.0, 0.78), (235.0, 0.56)]
-  for (degrees, radii) in cuts { slice(tab, degrees, radii) }
+  slice_all(tab, gouged_tooth)
   expect tab.texts(css(".slices")) == ["4 slices"]
 
   for is_comparing in [true, false] {
@@ -58,12 +58,7 @@ test "on a phone, the stone, the coach, three graphs and every control are on th
   settle()
   expect_whole_headings(tab)
   for night in 1..=3 { expect brightness_labels(tab, night).size >= 2 }
-  stone = shape.carve([
-    Cut { facing: 50, reach: 4000 },
-    Cut { facing: 95, reach: 5200 },
-    Cut { facing: 170, reach: 7800 },
-    Cut { facing: 235, reach: 5600 },
-  ])
+  stone = shape.carve(cuts_at(gouged_tooth))
   expect opacity_near(tab, stone, 45, color.sunlight) > 200
   for turn in [130, 310] {
     expect 40 < opacity_near(tab, stone, turn, color.sunlight) < 110
@@ -83,7 +78,7 @@ test "on the smallest phone, every new control can be reached without scrolling 
 
 test "on a phone, Flint's three graphs have whole headings and whole 360° labels" {
   set_time_limit(2m)
-  tab = open_sliced(3, [(75.0, 0.48), (310.0, 0.52)])
+  tab = open_sliced(3, two_faces)
   for _ in 0..2 { tab.click("Look now") }
   tab.resize(390, 700)
   expect tab.bounding_boxes(css("canvas, .coach")).all(box => is_within(box, 390, 700))

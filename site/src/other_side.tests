@@ -1,20 +1,12 @@
 // Swapping sides, and sending one slice across.
 import test_tabs { BrowserTab, css }
 import ./helpers {
-  aim, choose_moon, coach, graph, legend, press_all, has_handle, open_sliced, open_still,
-  saved_cuts, score, shelf_label, slice,
+  aim, choose_moon, coach, graph, has_handle, legend, open_sliced, open_still, press_all,
+  saved_slices, score, shelf_label, slice,
 }
+import ./samples { lopsided, nothing_there, one_astray, took_three }
 
 with test_tabs
-
-const nothing_there = "There's nothing to slice on the other side."
-
-// On Biscuit, the second of these belongs across the stone.
-const one_astray = [(40.0, 0.64), (345.0, 0.54)]
-
-// On Flint, the last of these leaves nothing across from the others.
-const lopsided = [(60.0, 0.8), (90.0, 0.75), (120.0, 0.8), (270.0, 0.3)]
-const lopsided_cuts: List<(Int, Int)> = [(60, 8000), (90, 7500), (120, 8000), (270, 3000)]
 
 test "Swap sides wins Pip from the wrong side, in one step of Undo" {
   tab = open_still()
@@ -22,7 +14,7 @@ test "Swap sides wins Pip from the wrong side, in one step of Undo" {
   slice(tab, 300.0, 0.56)
   expect score(tab) == "32 of 48 readings fit" and not tab.is_visible("Look now")
   tab.click("Swap sides")
-  expect coach(tab)[0] == "You've carved Pip!" and saved_cuts(tab) == [(120, 5600)]
+  expect coach(tab)[0] == "You've carved Pip!" and saved_slices(tab) == [(120.0, 0.56)]
   expect shelf_label(tab, 1) == "Carved in 1 slice"
   tab.click("Undo")
   expect has_handle(tab, 300.0, 0.56) and score(tab) == "32 of 48 readings fit"
@@ -36,7 +28,7 @@ test "S drops the stroke that's under way, and swaps once however long it's held
   tab.key_repeat("s")
   tab.key_up("s")
   tab.pointer_up()
-  expect saved_cuts(tab) == [(20, 7000), (190, 6000)]
+  expect saved_slices(tab) == [(20.0, 0.7), (190.0, 0.6)]
 }
 
 test "S does nothing to an uncut stone, or to its first stroke" {
@@ -46,70 +38,71 @@ test "S does nothing to an uncut stone, or to its first stroke" {
   tab.press("s")
   expect tab.is_disabled("Undo")
   tab.pointer_up()
-  expect saved_cuts(tab) == [(90, 6000)]
+  expect saved_slices(tab) == [(90.0, 0.6)]
 }
 
 test "swapping a stone that's the same on both sides isn't a step to undo" {
   tab = open_sliced(3, [(90.0, 0.6), (270.0, 0.6)])
   tab.click("Swap sides")
   tab.click("Undo")
-  expect saved_cuts(tab) == [(90, 6000)]
+  expect saved_slices(tab) == [(90.0, 0.6)]
 }
 
 test "N and X send one slice across and win Biscuit, in one step of Undo" {
   tab = open_sliced(2, one_astray)
   expect legend(tab).starts_with("21 fit") and legend(tab).ends_with("24 to come")
   press_all(tab, [("n", 2), (each("x", "X"), 1)])
-  expect saved_cuts(tab) == [(40, 6400), (165, 5400)] and coach(tab)[0] == "You've carved Biscuit!"
+  expect saved_slices(tab) == [(40.0, 0.64), (165.0, 0.54)]
+    and coach(tab)[0] == "You've carved Biscuit!"
   expect shelf_label(tab, 2) == "Carved in 2 slices"
   tab.click("Undo")
-  expect saved_cuts(tab) == [(40, 6400), (345, 5400)]
+  expect saved_slices(tab) == one_astray
 }
 
 test "X sends the slice from where it lay, however far the keys or the mouse have taken it" {
   tab = open_sliced(3, [(10.0, 0.6)])
   press_all(tab, [("n", 1), ("shift+right", 3), ("shift+up", 5), ("x", 1), ("enter", 1)])
-  expect saved_cuts(tab) == [(190, 6000)]
+  expect saved_slices(tab) == [(190.0, 0.6)]
   aim(tab, 190.0, 0.6)
   tab.pointer_down()
   aim(tab, 100.0, 0.4)
   tab.press("x")
   tab.pointer_up()
-  expect saved_cuts(tab) == [(10, 6000)]
+  expect saved_slices(tab) == [(10.0, 0.6)]
 }
 
 test "X does nothing unless a slice is gripped" {
   tab = open_sliced(3, [(10.0, 0.6)])
   press_all(tab, [("x", 1), ("down", 1), ("shift+right", 9), ("x", 1), ("enter", 1)])
-  expect saved_cuts(tab) == [(10, 6000), (90, 9000)]
+  expect saved_slices(tab) == [(10.0, 0.6), (90.0, 0.9)]
 }
 
 fn open_refused() -> BrowserTab {
   tab = open_sliced(3, lopsided)
   press_all(tab, [("n", 2), ("x", 1)])
-  expect coach(tab) == [nothing_there] and saved_cuts(tab) == lopsided_cuts
+  expect coach(tab) == [nothing_there] and saved_slices(tab) == lopsided
   tab
 }
 
 test "a slice with nothing across from it stays, and isn't a step to undo" {
   tab = open_refused()
   tab.click("Undo")
-  expect saved_cuts(tab) == lopsided_cuts[..3]
+  expect saved_slices(tab) == lopsided[..3]
 }
 
 test "a slice that's sent across says how many others it cut away" {
   tab = open_refused()
   press_all(tab, [("n", 4), ("x", 1)])
-  expect saved_cuts(tab) == [(90, 3000)]
-  expect coach(tab) == ["That cut away 3 other slices. Undo brings them back."]
+  expect saved_slices(tab) == [(90.0, 0.3)]
+  expect coach(tab) == [took_three]
   tab.click("Undo")
-  expect saved_cuts(tab) == lopsided_cuts
+  expect saved_slices(tab) == lopsided
 }
 
 test "a slice that would land exactly on another stays" {
   tab = open_sliced(3, [(90.0, 0.6), (270.0, 0.6)])
   press_all(tab, [("n", 1), ("x", 1)])
-  expect coach(tab) == [nothing_there] and saved_cuts(tab) == [(90, 6000), (270, 6000)]
+  expect coach(tab) == [nothing_there] and saved_slices(tab) == [(90.0, 0.6), (270.0, 0.6)]
 }
 
 test "the refusal outlasts a reading, and a stroke that changes nothing" {

@@ -1,9 +1,8 @@
 // What stays in view when an upright page is scrolled.
 import random
 import test_tabs { BrowserTab, css }
-import ./helpers {
-  bench, coach, four_faces, graph, is_within, kept_stone, open_sliced, settle, slice,
-}
+import ./helpers { bench, coach, graph, is_within, kept_stone, open_sliced, settle, slice }
+import ./samples { four_faces, took_one }
 
 with test_tabs
 
@@ -46,7 +45,7 @@ test "at the bottom of an upright page, I can see what a slice cut away, each gr
   for _ in 0..2 { tab.click("Look now") }
   screen.scroll_to_bottom()
   slice(tab, 50.0, 0.25)
-  expect coach(tab) == ["That cut away 1 other slice. Undo brings it back."]
+  expect coach(tab) == [took_one]
   expect screen.shows_stone_and_coach() and screen.shows(graph(3))
   for night in 1..=3 { screen.expect_graph_can_be_seen(night) }
 

@@ -6,10 +6,10 @@ import test_tabs { BrowserTab, css }
 import ./helpers {
   aim, bench, choose_moon, coach, kept, kept_stone, legend, misses, open_still, slices, warnings,
 }
+import ./rules/bearing
 import ./rules/moons { Moon }
 import ./rules/plain
 import ./rules/shape { Cut }
-import ./rules/bearing
 
 with test_tabs
 

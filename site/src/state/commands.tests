@@ -1,10 +1,11 @@
 import test_tabs { css }
 import ../helpers {
-  aim, bench, coach, color_at, is_like, settle, has_handle, legend, open_still, press_all, slice,
-  slices, solved, uncut, open_sliced, point_at_reading, saved_cuts,
+  aim, bench, coach, color_at, has_handle, is_like, legend, open_sliced, open_still,
+  point_at_reading, press_all, saved_slices, settle, slice, slice_all, slices,
 }
 import ../paint/color
 import ../rules/moons { Moon }
+import ../samples { pip_solved, pip_uncut }
 
 with test_tabs
 
@@ -18,7 +19,7 @@ test "Undo and Redo go through slices and a fresh stone, and a night that has co
   expect slices(tab) == "0 slices" and legend(tab) == "33 fit, 12 too bright, 3 too dim, 0 to come"
   tab.click("Undo")
   tab.press("ctrl+z")
-  expect slices(tab) == "1 slice" and legend(tab) == solved
+  expect slices(tab) == "1 slice" and legend(tab) == pip_solved
   tab.press("ctrl+shift+z")
   expect slices(tab) == "2 slices"
   tab.click("Redo")
@@ -45,7 +46,7 @@ test "Escape drops a stroke, so letting go afterward cuts nothing" {
   tab.press("escape")
   aim(tab, 121.0, 0.56)
   tab.pointer_up()
-  expect legend(tab) == uncut and slices(tab) == "0 slices"
+  expect legend(tab) == pip_uncut and slices(tab) == "0 slices"
 }
 
 test "undoing a slice while its handle is held doesn't bring it back" {
@@ -68,7 +69,7 @@ test "a moon can be won with the keyboard alone" {
   press_all(tab, [("down", 5), ("shift+down", 3), ("shift+right", 12), ("right", 1), ("left", 1)])
   expect coach(tab)[0] == "Press Enter to slice here"
   tab.press("enter")
-  expect legend(tab) == solved and has_handle(tab, 120.0, 0.56)
+  expect legend(tab) == pip_solved and has_handle(tab, 120.0, 0.56)
 }
 
 test "N grips each slice in turn, to move it or delete it" {
@@ -84,13 +85,13 @@ test "a keyboard's stroke ends when the focus leaves, or when the mouse takes ov
   tab = open_still()
   tab.focus(bench())
   press_all(tab, [("shift+down", 4)])
-  expect legend(tab) != uncut
+  expect legend(tab) != pip_uncut
   tab.press("tab")
-  expect legend(tab) == uncut
+  expect legend(tab) == pip_uncut
 
   tab.press_in(bench(), "down")
   slice(tab, 120.0, 0.56)
-  expect slices(tab) == "1 slice" and legend(tab) == solved
+  expect slices(tab) == "1 slice" and legend(tab) == pip_solved
 }
 
 test "radar marks a true face without cutting it, and runs out" {
@@ -99,7 +100,7 @@ test "radar marks a true face without cutting it, and runs out" {
   tab.click("Radar hint")
   settle()
   expect is_like(color_at(tab, 120.0, 0.56), color.truth)
-  expect legend(tab) == uncut and tab.is_disabled("Radar hint")
+  expect legend(tab) == pip_uncut and tab.is_disabled("Radar hint")
   tab.press("r")
   expect coach(tab)[0] == "Radar has found 1 of 1 flat face"
 }
@@ -128,7 +129,7 @@ test "every hint stays on the stage as the nights come in, and slicing at them a
   }
 
   expect tab.is_disabled("Radar hint")
-  for (degrees, radii) in faces { slice(tab, degrees, radii) }
+  slice_all(tab, faces)
   expect coach(tab)[0] == "You've carved Flint!"
 }
 
@@ -180,7 +181,7 @@ test "Escape drops a stroke first, and a held reading next" {
   tab.pointer_down()
   tab.press("escape")
   tab.pointer_up()
-  expect saved_cuts(tab) == [(90, 6000)] and coach(tab)[0].starts_with("Night 1 at 0°")
+  expect saved_slices(tab) == [(90.0, 0.6)] and coach(tab)[0].starts_with("Night 1 at 0°")
   tab.press("escape")
   expect coach(tab)[0] == "Keep going until every bar is green"
 }
@@ -203,9 +204,9 @@ test "P lets a held reading go and spins the stone, once however long it's held"
 test "an arrow with Ctrl or Alt doesn't steer, and Backspace removes the gripped slice" {
   tab = open_sliced(3, [(90.0, 0.6), (200.0, 0.7)])
   for key in ["n", "ctrl+right", "alt+down", "enter"] { tab.press(key) }
-  expect saved_cuts(tab) == [(90, 6000), (200, 7000)]
+  expect saved_slices(tab) == [(90.0, 0.6), (200.0, 0.7)]
   for key in ["n", "backspace"] { tab.press(key) }
-  expect saved_cuts(tab) == [(200, 7000)]
+  expect saved_slices(tab) == [(200.0, 0.7)]
 }
 
 test "the keys neither steer nor end the mouse's stroke" {
@@ -213,7 +214,7 @@ test "the keys neither steer nor end the mouse's stroke" {
   aim(tab, 0.0, 0.5)
   tab.pointer_down()
   for key in ["shift+right", "enter"] { tab.press(key) }
-  expect saved_cuts(tab) == [(200, 7000)]
+  expect saved_slices(tab) == [(200.0, 0.7)]
   tab.pointer_up()
-  expect saved_cuts(tab) == [(0, 5000), (200, 7000)]
+  expect saved_slices(tab) == [(0.0, 0.5), (200.0, 0.7)]
 }

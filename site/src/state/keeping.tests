@@ -3,21 +3,21 @@
 import test_tabs { BrowserTab, wait }
 import ../helpers {
   aim, choose_moon, chosen, coach, color_at, graph, has_handle, is_like, kept, kept_stone,
-  open_sliced, open_still, plot_of, point_at_reading, saved_cuts, score, settle, shelf_label, slice,
+  open_sliced, open_still, plot_of, point_at_reading, saved_slices, score, settle, shelf_label,
+  slice,
 }
 import ../paint/color { Color }
 import ../rules/bearing
 import ../rules/light { View }
 import ../rules/moons { Moon }
 import ../rules/plain
+import ../samples { cuts_at, four_faces }
 
 with test_tabs
 
-const four_faces = Moon(6).asteroid.cuts()[..4]
-
 // Old Tooth has two nights in. Four of its faces are kept, and my stone is their opposite.
 fn open_swapped() -> BrowserTab {
-  tab = open_sliced(6, four_faces.map(cut => (F64(cut.facing), F64(cut.reach) / 10_000.0)))
+  tab = open_sliced(6, four_faces)
   for button in ["Keep", "Look now", "Swap sides"] { tab.click(button) }
   tab
 }
@@ -39,24 +39,24 @@ fn along_curve(tab: BrowserTab, night: Int, cuts: [Cut], tint: Color) -> List<Bo
 }
 
 test "a chosen stone's curve is dotted on each graph, beside my solid one, until it's used" {
-  tab = open_swapped()
+  (tab, faces) = (open_swapped(), cuts_at(four_faces))
   expect not tab.is_visible("Use") and not tab.is_visible("kept stone")
   tab.click(kept_stone(1))
   settle()
   expect score(tab) == "11 of 72 readings fit" and tab.is_visible("kept stone")
   for night in [1, 2] {
-    dots = along_curve(tab, night, four_faces, color.rival)
+    dots = along_curve(tab, night, faces, color.rival)
     expect dots.has(true) and dots.has(false)
   }
 
-  expect not along_curve(tab, 2, four_faces.map(cut => cut.opposite()), color.sunlight).has(false)
+  expect not along_curve(tab, 2, faces.map(cut => cut.opposite()), color.sunlight).has(false)
 
   tab.click("Use")
   settle()
   expect score(tab) == "22 of 72 readings fit" and kept(tab) == ["22 of 48 fit"]
   expect chosen(tab).is_empty() and not tab.is_visible("kept stone")
   for night in [1, 2] {
-    expect not along_curve(tab, night, four_faces, color.sunlight).has(false)
+    expect not along_curve(tab, night, faces, color.sunlight).has(false)
   }
 
   tab.click("Undo")
@@ -101,7 +101,7 @@ test "a fourth stone is kept only once one is discarded, and Undo takes back nei
   for button in [kept_stone(2), "Discard", "Keep"] { tab.click(button) }
   expect kept(tab) == out_of_48([22, 8, 7]) and chosen(tab).is_empty()
   tab.click("Undo")
-  expect saved_cuts(tab) == [(0, 6000)] and kept(tab) == out_of_48([22, 8, 7])
+  expect saved_slices(tab) == [(0.0, 0.6)] and kept(tab) == out_of_48([22, 8, 7])
   for button in [kept_stone(1), "Discard"] { tab.click(button) }
   expect tab.is_enabled("Redo") and kept(tab) == out_of_48([8, 7])
 }
@@ -148,9 +148,9 @@ test "Use drops the stroke that's under way, and isn't a step to undo if it chan
   tab.pointer_down()
   tab.press_in("Use", "enter")
   tab.pointer_up()
-  expect saved_cuts(tab) == [(90, 7000)] and chosen(tab).is_empty()
+  expect saved_slices(tab) == [(90.0, 0.7)] and chosen(tab).is_empty()
   tab.click("Undo")
-  expect saved_cuts(tab).is_empty()
+  expect saved_slices(tab).is_empty()
 }
 
 test "a stone that's discarded in a second tab is gone from the first, and a slice doesn't bring it back" {

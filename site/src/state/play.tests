@@ -1,7 +1,8 @@
 import json
 import test_tabs { BrowserTab, css, open_blank_tab }
-import ../helpers { coach, has_handle, legend, open_still, slice, slices, solved, uncut }
+import ../helpers { coach, has_handle, legend, open_still, saved_logbook, slice, slices }
 import ../rules/logbook { Entry }
+import ../samples { pip_solved, pip_uncut }
 
 with test_tabs
 
@@ -42,17 +43,17 @@ test "a logbook that can't be read gives a new game" {
   tab = open_blank_tab()
   tab.store(:local, "chisel-logbook", `{"current": 0}`)
   tab.visit("/")
-  expect legend(tab) == uncut
+  expect legend(tab) == pip_uncut
   tab.store(:unsent, "chisel-logbook", `{"current": 0}`)
   tab.reload()
-  expect legend(tab) == uncut
+  expect legend(tab) == pip_uncut
 }
 
 test "the game can be played when nothing can be saved" {
   tab = open_still()
   tab.set_storage_full(true)
   slice(tab, 120.0, 0.56)
-  expect legend(tab) == solved
+  expect legend(tab) == pip_solved
 }
 
 // This is what the first version of the page saved for a stray, less two slices.
@@ -142,10 +143,6 @@ table after(move: Move) -> (Int, Int, Int, Int) {
   :other_moon           => (2, 0, 1, 0)
 }
 
-fn saved_in(tab: BrowserTab) -> Logbook {
-  json.try_decode<Logbook>(tab.stored(:unsent, "chisel-logbook") else "") else Logbook {}
-}
-
 fn progress_in(book: Logbook) -> (Int, Int, Int, Int) {
   entry = book.entry(book.current)
   (book.current, entry.cuts.size, entry.nights_seen, entry.echoes.size)
@@ -155,13 +152,13 @@ test "every move is saved where it outlasts a browser that's killed" {
   set_time_limit(3m)
   (tab, move) = (open_under_way(), each(Move.all))
   make(tab, move)
-  expect progress_in(saved_in(tab)) == after(move)
+  expect progress_in(saved_logbook(tab)) == after(move)
 }
 
 test "a logbook that the first version saved is carried over whole" {
   tab = open_still(logbook: old_logbook)
   make(tab, :other_moon)
-  expect saved_in(tab).entry(7) == json.decode<Logbook>(old_logbook).entry(7)
+  expect saved_logbook(tab).entry(7) == json.decode<Logbook>(old_logbook).entry(7)
   tab.reload()
   expect tab.texts(css(".scoreboard h2")) == ["Biscuit"]
 }
@@ -181,7 +178,7 @@ const biscuit_elsewhere = Entry {
 
 // Another tab saves its work, and the news hasn't reached this one.
 fn save_unheard(tab: BrowserTab, number: moons.Number, entry: Entry) {
-  var book = saved_in(tab)
+  var book = saved_logbook(tab)
   book.entries[number] = entry
   tab.store(:unsent, "chisel-logbook", json.encode(book), is_heard: false)
 }
@@ -202,7 +199,7 @@ test "no move loses what another tab has saved, and the page then shows what's s
   save_unheard(tab, number, theirs)
   make(tab, move)
 
-  book = saved_in(tab)
+  book = saved_logbook(tab)
   expect book.entry(number) == theirs and book.current == after(move).0
   if book.current != number { expect progress_in(book) == after(move) }
 

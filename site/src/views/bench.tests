@@ -1,10 +1,11 @@
 import test_tabs { BrowserTab, css, open_blank_tab, wait }
 import ../helpers {
   aim, bench, coach, color_at, graph, has_handle, is_like, legend, open_still, pixel_at, plot_of,
-  settle, slice, solved, uncut,
+  settle, slice,
 }
 import ../rules/light
 import ../rules/moons { Moon }
+import ../samples { pip_solved, pip_uncut }
 
 with test_tabs
 
@@ -12,7 +13,7 @@ test "a slice takes off the stone beyond it, and the curve dips to match" {
   tab = open_still()
   expect color_at(tab, 110.0, 0.75).r > 40
   slice(tab, 120.0, 0.56)
-  expect has_handle(tab, 120.0, 0.56) and legend(tab) == solved
+  expect has_handle(tab, 120.0, 0.56) and legend(tab) == pip_solved
   expect color_at(tab, 110.0, 0.75).r < 20
 
   // At 60° the flat side is edge-on, and the law's integral over the rim that's left is 74.2%.
@@ -25,7 +26,7 @@ test "aiming shows a ghost of the curve, and changes nothing" {
   frame = plot_of(tab, Moon(1), 1)
   aim(tab, 120.0, 0.56)
   settle()
-  expect legend(tab) == uncut
+  expect legend(tab) == pip_uncut
 
   // On its way down to the dip, the ghost passes between the readings at 30° and 45°.
   on_the_way = List.filled_by(8, i => {
@@ -48,7 +49,7 @@ test "the score and the curve follow a stroke, but no night comes until it's let
 
   aim(tab, 120.0, 1.1)
   tab.pointer_up()
-  expect legend(tab) == uncut
+  expect legend(tab) == pip_uncut
 }
 
 test "a slice can be moved by its handle, and the stone grows back behind it" {
@@ -58,7 +59,7 @@ test "a slice can be moved by its handle, and the stone grows back behind it" {
   tab.pointer_down()
   aim(tab, 120.0, 0.56)
   tab.pointer_up()
-  expect legend(tab) == solved and not has_handle(tab, 30.0, 0.4)
+  expect legend(tab) == pip_solved and not has_handle(tab, 30.0, 0.4)
 }
 
 test "a handle doesn't jump when it's gripped off center" {
@@ -74,18 +75,18 @@ test "a handle doesn't jump when it's gripped off center" {
 test "a slice that's dragged off the stone is gone, even if the pointer leaves the stage" {
   tab = open_still()
   slice(tab, 90.0, 0.5)
-  expect legend(tab) != uncut
+  expect legend(tab) != pip_uncut
   tab.pointer_down()
   aim(tab, 90.0, 2.5)
   tab.pointer_up()
-  expect legend(tab) == uncut
+  expect legend(tab) == pip_uncut
 }
 
 test "a right click doesn't cut" {
   tab = open_still()
   aim(tab, 120.0, 0.56)
   tab.right_click(bench())
-  expect legend(tab) == uncut
+  expect legend(tab) == pip_uncut
 }
 
 fn open_touch_screen() -> BrowserTab {
@@ -106,7 +107,7 @@ test "a second finger neither steers nor ends the first one's stroke" {
   tab.finger_up(finger: 2)
   expect legend(tab) == "24 fit, 0 too bright, 0 too dim, 24 to come"
   tab.finger_up()
-  expect legend(tab) == solved
+  expect legend(tab) == pip_solved
 }
 
 test "a tap holds a reading, and a second tap lets it go" {
@@ -122,7 +123,7 @@ test "a touch that's interrupted cuts nothing" {
   at = pixel_at(tab, 120.0, 0.56)
   tab.finger_down(bench(), at.x, at.y)
   tab.cancel_touch()
-  expect legend(tab) == uncut
+  expect legend(tab) == pip_uncut
 }
 
 test "the stone spins clockwise, holds still under the chisel, and is cut where it has turned to" {
@@ -132,7 +133,7 @@ test "the stone spins clockwise, holds still under the chisel, and is cut where 
   aim(tab, 180.0, 1.1)
   wait(3s)
   slice(tab, 180.0, 0.56)
-  expect legend(tab) == solved
+  expect legend(tab) == pip_solved
 }
 
 test "a paused stone stays where it is" {

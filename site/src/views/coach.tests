@@ -1,32 +1,27 @@
 import test_tabs { BoundingBox, BrowserTab, css }
 import ../helpers {
-  aim, bench, choose_moon, coach, four_faces, graph, has_handle, open_sliced, open_still, pixel_at,
-  point_at_reading, press_all, saved_cuts, slice, slices, warnings,
+  aim, bench, choose_moon, coach, graph, has_handle, open_sliced, open_still, pixel_at,
+  point_at_reading, press_all, saved_slices, slice, slice_all, slices, warnings,
 }
 import ../rules/moons { Moon }
 import ../rules/record { Verdict }
 import ../rules/shape
+import ../samples {
+  four_faces, lopsided, nothing_there, takes_one, takes_two, three_in_a_row, took_one, took_three,
+  took_two,
+}
 
 with test_tabs
 
-const took_one = "That cut away 1 other slice. Undo brings it back."
-const took_two = "That cut away 2 other slices. Undo brings them back."
-const took_three = "That cut away 3 other slices. Undo brings them back."
-const nothing_there = "There's nothing to slice on the other side."
-const takes_one = "This also cuts away 1 other slice."
-const takes_two = "This also cuts away 2 other slices."
-
-const three_in_a_row = [(60.0, 0.8), (90.0, 0.75), (120.0, 0.8)]
-
 fn open_old_tooth() -> BrowserTab {
   tab = open_still(logbook: `{"current": 6}`)
-  for (degrees, radii) in four_faces { slice(tab, degrees, radii) }
+  slice_all(tab, four_faces)
   tab
 }
 
 fn open_flint() -> BrowserTab {
   tab = open_still(logbook: `{"current": 3}`)
-  for (degrees, radii) in three_in_a_row { slice(tab, degrees, radii) }
+  slice_all(tab, three_in_a_row)
   tab
 }
 
@@ -124,10 +119,10 @@ fn double_click_at(tab: BrowserTab, degrees: F64, radii: F64) {
 }
 
 test "sending a slice across says what it cut away, in place of a held reading's advice" {
-  tab = open_sliced(3, three_in_a_row + [(270.0, 0.3)])
+  tab = open_sliced(3, lopsided)
   hold_first_reading(tab)
   double_click_at(tab, 270.0, 0.3)
-  expect saved_cuts(tab) == [(90, 3000)]
+  expect saved_slices(tab) == [(90.0, 0.3)]
   notes = coach(tab)
   expect notes[0] == "Night 1 at 0°: your model fits" and notes[1].starts_with("The telescope read")
   expect notes[2..] == [took_three]
@@ -138,7 +133,7 @@ test "sending a slice across says what it cut away, in place of a held reading's
   tab.hover(css("h1"))
   expect coach(tab) == notes
   tab.click("Undo")
-  expect saved_cuts(tab) == [(60, 8000), (90, 7500), (120, 8000), (270, 3000)]
+  expect saved_slices(tab) == lopsided
   expect coach(tab)[0].starts_with("Night 1 at 0°") and warnings(tab).is_empty()
 }
 
@@ -146,7 +141,7 @@ test "a slice with nothing across from it says so, under a held reading's figure
   tab = open_sliced(3, [(90.0, 0.3), (270.0, 0.8)])
   hold_first_reading(tab)
   double_click_at(tab, 270.0, 0.8)
-  expect saved_cuts(tab) == [(90, 3000), (270, 8000)]
+  expect saved_slices(tab) == [(90.0, 0.3), (270.0, 0.8)]
   expect coach(tab)[1].starts_with("The telescope read") and coach(tab)[2..] == [nothing_there]
 }
 
@@ -202,22 +197,22 @@ fn press_on_stone(tab: BrowserTab, keys: [(Str, Int)]) {
 
 test "whatever reading I'm looking at, the coach says what any move cut away, and Undo brings it back" {
   set_time_limit(5m)
-  (tab, attention) = (open_sliced(3, three_in_a_row + [(270.0, 0.3)]), each(Attention.all))
+  (tab, attention) = (open_sliced(3, lopsided), each(Attention.all))
   tab.click("Look now")
-  cuts = saved_cuts(tab)
+  cuts = saved_slices(tab)
   for move in Move.all {
     attend(tab, attention)
     message = make(tab, move)
     expect coach(tab).last() == message
     if attention is not :nothing | :pointed { expect coach(tab)[0].starts_with("Night ") }
     if move != :refused { tab.press("ctrl+z") }
-    expect saved_cuts(tab) == cuts
+    expect saved_slices(tab) == cuts
   }
 }
 
 test "a reading that I point at or hold after the message has its advice, even the same one" {
   set_time_limit(2m)
-  tab = open_sliced(3, three_in_a_row + [(270.0, 0.3)])
+  tab = open_sliced(3, lopsided)
   point_at_reading(tab, Moon(3), 1, 0.0)
   _ = make(tab, :sent_by_keys)
 
@@ -254,7 +249,7 @@ test "a held reading keeps its advice through a cut that leaves the stone still 
   tab = open_sliced(1, [(120.0, 0.58)])
   hold_first_reading(tab)
   slice(tab, 120.0, 0.56)
-  expect saved_cuts(tab) == [(120, 5600)] and coach(tab)[2..] == ["Nothing needs mending here."]
+  expect saved_slices(tab) == [(120.0, 0.56)] and coach(tab)[2..] == ["Nothing needs mending here."]
 }
 
 test "a reading stays held with the message, even if the cut brings a night or spoils a win" {
@@ -380,7 +375,7 @@ fn expect_every_speech_whole(width: Int, height: Int) {
   tab.resize(width, height)
   stage = tab.bounding_box(bench())
   expect_whole(tab, "Cut the stone", stage)
-  for (degrees, radii) in three_in_a_row { slice(tab, degrees, radii) }
+  slice_all(tab, three_in_a_row)
   expect_whole(tab, "Keep going", stage)
 
   for (key, times, phrase) in [

@@ -1,13 +1,13 @@
 import test_tabs { BrowserTab, css, wait }
 import ../helpers {
   aim, bench, brightness_labels, coach, color_at, glow, graph, has_handle, is_like, kept_stone,
-  opacity_near, open_sliced, open_still, plot_of, settle, point_at_reading, slice,
+  opacity_near, open_sliced, open_still, plot_of, point_at_reading, settle, slice,
 }
 import ../paint/color
-import ../rules/bearing
 import ../rules/light
 import ../rules/moons { Moon }
-import ../rules/shape { Cut }
+import ../rules/shape
+import ../samples { cuts_at, gouged_tooth }
 
 with test_tabs
 
@@ -196,11 +196,8 @@ test "a slice glows only while it's turned to the light, and the rim that it too
 
 test "a curve is faint where it's beyond the range, whether it's mine or a kept stone's" {
   set_time_limit(2m)
-  cuts = [(50.0, 0.4), (95.0, 0.52), (170.0, 0.78), (235.0, 0.56)]
-  stone = shape.carve(
-    cuts.map(((degrees, radii)) => Cut.through(bearing.toward(degrees, distance: radii * 10_000.0)))
-  )
-  (tab, is_kept) = (open_sliced(6, cuts), each(false, true))
+  stone = shape.carve(cuts_at(gouged_tooth))
+  (tab, is_kept) = (open_sliced(6, gouged_tooth), each(false, true))
   if is_kept {
     for button in ["Keep", "Fresh stone", kept_stone(1)] { tab.click(button) }
   }

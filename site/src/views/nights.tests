@@ -3,24 +3,20 @@
 import test_tabs { BrowserTab, css }
 import ../helpers {
   aim, brightness_labels, coach, color_at, glow, graph, is_like, legend, misses, open_still,
-  plot_of, point_at_reading, settle, slice, verdicts,
+  plot_of, point_at_reading, settle, slice, slice_all, verdicts,
 }
 import ../paint/color
 import ../rules/bearing
 import ../rules/light { View }
 import ../rules/moons { Moon }
 import ../rules/plain
-import ../rules/shape { Cut }
+import ../samples { cuts_at, two_faces }
 
 with test_tabs
 
-// Flint has a third face, at 200°.
-const two_faces = [Cut { facing: 75, reach: 4800 }, Cut { facing: 310, reach: 5200 }]
-
 fn open_flint() -> BrowserTab {
   tab = open_still(logbook: `{"current": 3}`)
-  slice(tab, 75.0, 0.48)
-  slice(tab, 310.0, 0.52)
+  slice_all(tab, two_faces)
   tab.hover(css("h1"))
   tab
 }
@@ -89,10 +85,11 @@ test "each of three graphs has its own title, readings and curve" {
   expect verdicts(tab, Moon(3), 3) == ".....v.^^^.v............"
 
   // These turns are between the bars.
+  polygon = plain.carve(cuts_at(two_faces))
   for (night, telescope) in [(1, 280), (2, 210), (3, 10)] {
     for turn in [20, 130, 250] {
       view = View { telescope: bearing.wrap(telescope), turn: bearing.wrap(turn) }
-      at = plot_of(tab, Moon(3), night).place(turn, plain.brightness(plain.carve(two_faces), view))
+      at = plot_of(tab, Moon(3), night).place(turn, plain.brightness(polygon, view))
       expect is_like(tab.color_at(graph(night), at.x, at.y), color.sunlight)
     }
   }

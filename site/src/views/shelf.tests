@@ -1,9 +1,10 @@
 import test_tabs { css }
-import ../helpers { choose_moon, coach, legend, open_still, slice, slices, solved }
+import ../helpers { choose_moon, coach, legend, open_still, slice, slices }
 import ../rules/game { Game }
 import ../rules/logbook { Logbook }
 import ../rules/moons { Moon }
 import ../rules/shape { Cut }
+import ../samples { pip_solved }
 
 with test_tabs
 
@@ -25,7 +26,7 @@ test "the shelf lists each moon's progress, and goes back to a moon as it was le
   )
 
   tab.click(css(".shelf li:first-child button"))
-  expect tab.count(css(".shelf")) == 0 and legend(tab) == solved
+  expect tab.count(css(".shelf")) == 0 and legend(tab) == pip_solved
 }
 
 test "a win stays on the shelf after a fresh stone" {

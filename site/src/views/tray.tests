@@ -1,9 +1,8 @@
 import test_tabs { css }
-import ../helpers { aim, coach, graph, kept, open_sliced, open_still, saved_cuts, score, slice }
+import ../helpers { aim, coach, graph, kept, open_sliced, open_still, saved_slices, score, slice }
+import ../samples { four_faces, lopsided, took_three }
 
 with test_tabs
-
-const four_faces = [(30.0, 0.72), (95.0, 0.52), (170.0, 0.78), (235.0, 0.56)]
 
 test "a kept stone is counted over the nights that have come, whatever my stone does" {
   tab = open_sliced(6, four_faces)
@@ -32,7 +31,7 @@ test "K drops the stroke that's under way, and keeps the stone without it" {
   tab.pointer_down()
   tab.press("k")
   tab.pointer_up()
-  expect saved_cuts(tab) == [(90, 7000)] and kept(tab).size == 1 and tab.is_disabled("Keep")
+  expect saved_slices(tab) == [(90.0, 0.7)] and kept(tab).size == 1 and tab.is_disabled("Keep")
 }
 
 test "an uncut stone can't be kept, and K leaves its first stroke alone" {
@@ -42,20 +41,20 @@ test "an uncut stone can't be kept, and K leaves its first stroke alone" {
   tab.pointer_down()
   tab.press("k")
   tab.pointer_up()
-  expect kept(tab).is_empty() and saved_cuts(tab) == [(90, 6000)]
+  expect kept(tab).is_empty() and saved_slices(tab) == [(90.0, 0.6)]
 }
 
 test "Keep leaves the coach's message and a held reading, and Undo leaves the kept stone" {
-  tab = open_sliced(3, [(60.0, 0.8), (90.0, 0.75), (120.0, 0.8), (270.0, 0.3)])
+  tab = open_sliced(3, lopsided)
   aim(tab, 270.0, 0.3)
   tab.double_click(css(".bench"))
   tab.click(graph(1))
   tab.click("Keep")
   expect coach(tab)[0].starts_with("Night 1 at")
   tab.press("escape")
-  expect coach(tab) == ["That cut away 3 other slices. Undo brings them back."]
+  expect coach(tab) == [took_three]
   tab.click("Undo")
-  expect saved_cuts(tab).size == 4
+  expect saved_slices(tab).size == 4
   expect tab.stored(:unsent, "chisel-kept") == `{"by_moon":[[3,[[{"facing":90,"reach":3000}]]]]}`
 }
 
