@@ -1,7 +1,7 @@
 import test_tabs { css, role, wait }
 import ./helpers {
-  bench, graph, is_like, kept, legend, open_still, plot_of, saved_slices, settle, slice, slices,
-  verdicts,
+  bench, graph, is_like, kept, legend, open_sliced, open_still, plot_of, saved_slices, settle,
+  slice, slices, verdicts,
 }
 import ./paint/color
 import ./rules/light
@@ -80,7 +80,7 @@ test "random clicks and keys never break the page" {
 
 test "a double click that closes a dialog does nothing to what's behind it" {
   set_time_limit(3m)
-  tab = open_still(logbook: `{"current": 3}`)
+  tab = open_sliced(3, [])
 
   // In a shorter window, the help covers the toolbar.
   tab.resize(1400, 1200)

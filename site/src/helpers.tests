@@ -5,20 +5,35 @@ import ./paint/color { Color }
 import ./paint/plot { Plot }
 import ./paint/stage { Stage }
 import ./rules/bearing { Point }
-import ./rules/light
+import ./rules/light { View }
 import ./rules/logbook { Logbook }
 import ./rules/moons { Moon }
-import ./rules/shape { Shape }
-import ./samples { Place, place_of }
+import ./rules/plain
+import ./samples { Place, cuts_at, place_of }
 
-// The stone doesn't spin for someone who asks for less motion, so it stays at 0°.
-pub fn open_still(logbook: Str? = none) -> BrowserTab {
+// The stone doesn't spin for someone who asks for less motion, so it stays at 0°. Stet's look gives
+// a touch screen larger buttons.
+pub fn open_still(logbook: Str? = none, has_touch: Bool = false) -> BrowserTab {
   tab = open_blank_tab()
+  if has_touch { tab.add_touch_screen() }
   if logbook is some(text) { tab.store(:local, "chisel-logbook", text) }
   tab.set_reduced_motion(true)
   tab.set_frame_rate(10)
   tab.visit("/")
   settle()
+  tab
+}
+
+// Opens a moon with so many nights in, and makes each slice.
+pub fn open_sliced(
+  moon: Int,
+  places: [Place],
+  nights: Int = 1,
+  has_touch: Bool = false,
+) -> BrowserTab {
+  logbook = "\{\"current\":{moon},\"entries\":[[{moon},\{\"nights_seen\":{nights}}]]}"
+  tab = open_still(logbook: logbook, has_touch: has_touch)
+  slice_all(tab, places)
   tab
 }
 
@@ -66,10 +81,36 @@ pub fn slice_all(tab: BrowserTab, places: [Place]) {
   for (degrees, radii) in places { slice(tab, degrees, radii) }
 }
 
-pub fn open_sliced(moon: Int, places: [Place]) -> BrowserTab {
-  tab = open_still(logbook: "\{\"current\": {moon}}")
-  slice_all(tab, places)
-  tab
+// Takes the middle one of `three_in_a_row` deep enough to cut away the others, and doesn't let go.
+pub fn drag_the_middle_in(tab: BrowserTab) {
+  aim(tab, 90.0, 0.75)
+  tab.pointer_down()
+  aim(tab, 90.0, 0.3)
+}
+
+pub type Hand = mouse | finger
+
+// Clicks or taps a pixel of the stage, and slips this many pixels to the right while it's down.
+pub fn click_at(tab: BrowserTab, hand: Hand, at: Point, slip: F64 = 0.0) {
+  match hand {
+    :mouse => {
+      tab.point_at(bench(), at.x, at.y)
+      tab.pointer_down()
+      if slip > 0.0 { tab.point_at(bench(), at.x + slip, at.y) }
+      tab.pointer_up()
+    }
+    :finger => {
+      tab.finger_down(bench(), at.x, at.y)
+      if slip > 0.0 { tab.finger_move(bench(), at.x + slip, at.y) }
+      tab.finger_up()
+    }
+  }
+}
+
+pub fn double_click_at(tab: BrowserTab, hand: Hand, at: Point, slip: F64 = 0.0) {
+  click_at(tab, hand, at, slip: slip)
+  wait(200ms)
+  click_at(tab, hand, at, slip: slip)
 }
 
 pub fn press_all(tab: BrowserTab, keys: [(Str, Int)]) {
@@ -100,6 +141,13 @@ pub fn plot_of(tab: BrowserTab, moon: Moon, night: Int) -> Plot {
 
 pub fn point_at_reading(tab: BrowserTab, moon: Moon, night: Int, degrees: F64) {
   tab.point_at(graph(night), plot_of(tab, moon, night).x(degrees), 40.0)
+}
+
+// This holds the reading, or lets it go if it was held.
+pub fn click_reading(tab: BrowserTab, moon: Moon, night: Int, degrees: F64) {
+  point_at_reading(tab, moon, night, degrees)
+  tab.pointer_down()
+  tab.pointer_up()
 }
 
 // The middle of each separate line of lettering in a graph's left gutter, from the top down.
@@ -212,14 +260,23 @@ pub fn glow(tab: BrowserTab) -> Text {
     .join("")
 }
 
-// The greatest opacity of a tint round a point of a stone's curve, on Old Tooth's first night.
-pub fn opacity_near(tab: BrowserTab, stone: Shape, turn: Int, tint: Color) -> Int {
-  view = light.View { telescope: 282, turn: bearing.wrap(turn) }
-  opacity_round(tab, 1, plot_of(tab, Moon(6), 1).place(turn, light.brightness(stone, view)), tint)
+// How bright the plain stone with these slices is, at an angle on a night's graph.
+pub fn plain_brightness(moon: Moon, night: Int, places: [Place], degrees: Int) -> Int {
+  view = View { telescope: moon.nights[night - 1].telescope, turn: bearing.wrap(degrees) }
+  plain.brightness(plain.carve(cuts_at(places)), view)
 }
 
-// The greatest opacity of a tint in a patch of a graph that's large enough to catch a dot.
-pub fn opacity_round(tab: BrowserTab, night: Int, at: Point, tint: Color) -> Int {
+// The greatest opacity of a tint where the curve of these slices should be, in a patch that's large
+// enough to catch a dot.
+pub fn curve_opacity(
+  tab: BrowserTab,
+  moon: Moon,
+  night: Int,
+  places: [Place],
+  degrees: Int,
+  tint: Color,
+) -> Int {
+  at = plot_of(tab, moon, night).place(degrees, plain_brightness(moon, night, places, degrees))
   pixels = List.filled_by(
     15,
     i => tab.color_at(graph(night), at.x + F64(i % 5 - 2), at.y + F64(i / 5 - 1)),

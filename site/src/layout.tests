@@ -1,25 +1,18 @@
 // What's on the screen at once, mostly with three stones kept and one of them chosen.
-import test_tabs { BoundingBox, BrowserTab, css, open_blank_tab }
+import test_tabs { BoundingBox, BrowserTab, css }
 import ./helpers {
-  bench, brightness_labels, has_whole_360_label, is_within, kept, kept_stone, opacity_near,
+  bench, brightness_labels, curve_opacity, has_whole_360_label, is_within, kept, kept_stone,
   open_sliced, open_still, settle, slice, slice_all,
 }
 import ./paint/color
 import ./rules/moons { Moon }
-import ./rules/shape
-import ./samples { cuts_at, gouged_tooth, two_faces }
+import ./samples { gouged_tooth, two_faces }
 
 with test_tabs
 
-// Stet's look gives a touch screen larger buttons.
-fn open_old_tooth(width: Int, height: Int, has_touch: Bool) -> BrowserTab {
-  tab = open_blank_tab()
-  if has_touch { tab.add_touch_screen() }
-  tab.store(:local, "chisel-logbook", `{"current":6,"entries":[[6,{"nights_seen":3}]]}`)
-  tab.set_reduced_motion(true)
-  tab.set_frame_rate(10)
+fn open_with_three_kept(width: Int, height: Int, has_touch: Bool) -> BrowserTab {
+  tab = open_sliced(6, [], nights: 3, has_touch: has_touch)
   tab.resize(width, height)
-  tab.visit("/")
   for degrees in [0.0, 120.0, 240.0] {
     slice(tab, degrees, 0.6)
     tab.press("k")
@@ -43,7 +36,7 @@ fn expect_whole_headings(tab: BrowserTab) {
 test "on a phone, the stone, the coach, three graphs and every control are on the screen at once" {
   set_time_limit(3m)
   (width, height, has_touch) = each((390, 700, true), (390, 700, false), (375, 667, true))
-  tab = open_old_tooth(width, height, has_touch)
+  tab = open_with_three_kept(width, height, has_touch)
   tab.click("Fresh stone")
   slice_all(tab, gouged_tooth)
   expect tab.texts(css(".slices")) == ["4 slices"]
@@ -58,15 +51,14 @@ test "on a phone, the stone, the coach, three graphs and every control are on th
   settle()
   expect_whole_headings(tab)
   for night in 1..=3 { expect brightness_labels(tab, night).size >= 2 }
-  stone = shape.carve(cuts_at(gouged_tooth))
-  expect opacity_near(tab, stone, 45, color.sunlight) > 200
+  expect curve_opacity(tab, Moon(6), 1, gouged_tooth, 45, color.sunlight) > 200
   for turn in [130, 310] {
-    expect 40 < opacity_near(tab, stone, turn, color.sunlight) < 110
+    expect 40 < curve_opacity(tab, Moon(6), 1, gouged_tooth, turn, color.sunlight) < 110
   }
 }
 
 test "on the smallest phone, every new control can be reached without scrolling sideways" {
-  tab = open_old_tooth(320, 568, true)
+  tab = open_with_three_kept(320, 568, true)
   for button in ["Swap sides", kept_stone(3), "Discard", "Keep", kept_stone(1), "Use"] {
     expect is_within(tab.bounding_box(button), 320, 568)
     tab.click(button)
@@ -97,7 +89,7 @@ test "on a phone, Flint's three graphs have whole headings and whole 360° label
 
 test "the longest heading is whole, on an upright screen, in a small window and on a phone's side" {
   set_time_limit(3m)
-  tab = open_still(logbook: `{"current":8,"entries":[[8,{"nights_seen":3}]]}`)
+  tab = open_sliced(8, [], nights: 3)
 
   // Its angle has three digits. Its counts add up to 24, so no more than two have two digits.
   expect tab.texts(css(".night header"))[2]
@@ -112,7 +104,7 @@ test "the longest heading is whole, on an upright screen, in a small window and 
 
 test "at any width, the controls stay in their rows, and the stage and the graphs keep their room" {
   set_time_limit(5m)
-  tab = open_old_tooth(1280, 800, each(true, false))
+  tab = open_with_three_kept(1280, 800, each(true, false))
   tab.click(kept_stone(1))
   for (least_width, height) in [(321, 1200), (577, 568), (577, 360)] {
     for width in least_width..1400 by 32 {

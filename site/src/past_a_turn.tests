@@ -3,23 +3,15 @@
 import random
 import test_tabs { BrowserTab, css, wait }
 import ./helpers {
-  aim, coach, graph, has_handle, has_whole_360_label, kept, kept_stone, misses, opacity_round,
-  open_sliced, open_still, plot_of, point_at_reading, settle, slice, verdicts, verdicts_from,
+  aim, click_reading, coach, curve_opacity, graph, has_handle, has_whole_360_label, kept,
+  kept_stone, misses, open_sliced, open_still, plain_brightness, plot_of, point_at_reading, settle,
+  slice, verdicts, verdicts_from,
 }
-import ./paint/color { Color }
-import ./rules/bearing
-import ./rules/light { View }
+import ./paint/color
+import ./rules/light
 import ./rules/moons { Moon }
-import ./rules/plain
-import ./rules/shape { Cut }
 
 with test_tabs
-
-fn click_at(tab: BrowserTab, degrees: F64) {
-  point_at_reading(tab, Moon(1), 1, degrees)
-  tab.pointer_down()
-  tab.pointer_up()
-}
 
 // The columns of Pip's first graph that have at least this opacity, so far down from their tops.
 // `aside` leads from a column's middle, in degrees.
@@ -36,17 +28,6 @@ fn lit(tab: BrowserTab) -> List<Int> { columns_inked(tab, 4.0, 3.0, 15) }
 fn outlined(tab: BrowserTab) -> List<Int> { columns_inked(tab, 2.5, 1.0, 70) }
 
 fn with_playhead(tab: BrowserTab) -> List<Int> { columns_inked(tab, 0.0, 3.0, 55) }
-
-fn brightness_on_pip(night: Int, cuts: [Cut], degrees: Int) -> Int {
-  view = View { telescope: Moon(1).nights[night - 1].telescope, turn: bearing.wrap(degrees) }
-  plain.brightness(plain.carve(cuts), view)
-}
-
-// How strongly a tint shows where the curve of these cuts should be, on one of Pip's graphs.
-fn opacity_of(tab: BrowserTab, night: Int, cuts: [Cut], degrees: Int, tint: Color) -> Int {
-  at = plot_of(tab, Moon(1), night).place(degrees, brightness_on_pip(night, cuts, degrees))
-  opacity_round(tab, night, at, tint)
-}
 
 test "Pip's first graph has a 360° label and three more green bars, which are the first three" {
   tab = open_still()
@@ -75,14 +56,14 @@ test "pointing at the graph's right edge turns the stone to 30°" {
 test "a click at 375° holds both columns, and one at 15° lets both go" {
   set_time_limit(2m)
   tab = open_still()
-  click_at(tab, 375.0)
+  click_reading(tab, Moon(1), 1, 375.0)
   tab.hover(css("h1"))
   wait(1s)
   expect coach(tab)[0] == "Night 1 at 15°: your model fits"
   expect tab.attribute(graph(1), "aria-valuenow") == "15"
   expect outlined(tab) == [15, 375] and with_playhead(tab) == [15, 375]
 
-  click_at(tab, 15.0)
+  click_reading(tab, Moon(1), 1, 15.0)
   tab.hover(css("h1"))
   settle()
   expect lit(tab).is_empty() and coach(tab)[0].starts_with("Cut the stone")
@@ -90,7 +71,7 @@ test "a click at 375° holds both columns, and one at 15° lets both go" {
 
 test "Right steps from 345° to 0°, and meets each reading once" {
   tab = open_still()
-  click_at(tab, 345.0)
+  click_reading(tab, Moon(1), 1, 345.0)
   wait(1s)
   expect outlined(tab) == [345] and with_playhead(tab) == [345]
   for degrees in [0, 15, 30, 45] {
@@ -100,7 +81,7 @@ test "Right steps from 345° to 0°, and meets each reading once" {
 }
 
 test "bars past a full turn have the colors that they have a turn earlier" {
-  tab = open_still(logbook: `{"current":3,"entries":[[3,{"nights_seen":3}]]}`)
+  tab = open_sliced(3, [], nights: 3)
   marks = [1, 2, 3].map(night => verdicts_from(tab, Moon(3), night, 360))
   for i, repeated in marks {
     expect repeated == verdicts(tab, Moon(3), i + 1).first_bytes(3)
@@ -111,21 +92,24 @@ test "bars past a full turn have the colors that they have a turn earlier" {
 
 test "a kept stone's curve dips near 350°, and climbs with no break to the graph's end" {
   set_time_limit(2m)
-  (tab, cuts) = (open_sliced(1, [(300.0, 0.56)]), [Cut { facing: 300, reach: 5600 }])
+  places = [(300.0, 0.56)]
+  tab = open_sliced(1, places)
   for button in ["Keep", "Swap sides", kept_stone(1)] { tab.click(button) }
   settle()
   for (degrees, percent) in [(350, 26), (375, 43)] {
-    expect (100.0 * F64(brightness_on_pip(2, cuts, degrees)) / F64(light.full)).round()
+    expect (100.0 * F64(plain_brightness(Moon(1), 2, places, degrees)) / F64(light.full)).round()
       == F64(percent)
   }
 
-  expect opacity_of(tab, 2, cuts, 15, color.rival) > 150
-  for degrees in 340..=390 by 5 { expect opacity_of(tab, 2, cuts, degrees, color.rival) > 150 }
+  expect curve_opacity(tab, Moon(1), 2, places, 15, color.rival) > 150
+  for degrees in 340..=390 by 5 {
+    expect curve_opacity(tab, Moon(1), 2, places, degrees, color.rival) > 150
+  }
 }
 
 test "a curve that's beyond the range is faint at 375° as at 15°, be it mine, kept or a preview" {
   set_time_limit(2m)
-  cuts = [Cut { facing: 165, reach: 4000 }, Cut { facing: 345, reach: 4000 }]
+  places = [(165.0, 0.4), (345.0, 0.4)]
   (tab, tint) = (open_sliced(1, [(165.0, 0.4)]), each(color.sunlight, color.rival, color.starlight))
   if tint == color.starlight { aim(tab, 345.0, 0.4) } else { slice(tab, 345.0, 0.4) }
   if tint == color.rival {
@@ -133,20 +117,24 @@ test "a curve that's beyond the range is faint at 375° as at 15°, be it mine, 
   }
 
   settle()
-  expect F64(brightness_on_pip(1, cuts, 15)) < plot_of(tab, Moon(1), 1).range.low
+  expect F64(plain_brightness(Moon(1), 1, places, 15)) < plot_of(tab, Moon(1), 1).range.low
 
   // These are clear of the playhead's glow at 0°.
-  for degrees in [15, 21, 375, 381] { expect 40 < opacity_of(tab, 1, cuts, degrees, tint) < 110 }
+  for degrees in [15, 21, 375, 381] {
+    expect 40 < curve_opacity(tab, Moon(1), 1, places, degrees, tint) < 110
+  }
 }
 
 test "my curve and the preview of a cut run on to the graph's end" {
   set_time_limit(2m)
-  (tab, cuts) = (open_still(), [Cut { facing: 165, reach: 7000 }])
+  (tab, places) = (open_still(), [(165.0, 0.7)])
   tint = each(color.starlight, color.sunlight)
   aim(tab, 165.0, 0.7)
   if tint == color.sunlight { tab.pointer_down() }
   settle()
-  for degrees in [353, 368, 383, 393] { expect opacity_of(tab, 1, cuts, degrees, tint) > 150 }
+  for degrees in [353, 368, 383, 393] {
+    expect curve_opacity(tab, Moon(1), 1, places, degrees, tint) > 150
+  }
 }
 
 test "using a kept stone that wins turns every bar green out to 390°, and leaves no misses" {
@@ -189,7 +177,7 @@ fn expect_same_a_turn_later(tab: BrowserTab, moon: Moon, night: Int) {
 test "whatever is carved, held or pointed at, a graph is the same past a full turn" {
   set_time_limit(5m)
   var rng = random.new(1)
-  tab = open_still(logbook: `{"current":5,"entries":[[5,{"nights_seen":3}]]}`)
+  tab = open_sliced(5, [], nights: 3)
 
   // At this width, a turn is a whole number of pixels.
   tab.resize(391, 700)

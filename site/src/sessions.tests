@@ -4,7 +4,7 @@
 import random
 import test_tabs { BrowserTab, css }
 import ./helpers {
-  aim, bench, choose_moon, coach, kept, kept_stone, legend, misses, open_still, slices, warnings,
+  aim, bench, choose_moon, coach, kept, kept_stone, legend, misses, open_sliced, slices, warnings,
 }
 import ./rules/bearing
 import ./rules/moons { Moon }
@@ -282,7 +282,7 @@ fn flint_and_biscuit() -> Session {
 test "the page agrees with a plain model through a long session" {
   set_time_limit(5m)
   var rng = random.new(each(1, 2)), wins = 0, session = flint_and_biscuit()
-  tab = open_still(logbook: `{"current": 3}`)
+  tab = open_sliced(3, [])
 
   // Each round has every move before the swap, and enough true faces and Undos that wins come and
   // go.
@@ -302,7 +302,7 @@ test "the page agrees with a plain model through a long session" {
 test "the coach counts the slices that any stroke takes, and says so for as long as it should" {
   set_time_limit(5m)
   var rng = random.new(3), losses = Set<Int>(), session = flint_and_biscuit()
-  tab = open_still(logbook: `{"current": 3}`)
+  tab = open_sliced(3, [])
 
   // Every kind of move gets a turn at following a cut that took a slice.
   for move in Move.all {
@@ -325,7 +325,7 @@ test "the coach counts the slices that any stroke takes, and says so for as long
 test "the page agrees with a plain model through a session of swaps and kept stones" {
   set_time_limit(5m)
   var rng = random.new(4), most_kept = 0, session = flint_and_biscuit()
-  tab = open_still(logbook: `{"current": 3}`)
+  tab = open_sliced(3, [])
 
   // The usual gouge, beside a swapped face, puts a reading within rounding of its margin's edge.
   // The plain stone's floats can't call that.
@@ -346,7 +346,7 @@ test "the page agrees with a plain model through a session of swaps and kept sto
 test "a refusal outlasts keeping, comparing and discarding, and so does Redo" {
   set_time_limit(3m)
   var session = flint_and_biscuit()
-  (tab, shallow) = (open_still(logbook: `{"current": 3}`), Cut { facing: 90, reach: 7500 })
+  (tab, shallow) = (open_sliced(3, []), Cut { facing: 90, reach: 7500 })
   for blade in [Cut { facing: 270, reach: 3000 }, shallow, session.work.gouge] {
     session.slice(tab, blade)
   }

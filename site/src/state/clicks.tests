@@ -1,38 +1,13 @@
 import random
 import test_tabs { BrowserTab, wait }
 import ../helpers {
-  aim, bench, coach, has_handle, open_sliced, open_still, pixel_at, saved_slices, score,
-  shelf_label, slices, warnings,
+  Hand, aim, bench, click_at, coach, double_click_at, has_handle, open_sliced, open_still, pixel_at,
+  saved_slices, score, shelf_label, slices, warnings,
 }
 import ../rules/bearing
 import ../samples { four_faces, gouged_tooth, nothing_there, one_astray, took_one }
 
 with test_tabs
-
-type Hand = mouse | finger
-
-// The pointer slips this many pixels to the right while it's down.
-fn click_at(tab: BrowserTab, hand: Hand, at: Point, slip: F64 = 0.0) {
-  match hand {
-    :mouse => {
-      tab.point_at(bench(), at.x, at.y)
-      tab.pointer_down()
-      if slip > 0.0 { tab.point_at(bench(), at.x + slip, at.y) }
-      tab.pointer_up()
-    }
-    :finger => {
-      tab.finger_down(bench(), at.x, at.y)
-      if slip > 0.0 { tab.finger_move(bench(), at.x + slip, at.y) }
-      tab.finger_up()
-    }
-  }
-}
-
-fn double_click_at(tab: BrowserTab, hand: Hand, at: Point, slip: F64 = 0.0) {
-  click_at(tab, hand, at, slip: slip)
-  wait(200ms)
-  click_at(tab, hand, at, slip: slip)
-}
 
 test "a double click or tap sends a slice exactly across in one step, even if the hand slips" {
   set_time_limit(2m)

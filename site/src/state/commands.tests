@@ -1,7 +1,7 @@
 import test_tabs { css }
 import ../helpers {
-  aim, bench, coach, color_at, has_handle, is_like, legend, open_sliced, open_still,
-  point_at_reading, press_all, saved_slices, settle, slice, slice_all, slices,
+  aim, bench, click_reading, coach, color_at, has_handle, is_like, legend, open_sliced, open_still,
+  press_all, saved_slices, settle, slice, slice_all, slices,
 }
 import ../paint/color
 import ../rules/moons { Moon }
@@ -116,7 +116,7 @@ test "holding R down spends only one hint" {
 }
 
 test "every hint stays on the stage as the nights come in, and slicing at them all wins" {
-  tab = open_still(logbook: `{"current": 3}`)
+  tab = open_sliced(3, [])
   faces = [(75.0, 0.48), (310.0, 0.52), (200.0, 0.74)]
   for hints in 1..=3 {
     if hints > 1 { tab.click("Look now") }
@@ -174,9 +174,7 @@ test "N grips a slice with Caps Lock or Shift on too" {
 
 test "Escape drops a stroke first, and a held reading next" {
   tab = open_sliced(3, [(90.0, 0.6)])
-  point_at_reading(tab, Moon(3), 1, 0.0)
-  tab.pointer_down()
-  tab.pointer_up()
+  click_reading(tab, Moon(3), 1, 0.0)
   aim(tab, 200.0, 0.5)
   tab.pointer_down()
   tab.press("escape")
@@ -188,9 +186,7 @@ test "Escape drops a stroke first, and a held reading next" {
 
 test "P lets a held reading go and spins the stone, once however long it's held" {
   tab = open_sliced(3, [(90.0, 0.6)])
-  point_at_reading(tab, Moon(3), 1, 0.0)
-  tab.pointer_down()
-  tab.pointer_up()
+  click_reading(tab, Moon(3), 1, 0.0)
   tab.hover(css("h1"))
   expect tab.texts(css(".pause")) == ["Spin"] and coach(tab)[0].starts_with("Night 1 at 0°")
   tab.key_down("p")

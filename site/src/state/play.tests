@@ -1,6 +1,8 @@
 import json
 import test_tabs { BrowserTab, css, open_blank_tab }
-import ../helpers { coach, has_handle, legend, open_still, saved_logbook, slice, slices }
+import ../helpers {
+  coach, has_handle, legend, open_sliced, open_still, saved_logbook, slice, slices,
+}
 import ../rules/logbook { Entry }
 import ../samples { pip_solved, pip_uncut }
 
@@ -112,9 +114,7 @@ type Move = slice | fresh_stone | undo | redo | hint | look | other_moon
 
 // Flint has one slice and another that was undone, so every move can be made.
 fn open_under_way() -> BrowserTab {
-  tab = open_still(logbook: `{"current": 3}`)
-  slice(tab, 90.0, 0.7)
-  slice(tab, 270.0, 0.7)
+  tab = open_sliced(3, [(90.0, 0.7), (270.0, 0.7)])
   tab.click("Undo")
   tab
 }
@@ -184,7 +184,7 @@ fn save_unheard(tab: BrowserTab, number: moons.Number, entry: Entry) {
 }
 
 test "a tab that has missed a save doesn't wipe the slices that were saved" {
-  tab = open_still(logbook: `{"current": 3}`)
+  tab = open_sliced(3, [])
   tab.click("Look now")
   save_unheard(tab, 3, flint_elsewhere)
   tab.click("Radar hint")

@@ -1,7 +1,7 @@
-import test_tabs { BrowserTab, css, open_blank_tab, wait }
+import test_tabs { css, wait }
 import ../helpers {
-  aim, bench, coach, color_at, graph, has_handle, is_like, legend, open_still, pixel_at, plot_of,
-  settle, slice,
+  aim, bench, coach, color_at, graph, has_handle, is_like, legend, open_sliced, open_still,
+  pixel_at, plot_of, settle, slice,
 }
 import ../rules/light
 import ../rules/moons { Moon }
@@ -89,17 +89,8 @@ test "a right click doesn't cut" {
   expect legend(tab) == pip_uncut
 }
 
-fn open_touch_screen() -> BrowserTab {
-  tab = open_blank_tab()
-  tab.add_touch_screen()
-  tab.set_reduced_motion(true)
-  tab.set_frame_rate(10)
-  tab.visit("/")
-  tab
-}
-
 test "a second finger neither steers nor ends the first one's stroke" {
-  tab = open_touch_screen()
+  tab = open_still(has_touch: true)
   (first, second) = (pixel_at(tab, 120.0, 0.56), pixel_at(tab, 0.0, 0.3))
   tab.finger_down(bench(), first.x, first.y)
   tab.finger_down(bench(), second.x, second.y, finger: 2)
@@ -111,7 +102,7 @@ test "a second finger neither steers nor ends the first one's stroke" {
 }
 
 test "a tap holds a reading, and a second tap lets it go" {
-  tab = open_touch_screen()
+  tab = open_still(has_touch: true)
   tab.tap(graph(1))
   expect coach(tab)[0].starts_with("Night 1 at 180°")
   tab.tap(graph(1))
@@ -119,7 +110,7 @@ test "a tap holds a reading, and a second tap lets it go" {
 }
 
 test "a touch that's interrupted cuts nothing" {
-  tab = open_touch_screen()
+  tab = open_still(has_touch: true)
   at = pixel_at(tab, 120.0, 0.56)
   tab.finger_down(bench(), at.x, at.y)
   tab.cancel_touch()
@@ -159,7 +150,7 @@ test "an offcut drifts away from the stone, and then is gone" {
 }
 
 test "on the smallest phone, the eyepieces don't cover the 3 of Night 3" {
-  tab = open_still(logbook: `{"current": 8}`)
+  tab = open_sliced(8, [])
   tab.click("Look now")
   tab.click("Look now")
   tab.resize(320, 568)

@@ -1,7 +1,8 @@
 import test_tabs { BoundingBox, BrowserTab, css }
 import ../helpers {
-  aim, bench, choose_moon, coach, graph, has_handle, open_sliced, open_still, pixel_at,
-  point_at_reading, press_all, saved_slices, slice, slice_all, slices, warnings,
+  aim, bench, choose_moon, click_at, click_reading, coach, double_click_at, drag_the_middle_in,
+  graph, has_handle, open_sliced, open_still, pixel_at, point_at_reading, press_all, saved_slices,
+  slice, slice_all, slices, warnings,
 }
 import ../rules/moons { Moon }
 import ../rules/record { Verdict }
@@ -13,27 +14,8 @@ import ../samples {
 
 with test_tabs
 
-fn open_old_tooth() -> BrowserTab {
-  tab = open_still(logbook: `{"current": 6}`)
-  slice_all(tab, four_faces)
-  tab
-}
-
-fn open_flint() -> BrowserTab {
-  tab = open_still(logbook: `{"current": 3}`)
-  slice_all(tab, three_in_a_row)
-  tab
-}
-
-// Takes Flint's middle slice deep enough to cut away the other two, and doesn't let go.
-fn drag_the_middle_in(tab: BrowserTab) {
-  aim(tab, 90.0, 0.75)
-  tab.pointer_down()
-  aim(tab, 90.0, 0.3)
-}
-
 fn open_with_two_lost() -> BrowserTab {
-  tab = open_flint()
+  tab = open_sliced(3, three_in_a_row)
   drag_the_middle_in(tab)
   tab.pointer_up()
   expect coach(tab) == [took_two]
@@ -41,10 +23,8 @@ fn open_with_two_lost() -> BrowserTab {
 }
 
 test "a click that cuts away a slice says so, until Undo brings it back" {
-  tab = open_old_tooth()
-  aim(tab, 50.0, 0.2)
-  tab.pointer_down()
-  tab.pointer_up()
+  tab = open_sliced(6, four_faces)
+  click_at(tab, :mouse, pixel_at(tab, 50.0, 0.2))
   expect slices(tab) == "4 slices" and coach(tab) == [took_one]
   tab.click("Undo")
   expect slices(tab) == "4 slices" and warnings(tab).is_empty()
@@ -54,7 +34,7 @@ test "a click that cuts away a slice says so, until Undo brings it back" {
 }
 
 test "the warning follows a stroke in and out again" {
-  tab = open_old_tooth()
+  tab = open_sliced(6, four_faces)
   aim(tab, 50.0, 0.4)
   expect warnings(tab).is_empty()
   aim(tab, 50.0, 1.1)
@@ -68,12 +48,12 @@ test "the warning follows a stroke in and out again" {
   expect slices(tab) == "5 slices" and warnings(tab).is_empty()
 }
 
-type Hand = mouse | finger | keys
+type Input = mouse | finger | keys
 
 test "the slice that's moved isn't counted, by mouse, finger or keys" {
   set_time_limit(2m)
-  (tab, hand) = (open_flint(), each(Hand.all))
-  match hand {
+  (tab, input) = (open_sliced(3, three_in_a_row), each(Input.all))
+  match input {
     :mouse => drag_the_middle_in(tab)
     :finger => {
       (from, to) = (pixel_at(tab, 90.0, 0.75), pixel_at(tab, 90.0, 0.3))
@@ -84,7 +64,7 @@ test "the slice that's moved isn't counted, by mouse, finger or keys" {
   }
 
   expect warnings(tab) == [takes_two]
-  match hand {
+  match input {
     :mouse => tab.pointer_up()
     :finger => tab.finger_up()
     :keys => tab.press("enter")
@@ -96,7 +76,7 @@ test "the slice that's moved isn't counted, by mouse, finger or keys" {
 }
 
 test "a held reading hides neither the warning nor the message" {
-  tab = open_flint()
+  tab = open_sliced(3, three_in_a_row)
   tab.click(graph(1))
   drag_the_middle_in(tab)
   expect coach(tab)[0].starts_with("Night 1 at") and warnings(tab) == [takes_two]
@@ -106,22 +86,10 @@ test "a held reading hides neither the warning nor the message" {
   expect coach(tab) == [took_two]
 }
 
-// On Flint, with the stone unturned. Night 1's first reading keeps it so.
-fn hold_first_reading(tab: BrowserTab) {
-  point_at_reading(tab, Moon(3), 1, 0.0)
-  tab.pointer_down()
-  tab.pointer_up()
-}
-
-fn double_click_at(tab: BrowserTab, degrees: F64, radii: F64) {
-  aim(tab, degrees, radii)
-  tab.double_click(bench())
-}
-
 test "sending a slice across says what it cut away, in place of a held reading's advice" {
   tab = open_sliced(3, lopsided)
-  hold_first_reading(tab)
-  double_click_at(tab, 270.0, 0.3)
+  click_reading(tab, Moon(3), 1, 0.0)
+  double_click_at(tab, :mouse, pixel_at(tab, 270.0, 0.3))
   expect saved_slices(tab) == [(90.0, 0.3)]
   notes = coach(tab)
   expect notes[0] == "Night 1 at 0°: your model fits" and notes[1].starts_with("The telescope read")
@@ -139,8 +107,8 @@ test "sending a slice across says what it cut away, in place of a held reading's
 
 test "a slice with nothing across from it says so, under a held reading's figures" {
   tab = open_sliced(3, [(90.0, 0.3), (270.0, 0.8)])
-  hold_first_reading(tab)
-  double_click_at(tab, 270.0, 0.8)
+  click_reading(tab, Moon(3), 1, 0.0)
+  double_click_at(tab, :mouse, pixel_at(tab, 270.0, 0.8))
   expect saved_slices(tab) == [(90.0, 0.3), (270.0, 0.8)]
   expect coach(tab)[1].starts_with("The telescope read") and coach(tab)[2..] == [nothing_there]
 }
@@ -150,7 +118,7 @@ type Attention = nothing | held | held_by_keys | pointed | held_and_pointed
 fn attend(tab: BrowserTab, attention: Attention) {
   tab.hover(css("h1"))
   tab.press("escape")
-  if attention is :held | :held_and_pointed { hold_first_reading(tab) }
+  if attention is :held | :held_and_pointed { click_reading(tab, Moon(3), 1, 0.0) }
   if attention == :held_by_keys { tab.press_in(graph(1), "right") }
   if attention is :pointed | :held_and_pointed { point_at_reading(tab, Moon(3), 2, 0.0) }
 }
@@ -163,21 +131,14 @@ fn make(tab: BrowserTab, move: Move) -> Str {
   at = pixel_at(tab, 90.0, 0.3)
   match move {
     :stroke => slice(tab, 90.0, 0.3)
-    :click => {
-      aim(tab, 90.0, 0.3)
-      tab.pointer_down()
-      tab.pointer_up()
-    }
-    :double_click => double_click_at(tab, 90.0, 0.3)
-    :tap => {
-      tab.finger_down(bench(), at.x, at.y)
-      tab.finger_up()
-    }
+    :click => click_at(tab, :mouse, at)
+    :double_click => double_click_at(tab, :mouse, at)
+    :tap => click_at(tab, :finger, at)
     :handle => {
       drag_the_middle_in(tab)
       tab.pointer_up()
     }
-    :sent => double_click_at(tab, 270.0, 0.3)
+    :sent => double_click_at(tab, :mouse, pixel_at(tab, 270.0, 0.3))
     :sent_by_keys => press_on_stone(tab, [("n", 4), ("x", 1)])
     :keys => press_on_stone(tab, [("n", 2), ("shift+down", 5), ("enter", 1)])
     :refused => press_on_stone(tab, [("n", 2), ("x", 1)])
@@ -219,7 +180,7 @@ test "a reading that I point at or hold after the message has its advice, even t
   // The pointer hasn't left the reading.
   point_at_reading(tab, Moon(3), 1, 3.0)
   expect coach(tab)[2..] == [took_three]
-  hold_first_reading(tab)
+  click_reading(tab, Moon(3), 1, 0.0)
   tab.hover(css("h1"))
   expect coach(tab)[2..] == ["Nothing needs mending here."]
 
@@ -234,8 +195,8 @@ test "a reading that I point at or hold after the message has its advice, even t
 }
 
 test "a hint ends the message, and the held reading stays, with its advice" {
-  tab = open_flint()
-  hold_first_reading(tab)
+  tab = open_sliced(3, three_in_a_row)
+  click_reading(tab, Moon(3), 1, 0.0)
   slice(tab, 90.0, 0.3)
   expect coach(tab)[2..] == [took_three]
   tab.press("r")
@@ -247,7 +208,7 @@ test "a hint ends the message, and the held reading stays, with its advice" {
 
 test "a held reading keeps its advice through a cut that leaves the stone still winning" {
   tab = open_sliced(1, [(120.0, 0.58)])
-  hold_first_reading(tab)
+  click_reading(tab, Moon(1), 1, 0.0)
   slice(tab, 120.0, 0.56)
   expect saved_slices(tab) == [(120.0, 0.56)] and coach(tab)[2..] == ["Nothing needs mending here."]
 }
@@ -256,7 +217,7 @@ test "a reading stays held with the message, even if the cut brings a night or s
   set_time_limit(2m)
   (degrees, first, second) = each((300.0, 0.8, 0.56), (120.0, 0.56, 0.3))
   tab = open_sliced(1, [(degrees, first)])
-  hold_first_reading(tab)
+  click_reading(tab, Moon(1), 1, 0.0)
   slice(tab, degrees, second)
   expect tab.count(graph(2)) == 1 and coach(tab)[0].starts_with("Night 1 at 0°")
   expect coach(tab)[2..] == [took_one]
@@ -312,7 +273,7 @@ test "the message and its Undo outlast another tab's work on another moon" {
 }
 
 test "Undo keeps the message's promise when nothing can be saved" {
-  tab = open_flint()
+  tab = open_sliced(3, three_in_a_row)
   tab.set_storage_full(true)
   slice(tab, 270.0, 0.7)
   drag_the_middle_in(tab)
@@ -334,7 +295,7 @@ test "a deeper slice cuts away a parallel one, but a win shows instead" {
 }
 
 test "dragging a slice off, Delete and Fresh stone don't speak of other slices" {
-  tab = open_flint()
+  tab = open_sliced(3, three_in_a_row)
   aim(tab, 90.0, 0.75)
   tab.pointer_down()
   aim(tab, 90.0, 1.1)
@@ -356,7 +317,7 @@ fn is_whole(tab: BrowserTab) -> Bool {
 }
 
 test "on the smallest phone, the coach's first words are whole" {
-  tab = open_still(logbook: `{"current": 8}`)
+  tab = open_sliced(8, [])
   tab.click("Look now")
   tab.click("Look now")
   tab.hover(css("h1"))
@@ -371,7 +332,7 @@ fn expect_whole(tab: BrowserTab, phrase: Str, stage: BoundingBox) {
 
 // Goes through all that the coach can say, on the moon that has the longest name.
 fn expect_every_speech_whole(width: Int, height: Int) {
-  (tab, moon) = (open_still(logbook: `{"current": 4}`), Moon(4))
+  (tab, moon) = (open_sliced(4, []), Moon(4))
   tab.resize(width, height)
   stage = tab.bounding_box(bench())
   expect_whole(tab, "Cut the stone", stage)

@@ -1,21 +1,15 @@
 import test_tabs { BrowserTab, css, wait }
 import ../helpers {
-  aim, bench, brightness_labels, coach, color_at, glow, graph, has_handle, is_like, kept_stone,
-  opacity_near, open_sliced, open_still, plot_of, point_at_reading, settle, slice,
+  aim, bench, brightness_labels, click_reading, coach, color_at, curve_opacity, glow, graph,
+  has_handle, is_like, kept_stone, open_sliced, open_still, plot_of, point_at_reading, settle,
+  slice,
 }
 import ../paint/color
 import ../rules/light
 import ../rules/moons { Moon }
-import ../rules/shape
-import ../samples { cuts_at, gouged_tooth }
+import ../samples { gouged_tooth }
 
 with test_tabs
-
-fn click_reading(tab: BrowserTab, degrees: F64) {
-  point_at_reading(tab, Moon(1), 1, degrees)
-  tab.pointer_down()
-  tab.pointer_up()
-}
 
 test "pointing at a mismatch lights the facets that face both the sun and that night's telescope" {
   tab = open_still()
@@ -104,20 +98,20 @@ test "a graph's left edge is its first reading, and 351° is still in its last o
 
 test "a click holds a reading while the pointer is elsewhere, until it's clicked again" {
   tab = open_still()
-  click_reading(tab, 60.0)
+  click_reading(tab, Moon(1), 1, 60.0)
   point_at_reading(tab, Moon(1), 1, 0.0)
   expect coach(tab)[0] == "Night 1 at 0°: your model fits"
   tab.hover(css("h1"))
   expect coach(tab)[0] == "Night 1 at 60°: your model is too bright"
 
-  click_reading(tab, 60.0)
+  click_reading(tab, Moon(1), 1, 60.0)
   tab.hover(css("h1"))
   expect coach(tab)[0].starts_with("Cut the stone")
 }
 
 test "a held reading follows the stroke, and is let go when the next night comes" {
   tab = open_still()
-  click_reading(tab, 60.0)
+  click_reading(tab, Moon(1), 1, 60.0)
   wait(1s)
 
   // This is the end of the glow that's across from Pip's flat side.
@@ -196,7 +190,6 @@ test "a slice glows only while it's turned to the light, and the rim that it too
 
 test "a curve is faint where it's beyond the range, whether it's mine or a kept stone's" {
   set_time_limit(2m)
-  stone = shape.carve(cuts_at(gouged_tooth))
   (tab, is_kept) = (open_sliced(6, gouged_tooth), each(false, true))
   if is_kept {
     for button in ["Keep", "Fresh stone", kept_stone(1)] { tab.click(button) }
@@ -204,8 +197,10 @@ test "a curve is faint where it's beyond the range, whether it's mine or a kept 
 
   settle()
   tint = if is_kept { color.rival } else { color.sunlight }
-  expect opacity_near(tab, stone, 45, tint) > 200
-  for turn in [130, 310] { expect 40 < opacity_near(tab, stone, turn, tint) < 110 }
+  expect curve_opacity(tab, Moon(6), 1, gouged_tooth, 45, tint) > 200
+  for turn in [130, 310] {
+    expect 40 < curve_opacity(tab, Moon(6), 1, gouged_tooth, turn, tint) < 110
+  }
 }
 
 // The graph has just these labels, and each is level with the brightness that it names.

@@ -2,8 +2,8 @@
 // expected marks and figures come from the plain stone in rules/plain.tests.
 import test_tabs { BrowserTab, css }
 import ../helpers {
-  aim, brightness_labels, coach, color_at, glow, graph, is_like, legend, misses, open_still,
-  plot_of, point_at_reading, settle, slice, slice_all, verdicts,
+  aim, brightness_labels, coach, color_at, glow, graph, is_like, legend, misses, open_sliced,
+  open_still, plot_of, point_at_reading, settle, slice, verdicts,
 }
 import ../paint/color
 import ../rules/bearing
@@ -14,13 +14,6 @@ import ../samples { cuts_at, two_faces }
 
 with test_tabs
 
-fn open_flint() -> BrowserTab {
-  tab = open_still(logbook: `{"current": 3}`)
-  slice_all(tab, two_faces)
-  tab.hover(css("h1"))
-  tab
-}
-
 fn look_at_every_night(tab: BrowserTab) {
   tab.click("Look now")
   tab.click("Look now")
@@ -28,7 +21,7 @@ fn look_at_every_night(tab: BrowserTab) {
 }
 
 test "each of three nights has its own count, and together they make the score" {
-  tab = open_flint()
+  tab = open_sliced(3, two_faces)
   expect tab.texts(css(".count")) == ["22 of 24 fit"]
   expect legend(tab) == "22 fit, 2 too bright, 0 too dim, 48 to come"
   tab.click("Look now")
@@ -58,7 +51,7 @@ test "a heading's misses count each reading once, and a night that hasn't come h
 }
 
 test "the headings' misses follow a stroke but not a preview, and come back if it's dropped" {
-  tab = open_flint()
+  tab = open_sliced(3, two_faces)
   look_at_every_night(tab)
   before = misses(tab)
   expect before == ["▼ 2 ▲ 0", "▼ 3 ▲ 0", "▼ 2 ▲ 3"]
@@ -74,7 +67,7 @@ test "the headings' misses follow a stroke but not a preview, and come back if i
 }
 
 test "each of three graphs has its own title, readings and curve" {
-  tab = open_flint()
+  tab = open_sliced(3, two_faces)
   look_at_every_night(tab)
   expect tab.texts(css(".night h3")) == ["Night 1", "Night 2", "Night 3"]
   expect tab.texts(css(".night small"))
@@ -96,7 +89,7 @@ test "each of three graphs has its own title, readings and curve" {
 }
 
 test "pointing at the third night gives its figures, its telescope and its glow" {
-  tab = open_still(logbook: `{"current": 3}`)
+  tab = open_sliced(3, [])
   look_at_every_night(tab)
 
   // The telescope is at 10°, so of the blank's lit side it sees the facets from 285° to 355°.
@@ -111,14 +104,14 @@ test "pointing at the third night gives its figures, its telescope and its glow"
 }
 
 test "each night's telescope appears with it, and the stage then watches from there" {
-  tab = open_still(logbook: `{"current": 3}`)
+  tab = open_sliced(3, [])
   expect color_at(tab, 280.0, 1.27).b == 255 and color_at(tab, 10.0, 1.27).b < 100
   look_at_every_night(tab)
   expect color_at(tab, 10.0, 1.27).b == 255 and 100 < color_at(tab, 210.0, 1.27).b < 200
 }
 
 test "a screen reader hears the reading of the night that it's on" {
-  tab = open_still(logbook: `{"current": 3}`)
+  tab = open_sliced(3, [])
   look_at_every_night(tab)
   tab.press_in(graph(3), "right")
   tab.press("right")
@@ -128,7 +121,7 @@ test "a screen reader hears the reading of the night that it's on" {
 
 test "a night's heading keeps to one line at any width, and leaves the graph its room" {
   set_time_limit(2m)
-  tab = open_still(logbook: `{"current": 3}`)
+  tab = open_sliced(3, [])
   look_at_every_night(tab)
   for (width, height) in [(1280, 800), (700, 600), (568, 320), (320, 568)] {
     tab.resize(width, height)
@@ -139,7 +132,7 @@ test "a night's heading keeps to one line at any width, and leaves the graph its
 }
 
 test "Old Tooth's first graph, which had one brightness label, has two" {
-  tab = open_still(logbook: `{"current": 6}`)
+  tab = open_sliced(6, [])
   look_at_every_night(tab)
   expect brightness_labels(tab, 1).size == 2
 }

@@ -1,5 +1,5 @@
 import test_tabs { css }
-import ../helpers { choose_moon, coach, legend, open_still, slice, slices }
+import ../helpers { choose_moon, coach, legend, open_sliced, open_still, slice, slices }
 import ../rules/game { Game }
 import ../rules/logbook { Logbook }
 import ../rules/moons { Moon }
@@ -51,11 +51,7 @@ test "a reading that's held on a third night is let go for a moon with only two"
 }
 
 test "the shelf draws the stone that won, and not the one that's being cut" {
-  tab = open_still(logbook: `{"current": 5}`)
-  for (degrees, radii) in [(0.0, 0.44), (115.0, 0.74), (175.0, 0.56), (240.0, 0.76)] {
-    slice(tab, degrees, radii)
-  }
-
+  tab = open_sliced(5, [(0.0, 0.44), (115.0, 0.74), (175.0, 0.56), (240.0, 0.76)])
   tab.click("Fresh stone")
   tab.click("Moons")
   expect tab.texts(css(".shelf small"))[4] == "Carved in 4 slices"
@@ -114,7 +110,7 @@ test "a win that the first version saved keeps its label, through a later hint t
 }
 
 test "a double click on a moon opens it, and doesn't cut it" {
-  tab = open_still(logbook: `{"current": 3}`)
+  tab = open_sliced(3, [])
   tab.click("Moons")
   tab.double_click(css(".shelf li:first-child button"))
   expect tab.texts(css(".scoreboard h2")) == ["Pip"] and slices(tab) == "0 slices"

@@ -1,5 +1,8 @@
 import test_tabs { css }
-import ../helpers { aim, coach, graph, kept, open_sliced, open_still, saved_slices, score, slice }
+import ../helpers {
+  aim, coach, double_click_at, graph, kept, open_sliced, open_still, pixel_at, saved_slices, score,
+  slice,
+}
 import ../samples { four_faces, lopsided, took_three }
 
 with test_tabs
@@ -46,8 +49,7 @@ test "an uncut stone can't be kept, and K leaves its first stroke alone" {
 
 test "Keep leaves the coach's message and a held reading, and Undo leaves the kept stone" {
   tab = open_sliced(3, lopsided)
-  aim(tab, 270.0, 0.3)
-  tab.double_click(css(".bench"))
+  double_click_at(tab, :mouse, pixel_at(tab, 270.0, 0.3))
   tab.click(graph(1))
   tab.click("Keep")
   expect coach(tab)[0].starts_with("Night 1 at")

@@ -1,7 +1,7 @@
 import json
 import test_tabs { css }
 import ../helpers {
-  aim, coach, color_at, is_like, open_still, point_at_reading, settle, slice, slices,
+  aim, click_reading, coach, color_at, is_like, open_still, settle, slice, slices,
 }
 import ../paint/color
 import ../rules/game { Game }
@@ -38,9 +38,7 @@ test "a shape that differs from the hidden one wins too" {
 test "a win isn't hidden behind a held reading, and doesn't outlast a slice that spoils it" {
   tab = open_still()
   tab.click("Look now")
-  point_at_reading(tab, Moon(1), 1, 0.0)
-  tab.pointer_down()
-  tab.pointer_up()
+  click_reading(tab, Moon(1), 1, 0.0)
   slice(tab, 120.0, 0.56)
   expect tab.is_visible("Next moon")
   slice(tab, 0.0, 0.4)
