@@ -52,7 +52,8 @@ spec fn wins(cuts: [Cut], moon: Moon) -> Bool {
   every reading in moon.readings { is_within_margin(shape.carve(cuts), reading) }
 }
 
-spec fn written(book: Logbook, game: Game) -> Logbook {
+// A claim can't call `write` itself, since that edits its logbook.
+fn written(book: Logbook, game: Game) -> Logbook {
   var after = book
   after.write(game)
   after
@@ -92,17 +93,6 @@ fn Logbook.write(edit self, game: Game) {
   claim @current == number and @entry(number).cuts == game.model.cuts()
   claim if identical(game.moon, Moon(number)) { identical(@resume(number), game) }
 
-  // The best changes only to the stone that has just won, so it's never a stone that doesn't fit.
-  claim @entry(number).best == (old self).entry(number).best
-    or (game.is_won() and @entry(number).best == game.model.cuts())
-  claim if @entry(number).best is some(after) {
-    wins(after, game.moon) or (old self).entry(number).best == after
-  }
-
-  claim if game.is_won() {
-    @entry(number).best is some(after) and after.size <= game.model.cuts().size
-  }
-
   // A win becomes the best, unless the best has fewer slices, or as few and it alone was unaided.
   spec slices = game.model.cuts().size
   spec was = (old self).entry(number)
@@ -116,18 +106,10 @@ fn Logbook.write(edit self, game: Game) {
     @entry(number).best == was.best and @entry(number).had_radar() == was.had_radar()
   }
 
-  // No later hint spoils an unaided win, unless it leads to one with fewer slices.
-  claim if was.best is some(before)
-      and @entry(number).best is some(after)
-      and after.size == before.size {
-    was.had_radar() or not @entry(number).had_radar()
-  }
+  // A new best is never a stone that doesn't fit.
+  claim if @entry(number).best is some(after) { wins(after, game.moon) or was.best == after }
 
-  // A win is never forgotten, and nor is the work on another moon.
-  claim if (old self).entry(number).best is some(before) {
-    @entry(number).best is some(after) and after.size <= before.size
-  }
-
+  // The work on every other moon is left alone.
   claim every other: moons.Number {
     other == number or @entries.get(other) == (old @entries).get(other)
   }
@@ -146,6 +128,26 @@ fn Logbook.write(edit self, game: Game) {
   }
 
   @current = game.moon.number
+}
+
+// What a player counts on, whichever way the best is chosen.
+pub proof fn writing_never_harms_the_best(book: Logbook, game: Game) {
+  spec was = book.entry(game.moon.number)
+  spec now = written(book, game).entry(game.moon.number)
+
+  // The best changes only to the stone that has just won, and no win has fewer slices than it.
+  claim now.best == was.best or (game.is_won() and now.best == game.model.cuts())
+  claim if game.is_won() {
+    now.best is some(after) and after.size <= game.model.cuts().size
+  }
+
+  // A win is never forgotten.
+  claim if was.best is some(before) { now.best is some(after) and after.size <= before.size }
+
+  // No later hint spoils an unaided win, unless it leads to one with fewer slices.
+  claim if was.best is some(before) and now.best is some(after) and after.size == before.size {
+    was.had_radar() or not now.had_radar()
+  }
 }
 
 // The handmade moons, the strays as far as the last that was visited, and one more.
