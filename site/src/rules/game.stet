@@ -96,22 +96,15 @@ pub fn Game.ping(edit self) {
   @echoes = @moon.asteroid.cuts().filter(face => face == echo or @echoes.has(face))
 }
 
-pub fn Game.score(self) -> Score {
-  spec seen = @moon.readings[..@nights_seen * record.readings_a_night]
-  claim result.seen() == seen.size and result.awaited == @moon.readings.size - seen.size
-  claim result.fitting == seen.count(reading => is_within_margin(@model, reading))
-  claim result.too_bright == seen.count(reading => reading.judge(@model) == :too_bright)
-  claim result.too_dim == seen.count(reading => reading.judge(@model) == :too_dim)
+pub fn Game.score(self) -> Score { @score_of(@model) }
 
-  proof record.later_nights_only_wait(@model, @moon.readings, @nights_seen, seen.size)
-  record.score(@model, @moon.readings, @nights_seen)
-}
-
-// The score of a stone that isn't the model. The nights to come have no part in how many fit.
+// The score of any stone, such as a kept one. The nights to come have no part in how many fit.
 pub fn Game.score_of(self, stone: Shape) -> Score {
   spec seen = @moon.readings[..@nights_seen * record.readings_a_night]
-  claim result.seen() == seen.size
+  claim result.seen() == seen.size and result.awaited == @moon.readings.size - seen.size
   claim result.fitting == seen.count(reading => is_within_margin(stone, reading))
+  claim result.too_bright == seen.count(reading => reading.judge(stone) == :too_bright)
+  claim result.too_dim == seen.count(reading => reading.judge(stone) == :too_dim)
 
   proof record.later_nights_only_wait(stone, @moon.readings, @nights_seen, seen.size)
   record.score(stone, @moon.readings, @nights_seen)

@@ -1,4 +1,4 @@
-// The puzzles. The first few are made by hand, and the strays that follow them never run out.
+// The puzzles. The first few are made by hand, and generated strays follow them, up to number 9999.
 import random
 import ./bearing
 import ./light

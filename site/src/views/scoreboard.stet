@@ -20,7 +20,7 @@ table count_of(score: Score, part: Part) -> Int {
 }
 
 pub view Scoreboard() {
-  live score = record.score(chisel.shown_model, play.game.moon.readings, play.game.nights_seen)
+  live score = play.game.score_of(chisel.shown_model)
 
   <section class="scoreboard">
     <header>
