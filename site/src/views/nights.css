@@ -7,7 +7,7 @@
   min-height: 0;
   padding: 9px 12px 4px;
   border: 1px solid var(--hairline);
-  border-radius: 14px;
+  border-radius: var(--panel-radius);
   transition: border-color 0.2s;
 }
 
@@ -46,22 +46,4 @@ p { margin: 0; font-size: 0.85rem }
 
 @keyframes arrive {
   from { opacity: 0; border-color: var(--sunlight) }
-}
-
-@media (orientation: portrait), (max-height: 34rem) {
-  .night { flex: none; padding-inline: 8px }
-  .seen { height: max(9rem, 18svh) }
-
-  /* In a font that's much wider, the words take a second line and aren't cut off. */
-  small { white-space: normal }
-}
-
-/* On an upright phone, the nights share the height that's left, and those to come take little. */
-@media (orientation: portrait) and (min-width: 23.4rem) and (max-width: 36rem) {
-  .night { gap: 0; padding-block: 1px 0; border-radius: 10px }
-  .seen { flex: 1 1 0; height: auto; min-height: 4.75rem }
-  .awaited { min-height: 0; padding-bottom: 3px }
-  .awaited > div { display: flex; justify-content: space-between; align-items: center; text-align: start }
-  .awaited button { flex: none }
-  h3, p, small { font-size: 0.72rem; line-height: 0.95rem }
 }

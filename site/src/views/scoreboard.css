@@ -36,23 +36,3 @@ p { margin: 0; color: var(--soft-text) }
 .legend .curve::before { width: 18px }
 .legend .rival { margin-inline-start: 0 }
 .legend .rival::before { height: 0; border-top: 3px dotted var(--rival); background: none; clip-path: none }
-
-@media (max-width: 68rem) {
-  h2, .score strong { font-size: 1.35rem }
-  p { font-size: 0.82rem }
-  .pips { gap: 1px }
-  .legend { gap: 0 10px; font-size: 0.72rem }
-  .legend .curve:not(.rival) { display: none }
-  .legend .rival { margin-inline-start: auto }
-}
-
-/* On an upright phone, the note goes beside the name. */
-@media (orientation: portrait) and (min-width: 23.4rem) and (max-width: 36rem) {
-  .scoreboard { gap: 2px; padding-bottom: 0 }
-  header, hgroup { display: flex; flex-direction: row; align-items: center; gap: 8px }
-  h2, .score strong { font-size: 1.1rem; white-space: nowrap }
-  p { font-size: 0.68rem; line-height: 1.1 }
-  .pips { height: 4px }
-  .legend { gap: 0 6px; font-size: 0.68rem; line-height: 1.25 }
-  .legend li { gap: 3px }
-}

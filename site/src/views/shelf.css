@@ -32,5 +32,5 @@ li :global(svg) { width: 72px; height: 72px; margin-bottom: 6px }
 li :global(polygon) { fill: #262b47; stroke: #4a527e; stroke-width: 4; stroke-linejoin: round }
 small { color: var(--soft-text) }
 
-li .carved :global(polygon) { fill: #857c7a; stroke: var(--sunlight) }
+li .carved :global(polygon) { fill: var(--stone); stroke: var(--sunlight) }
 .carved small { color: var(--fits) }
