@@ -62,17 +62,6 @@ test "muting lasts through a reload" {
   expect tab.is_visible("Mute")
 }
 
-test "on a phone, either way up, the stage and the first graph are both in view" {
-  tab = open_still()
-  for (width, height) in [(360, 800), (844, 390)] {
-    tab.resize(width, height)
-    settle()
-    (stage, first_graph) = (tab.bounding_box(bench()), tab.bounding_box(graph(1)))
-    expect not tab.overflows_horizontally(css("html")) and not stage.overlaps(first_graph)
-    expect stage.height > 250.0 and first_graph.y + first_graph.height <= F64(height)
-  }
-}
-
 test "random clicks and keys never break the page" {
   set_time_limit(3m)
   open_still().run_random_steps(40)

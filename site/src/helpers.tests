@@ -1,6 +1,6 @@
 // What the page tests share.
 import json
-import test_tabs { BoundingBox, BrowserTab, TestColor, css, open_blank_tab, wait }
+import test_tabs { BrowserTab, TestColor, css, open_blank_tab, wait }
 import ./paint/color { Color }
 import ./paint/plot { Plot }
 import ./paint/stage { Stage }
@@ -49,13 +49,6 @@ pub fn choose_moon(tab: BrowserTab, number: Int) {
 }
 
 pub fn bench() -> Text { css(".bench") }
-
-pub fn is_within(box: BoundingBox, width: Int, height: Int) -> Bool {
-  box.x >= 0.0
-    and box.x + box.width <= F64(width)
-    and box.y >= 0.0
-    and box.y + box.height <= F64(height)
-}
 
 // The pixel of the stage that's toward a bearing, at a share of the blank's radius.
 pub fn pixel_at(tab: BrowserTab, degrees: F64, radii: F64) -> Point {

@@ -1,7 +1,7 @@
 import test_tabs { css, wait }
 import ../helpers {
-  aim, bench, coach, color_at, graph, has_handle, is_like, legend, open_sliced, open_still,
-  pixel_at, plot_of, settle, slice,
+  aim, bench, coach, color_at, graph, has_handle, is_like, legend, open_still, pixel_at, plot_of,
+  settle, slice,
 }
 import ../rules/light
 import ../rules/moons { Moon }
@@ -147,16 +147,4 @@ test "an offcut drifts away from the stone, and then is gone" {
   expect color_at(tab, 92.0, 1.1).r > 20
   wait(1.5s)
   expect color_at(tab, 92.0, 1.1).r < 10
-}
-
-test "on the smallest phone, the eyepieces don't cover the 3 of Night 3" {
-  tab = open_sliced(8, [])
-  tab.click("Look now")
-  tab.click("Look now")
-  tab.resize(320, 568)
-  settle()
-
-  // The stage is 300 by 216, and the digit is in this patch of it.
-  patch = List.filled_by(48, i => tab.color_at(bench(), F64(215 + i % 6), F64(18 + i / 6)))
-  expect patch.count(pixel => pixel.b > 150) >= 5
 }

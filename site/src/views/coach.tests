@@ -1,12 +1,10 @@
-import test_tabs { BoundingBox, BrowserTab, css }
+import test_tabs { BrowserTab, css }
 import ../helpers {
   aim, bench, choose_moon, click_at, click_reading, coach, double_click_at, drag_the_middle_in,
   graph, has_handle, open_sliced, open_still, pixel_at, point_at_reading, press_all, saved_slices,
-  slice, slice_all, slices, warnings,
+  slice, slices, warnings,
 }
 import ../rules/moons { Moon }
-import ../rules/record { Verdict }
-import ../rules/shape
 import ../samples {
   four_faces, lopsided, nothing_there, takes_one, takes_two, three_in_a_row, took_one, took_three,
   took_two,
@@ -306,106 +304,4 @@ test "dragging a slice off, Delete and Fresh stone don't speak of other slices" 
   expect slices(tab) == "1 slice" and warnings(tab).is_empty()
   tab.click("Fresh stone")
   expect slices(tab) == "0 slices" and warnings(tab).is_empty()
-}
-
-// Whether every line, and any button, is inside the coach's panel with a little room to spare.
-fn is_whole(tab: BrowserTab) -> Bool {
-  panel = tab.bounding_box(css(".coach"))
-  parts = tab.bounding_boxes(css(".coach :is(h3, p, button)"))
-  parts.all(it => it.y >= panel.y + 4.0 and it.y + it.height <= panel.y + panel.height - 4.0)
-    and not tab.overflows_horizontally(css(".coach"))
-}
-
-test "on the smallest phone, the coach's first words are whole" {
-  tab = open_sliced(8, [])
-  tab.click("Look now")
-  tab.click("Look now")
-  tab.hover(css("h1"))
-  tab.resize(320, 568)
-  expect coach(tab)[2].ends_with("and let go.") and is_whole(tab)
-}
-
-fn expect_whole(tab: BrowserTab, phrase: Str, stage: BoundingBox) {
-  expect tab.has_text(css(".coach"), phrase) and is_whole(tab)
-  expect tab.bounding_box(bench()) == stage
-}
-
-// Goes through all that the coach can say, on the moon that has the longest name.
-fn expect_every_speech_whole(width: Int, height: Int) {
-  (tab, moon) = (open_sliced(4, []), Moon(4))
-  tab.resize(width, height)
-  stage = tab.bounding_box(bench())
-  expect_whole(tab, "Cut the stone", stage)
-  slice_all(tab, three_in_a_row)
-  expect_whole(tab, "Keep going", stage)
-
-  for (key, times, phrase) in [
-    ("shift+up", 2, "Press Down"),
-    ("n", 2, "Press Enter to slice"),
-    ("shift+up", 3, "Press Enter to remove"),
-    ("shift+down", 7, takes_two),
-    ("escape", 1, "Keep going"),
-  ] {
-    press_all(tab, [(key, times)])
-    expect_whole(tab, phrase, stage)
-  }
-
-  aim(tab, 270.0, 1.1)
-  tab.pointer_down()
-  expect_whole(tab, "Drag inward", stage)
-  tab.pointer_up()
-  drag_the_middle_in(tab)
-  expect_whole(tab, takes_two, stage)
-  tab.pointer_up()
-  expect_whole(tab, took_two, stage)
-
-  // A real click would scroll the page to the button.
-  for _ in 0..2 { tab.fire_event("Look now", "click") }
-  expect_whole(tab, "from the side", stage)
-  tab.press("r")
-  expect_whole(tab, "Radar has found", stage)
-  press_all(tab, [("n", 1), ("delete", 1)])
-  for face in moon.asteroid.cuts() { slice(tab, F64(face.facing), 0.6) }
-  expect_whole(tab, "You've carved Masquerade!", stage)
-
-  press_all(tab, [("ctrl+z", 3)])
-  for (verdict, phrase) in [(Verdict.too_bright, "Try slicing"), (:too_dim, "Try a flat face")] {
-    reading = moon.readings_on(2).last_where(it => it.judge(shape.blank()) == verdict)
-      else panic("no reading has that verdict")
-    point_at_reading(tab, moon, 3, F64(reading.view.turn))
-    scrolled_stage = BoundingBox { ..stage, y: tab.bounding_box(bench()).y }
-    expect_whole(tab, phrase, scrolled_stage)
-    tab.press("escape")
-    expect_whole(tab, "Radar has found", scrolled_stage)
-  }
-}
-
-test "on an upright screen, all that the coach says is whole, and never moves the stone" {
-  set_time_limit(5m)
-  (width, height) = each((320, 568), (369, 667), (375, 667), (577, 800))
-  expect_every_speech_whole(width, height)
-}
-
-test "on a wide screen, all that the coach says is whole, and never moves the stone" {
-  set_time_limit(5m)
-  (width, height) = each((568, 320), (569, 568), (662, 600), (737, 360), (1089, 568))
-  expect_every_speech_whole(width, height)
-}
-
-test "the coach's longest notes are whole at every width, with a close call and without" {
-  set_time_limit(5m)
-  (least_width, height) = each((321, 1200), (577, 568), (577, 360))
-  (number, degrees, is_close_call) = each((3, 15.0, false), (392, 300.0, true))
-  (tab, moon) = (open_sliced(number, []), Moon(number))
-  tab.click("Look now")
-  tab.click("Look now")
-
-  // The styles change at whole rems, so the panel is at its tightest a pixel past one.
-  for width in least_width..1120 by 16 {
-    tab.resize(width, height)
-    point_at_reading(tab, moon, 3, degrees)
-    notes = coach(tab)
-    expect notes[1].contains("just outside") == is_close_call
-    expect notes[2].ends_with("at its end. Click to hold this view.") and is_whole(tab)
-  }
 }

@@ -119,18 +119,6 @@ test "a screen reader hears the reading of the night that it's on" {
     == "Night 3 at 15°: your model is too dim. The telescope read 55.2% ± 6.9. Yours gives 30.2%, from 15 glowing facets."
 }
 
-test "a night's heading keeps to one line at any width, and leaves the graph its room" {
-  set_time_limit(2m)
-  tab = open_sliced(3, [])
-  look_at_every_night(tab)
-  for (width, height) in [(1280, 800), (700, 600), (568, 320), (320, 568)] {
-    tab.resize(width, height)
-    settle()
-    expect tab.bounding_boxes(css(".night header")).all(heading => heading.height < 30.0)
-    expect not tab.overflows_horizontally(css(".night header"))
-  }
-}
-
 test "Old Tooth's first graph, which had one brightness label, has two" {
   tab = open_sliced(6, [])
   look_at_every_night(tab)

@@ -1,8 +1,9 @@
 // What stays in view when an upright page is scrolled.
 import random
 import test_tabs { BrowserTab, css }
-import ./helpers { bench, coach, graph, is_within, kept_stone, open_sliced, settle, slice }
-import ./samples { four_faces, took_one }
+import ../helpers { bench, coach, graph, kept_stone, open_sliced, settle, slice }
+import ../samples { four_faces, took_one }
+import ./screens { is_within }
 
 with test_tabs
 
