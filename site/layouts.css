@@ -12,7 +12,8 @@
    small phone    portrait, under 23.4rem wide     As upright, but packed closer.
 
    Later rules build on earlier ones. The other sheets come after this one, so a selector here starts
-   with `main` or `.page` to outweigh theirs. */
+   with `main` or `.page` to outweigh theirs. src/layout/screens.tests names each width and height
+   that's used here, and fails if they differ. */
 
 /* ---- The wide layout, which the others start from ---- */
 

@@ -7,7 +7,10 @@ import ../helpers {
 import ../paint/color
 import ../rules/moons { Moon }
 import ../samples { gouged_tooth }
-import ./screens { are_apart, expect_whole_headings, is_within }
+import ./screens {
+  Edge, are_apart, expect_whole_headings, is_within, least_graph_height, least_stage_height,
+  least_stage_width, sweeps,
+}
 
 with test_tabs
 
@@ -93,15 +96,13 @@ test "at any width, the controls stay in their rows, and the stage and the graph
   set_time_limit(5m)
   tab = open_with_three_kept(1280, 800, each(true, false))
   tab.click(kept_stone(1))
-  for (least_width, height) in [(321, 1200), (577, 568), (577, 360)] {
-    for width in least_width..1400 by 32 {
+  for (least_width, height) in sweeps {
+    for width in least_width..=Edge.close_tools.above() by 32 {
       tab.resize(width, height)
       expect not tab.overflows_horizontally(css("html, .toolbar, .record, .tray, .kept"))
-      expect tab.bounding_boxes(css(".night canvas")).all(box => box.height >= 56.0)
-
-      // The sky's labels are checked on stages from this size up.
+      expect tab.bounding_boxes(css(".night canvas")).all(box => box.height >= least_graph_height)
       stage = tab.bounding_box(bench())
-      expect stage.width >= 269.0 and stage.height >= 206.0
+      expect stage.width >= least_stage_width and stage.height >= least_stage_height
     }
   }
 }
@@ -109,7 +110,7 @@ test "at any width, the controls stay in their rows, and the stage and the graph
 test "Pause and Spin never move the stone, and the tools make one row on a laptop" {
   set_time_limit(3m)
   tab = open_still()
-  for width in 1088..=1408 by 8 {
+  for width in Edge.small_words.below()..=Edge.close_tools.below() + 32 by 8 {
     tab.resize(width, 800)
     stage = tab.bounding_box(bench())
     tab.press("p")

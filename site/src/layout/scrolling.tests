@@ -3,7 +3,7 @@ import random
 import test_tabs { BrowserTab, css }
 import ../helpers { bench, coach, graph, kept_stone, open_sliced, settle, slice }
 import ../samples { four_faces, took_one }
-import ./screens { is_within }
+import ./screens { Edge, is_within }
 
 with test_tabs
 
@@ -83,9 +83,19 @@ fn open_crowded() -> BrowserTab {
   tab
 }
 
-// The styles change at 369, 375 and 577 pixels wide. Each width is tried in the shortest window
-// that's upright, and in a taller one.
-const widths = [320, 368, 369, 374, 375, 480, 576, 577, 769, 1089]
+// Each width is tried in the shortest window that's upright, and in a taller one.
+const widths: List<Int> = [
+  320,
+  Edge.tallest_coach.below(),
+  Edge.tallest_coach.above(),
+  Edge.phone_begins.below(),
+  Edge.phone_begins.above(),
+  480,
+  Edge.phone_ends.below(),
+  Edge.phone_ends.above(),
+  Edge.small_tools.above(),
+  Edge.small_words.above(),
+]
 
 test "at any upright size and however far I scroll, the stone and the coach are in view" {
   set_time_limit(5m)

@@ -8,7 +8,7 @@ import ../rules/moons { Moon }
 import ../rules/record { Verdict }
 import ../rules/shape
 import ../samples { takes_two, three_in_a_row, took_two, two_faces }
-import ./screens { expect_whole_headings, is_within }
+import ./screens { Edge, expect_whole_headings, is_within, sweeps }
 
 with test_tabs
 
@@ -86,26 +86,37 @@ fn expect_every_speech_whole(width: Int, height: Int) {
 
 test "on an upright screen, all that the coach says is whole, and never moves the stone" {
   set_time_limit(5m)
-  (width, height) = each((320, 568), (369, 667), (375, 667), (577, 800))
+  (width, height) = each(
+    (320, 568),
+    (Edge.tallest_coach.above(), 667),
+    (Edge.phone_begins.above(), 667),
+    (Edge.phone_ends.above(), 800),
+  )
   expect_every_speech_whole(width, height)
 }
 
 test "on a wide screen, all that the coach says is whole, and never moves the stone" {
   set_time_limit(5m)
-  (width, height) = each((568, 320), (569, 568), (662, 600), (737, 360), (1089, 568))
+  (width, height) = each(
+    (568, 320),
+    (569, 568),
+    (662, 600),
+    (Edge.tallest_coach_wide.above(), 360),
+    (Edge.small_words.above(), 568),
+  )
   expect_every_speech_whole(width, height)
 }
 
 test "the coach's longest notes are whole at every width, with a close call and without" {
   set_time_limit(5m)
-  (least_width, height) = each((321, 1200), (577, 568), (577, 360))
+  (least_width, height) = each(sweeps)
   (number, degrees, is_close_call) = each((3, 15.0, false), (392, 300.0, true))
   (tab, moon) = (open_sliced(number, []), Moon(number))
   tab.click("Look now")
   tab.click("Look now")
 
   // The styles change at whole rems, so the panel is at its tightest a pixel past one.
-  for width in least_width..1120 by 16 {
+  for width in least_width..=Edge.small_words.above() + 16 by 16 {
     tab.resize(width, height)
     point_at_reading(tab, moon, 3, degrees)
     notes = coach(tab)

@@ -1,4 +1,5 @@
 import random
+import ../layout/screens { least_graph_height }
 import ../rules/moons { Moon }
 
 // The percentage that a height stands for, on a scale that runs evenly from one end to the other.
@@ -14,10 +15,8 @@ test "every moon's graphs have two brightness labels or more, true, whole and ap
     moon = Moon(number)
     for night in 0..moon.nights.size {
       range = range_for(moon.readings_on(night))
-
-      // The page never makes a graph less than 56 high.
-      drawn_heights = [400, 4000].map(spread => F64(56 + rng.below(spread)))
-      for height in [56.0, 64.0, 80.0, 110.0, 170.0, 500.0] + drawn_heights {
+      drawn_heights = [400, 4000].map(spread => least_graph_height + F64(rng.below(spread)))
+      for height in [least_graph_height, 64.0, 80.0, 110.0, 170.0, 500.0] + drawn_heights {
         plot = Plot { size: Point { x: 300.0, y: height }, range }
         percents = plot.labeled_percents()
         places = percents.map(percent => plot.y_of_percent(percent))

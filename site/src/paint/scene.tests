@@ -1,4 +1,5 @@
 import test_tabs { BoundingBox }
+import ../layout/screens { least_stage_height, least_stage_width }
 import ../rules/bearing { Bearing }
 import ../rules/moons { Moon }
 
@@ -45,8 +46,8 @@ test "every moon's telescopes have whole labels, clear of all else, on a stage o
   }
 
   // The stage is smallest on a phone of 320 by 568 that's on its side.
-  for width in lengths_from(269.0) {
-    for height in lengths_from(206.0) {
+  for width in lengths_from(least_stage_width) {
+    for height in lengths_from(least_stage_height) {
       stage = Stage { size: Point { x: width, y: height }, turn: 0.0 }
       for (first, telescope) in telescopes {
         found = obstacle(stage, first, telescope) else continue
