@@ -1,51 +1,14 @@
+// Which presses make a double click. What one does to a handle's slice is in sending.tests.
 import random
 import test_tabs { BrowserTab, wait }
 import ../helpers {
-  Hand, aim, bench, click_at, coach, double_click_at, has_handle, open_sliced, open_still, pixel_at,
-  saved_slices, score, shelf_label, slices, warnings,
+  Hand, aim, bench, click_at, coach, double_click_at, open_sliced, open_still, pixel_at,
+  saved_slices, slices, warnings,
 }
 import ../rules/bearing
-import ../samples { four_faces, gouged_tooth, nothing_there, one_astray, took_one }
+import ../samples { four_faces, gouged_tooth, took_one }
 
 with test_tabs
-
-test "a double click or tap sends a slice exactly across in one step, even if the hand slips" {
-  set_time_limit(2m)
-  tab = open_sliced(2, one_astray)
-  double_click_at(tab, each(Hand.all), pixel_at(tab, 345.0, 0.54), slip: each(0.0, 3.0))
-  expect saved_slices(tab) == [(40.0, 0.64), (165.0, 0.54)]
-    and coach(tab)[0] == "You've carved Biscuit!"
-  tab.click("Undo")
-  expect saved_slices(tab) == one_astray
-  tab.click("Undo")
-  expect saved_slices(tab) == [(40.0, 0.64)]
-}
-
-test "a double click that finds nothing across leaves the stone, Undo and Redo as they were" {
-  tab = open_sliced(3, [(90.0, 0.75), (270.0, 0.3), (0.0, 0.7)])
-  tab.click("Undo")
-  double_click_at(tab, :mouse, pixel_at(tab, 90.0, 0.75), slip: each(0.0, 3.0))
-  expect coach(tab) == [nothing_there]
-  expect saved_slices(tab) == [(90.0, 0.75), (270.0, 0.3)]
-  tab.click("Redo")
-  expect saved_slices(tab) == [(0.0, 0.7), (90.0, 0.75), (270.0, 0.3)]
-  for _ in 0..2 { tab.click("Undo") }
-  expect saved_slices(tab) == [(90.0, 0.75)]
-}
-
-test "a double click or tap sends a slice across while the stone spins" {
-  tab = open_sliced(3, [(0.0, 0.9)])
-  tab.click("Spin")
-  wait(2500ms)
-
-  // The first click only just reaches the handle, which then turns further from it.
-  hand = each(Hand.all)
-  at = pixel_at(tab, if hand == :finger { 54.0 } else { 57.0 }, 0.9)
-  click_at(tab, hand, at)
-  wait(400ms)
-  click_at(tab, hand, at)
-  expect saved_slices(tab) == [(180.0, 0.9)]
-}
 
 test "a double click on bare stone makes one slice, and leaves it there" {
   tab = open_still()
@@ -175,25 +138,6 @@ test "a slight drag still nudges a slice, and a drag straight after a click move
   expect saved_slices(tab) == [(0.0, 0.7)]
 }
 
-test "a double click doesn't take back what another tab has saved, before it or during it" {
-  set_time_limit(2m)
-  tab = open_sliced(3, [(90.0, 0.6)])
-  theirs =
-    `{"current":3,"entries":[[3,{"cuts":[{"facing":0,"reach":7000},{"facing":90,"reach":6000}]}]]}`
-  (saved_before, is_heard) = (each(0, 1), each(true, false))
-  for click in 0..2 {
-    if click == saved_before {
-      tab.store(:unsent, "chisel-logbook", theirs, is_heard: is_heard)
-    }
-
-    click_at(tab, :mouse, pixel_at(tab, 90.0, 0.6))
-  }
-
-  is_sent = saved_before == 0 and is_heard
-  expect saved_slices(tab) == [(0.0, 0.7), (if is_sent { 270.0 } else { 90.0 }, 0.6)]
-  expect slices(tab) == "2 slices" and tab.is_enabled("Undo") == is_sent
-}
-
 test "a double click on bare stone cuts nothing if its first click is dropped for another tab's work" {
   tab = open_sliced(3, [])
   theirs = `{"current":3,"entries":[[3,{"cuts":[{"facing":0,"reach":7000}]}]]}`
@@ -223,13 +167,4 @@ test "a second click on the handle that the first one made adds nothing, however
   wait(120ms)
   click_at(tab, :mouse, pixel_at(tab, 90.0, 0.25), slip: 3.0)
   expect saved_slices(tab) == [(90.0, 0.25)]
-}
-
-test "sending a winning slice across is saved, and leaves the win on the shelf" {
-  tab = open_sliced(1, [(120.0, 0.56)])
-  double_click_at(tab, :mouse, pixel_at(tab, 120.0, 0.56))
-  expect saved_slices(tab) == [(300.0, 0.56)] and score(tab) == "32 of 48 readings fit"
-  expect coach(tab)[0] == "Night 2 sees the stone from the side"
-  tab.reload()
-  expect has_handle(tab, 300.0, 0.56) and shelf_label(tab, 1) == "Carved in 1 slice"
 }

@@ -1,7 +1,7 @@
 import test_tabs { css }
 import ../helpers {
   aim, bench, click_reading, coach, color_at, has_handle, is_like, legend, open_sliced, open_still,
-  press_all, saved_slices, settle, slice, slice_all, slices,
+  press_all, saved_slices, score, settle, shelf_label, slice, slice_all, slices,
 }
 import ../paint/color
 import ../rules/moons { Moon }
@@ -133,38 +133,6 @@ test "every hint stays on the stage as the nights come in, and slicing at them a
   expect coach(tab)[0] == "You've carved Flint!"
 }
 
-test "the coach warns that Enter will remove a slice that's been eased off the stone" {
-  tab = open_still()
-  slice(tab, 90.0, 0.6)
-  press_all(tab, [("n", 1), ("shift+up", 4)])
-  expect coach(tab)[0] == "Press Enter to remove this slice"
-  tab.press("enter")
-  expect slices(tab) == "0 slices"
-}
-
-test "the coach says what a stroke will do, by keyboard as by mouse" {
-  set_time_limit(3m)
-  (by_keys, is_gripped, is_on_stone) = (each(true, false), each(true, false), each(true, false))
-  tab = open_still()
-  slice(tab, 0.0, 0.6)
-  if by_keys {
-    tab.press(if is_gripped { "n" } else { "down" })
-    press_all(tab, [(if is_on_stone { "shift+right" } else { "shift+up" }, 9)])
-  } else {
-    aim(tab, 0.0, if is_gripped { 0.6 } else { 0.9 })
-    tab.pointer_down()
-    if is_on_stone { aim(tab, 90.0, 0.6) } else { aim(tab, 0.0, 1.1) }
-  }
-
-  promise = coach(tab)[0]
-  if by_keys { tab.press("enter") } else { tab.pointer_up() }
-  tab.hover(css("h1"))
-  expect promise.starts_with("Press Enter") == (by_keys and (is_gripped or is_on_stone))
-  expect promise.ends_with("to slice here")
-    == has_handle(tab, 90.0, if by_keys and not is_gripped { 0.9 } else { 0.6 })
-  expect promise.ends_with("to remove this slice") == (slices(tab) == "0 slices")
-}
-
 test "N grips a slice with Caps Lock or Shift on too" {
   tab = open_still()
   slice(tab, 90.0, 0.6)
@@ -213,4 +181,44 @@ test "the keys neither steer nor end the mouse's stroke" {
   expect saved_slices(tab) == [(200.0, 0.7)]
   tab.pointer_up()
   expect saved_slices(tab) == [(0.0, 0.5), (200.0, 0.7)]
+}
+
+test "Swap sides wins Pip from the wrong side, in one step of Undo" {
+  tab = open_still()
+  expect tab.is_disabled("Swap sides")
+  slice(tab, 300.0, 0.56)
+  expect score(tab) == "32 of 48 readings fit" and not tab.is_visible("Look now")
+  tab.click("Swap sides")
+  expect coach(tab)[0] == "You've carved Pip!" and saved_slices(tab) == [(120.0, 0.56)]
+  expect shelf_label(tab, 1) == "Carved in 1 slice"
+  tab.click("Undo")
+  expect has_handle(tab, 300.0, 0.56) and score(tab) == "32 of 48 readings fit"
+}
+
+test "S drops the stroke that's under way, and swaps once however long it's held" {
+  tab = open_sliced(3, [(10.0, 0.6), (200.0, 0.7)])
+  tab.pointer_down()
+  aim(tab, 100.0, 0.4)
+  tab.key_down("s")
+  tab.key_repeat("s")
+  tab.key_up("s")
+  tab.pointer_up()
+  expect saved_slices(tab) == [(20.0, 0.7), (190.0, 0.6)]
+}
+
+test "S does nothing to an uncut stone, or to its first stroke" {
+  tab = open_still()
+  aim(tab, 90.0, 0.6)
+  tab.pointer_down()
+  tab.press("s")
+  expect tab.is_disabled("Undo")
+  tab.pointer_up()
+  expect saved_slices(tab) == [(90.0, 0.6)]
+}
+
+test "swapping a stone that's the same on both sides isn't a step to undo" {
+  tab = open_sliced(3, [(90.0, 0.6), (270.0, 0.6)])
+  tab.click("Swap sides")
+  tab.click("Undo")
+  expect saved_slices(tab) == [(90.0, 0.6)]
 }

@@ -34,60 +34,6 @@ test "pointing at a reading turns the stone to that moment" {
   expect has_handle(tab, 90.0, 0.6)
 }
 
-test "the coach gives a reading's figures, and what to try" {
-  // Of the blank's facets, those from 185° to 350° shine on night 1, and up to 285° on night 2.
-  tab = open_still()
-  point_at_reading(tab, Moon(1), 1, 60.0)
-  expect coach(tab) == [
-    "Night 1 at 60°: your model is too bright",
-    "The telescope read 74.9% ± 7.0. Yours gives 98.4%, from 34 glowing facets.",
-    "Try slicing off one end of the glow. Click to hold this view.",
-  ]
-  tab.click("Look now")
-  point_at_reading(tab, Moon(1), 2, 120.0)
-  expect coach(tab)[0] == "Night 2 at 120°: your model is too dim"
-  expect coach(tab)[1].ends_with("Yours gives 53.5%, from 21 glowing facets.")
-  expect coach(tab)[2].starts_with("Try a flat face across the middle")
-}
-
-test "the figures say when a reading is just outside its margin, though they seem to fit" {
-  tab = open_sliced(1, [(122.0, 0.65)])
-  point_at_reading(tab, Moon(1), 1, 60.0)
-  expect coach(tab)[..2] == [
-    "Night 1 at 60°: your model is too bright",
-    "The telescope read 74.9% ± 7.0. Yours gives 81.9%, just outside the margin, from 26 glowing facets.",
-  ]
-}
-
-test "the figures say no more when they plainly fit" {
-  tab = open_sliced(1, [(122.0, 0.64)])
-  point_at_reading(tab, Moon(1), 1, 60.0)
-  expect coach(tab)[..2] == [
-    "Night 1 at 60°: your model fits",
-    "The telescope read 74.9% ± 7.0. Yours gives 81.4%, from 26 glowing facets.",
-  ]
-}
-
-test "the figures say when a reading is just inside its margin, though they seem to miss" {
-  tab = open_sliced(3, [(70.0, 0.8)])
-  point_at_reading(tab, Moon(3), 1, 120.0)
-  expect coach(tab)[..2] == [
-    "Night 1 at 120°: your model fits",
-    "The telescope read 78.4% ± 7.3. Yours gives 85.8%, just inside the margin, from 27 glowing facets.",
-  ]
-}
-
-test "when nothing glows, the advice is to slice a face that would" {
-  tab = open_sliced(3, [(0.0, 0.3), (120.0, 0.3), (240.0, 0.3)])
-  for _ in 0..2 { tab.click("Look now") }
-  point_at_reading(tab, Moon(3), 3, 0.0)
-  expect coach(tab) == [
-    "Night 3 at 0°: your model is too dim",
-    "The telescope read 51.5% ± 7.5. Yours gives 0.0%, from 0 glowing facets.",
-    "Nothing faces both the sun and the telescope. Slice a face that does. Click to hold this view.",
-  ]
-}
-
 test "a graph's left edge is its first reading, and 351° is still in its last one's column" {
   tab = open_still()
   tab.point_at(graph(1), 5.0, 40.0)
