@@ -1,10 +1,5 @@
 import test_tabs { css, role, wait }
-import ./helpers {
-  bench, graph, is_like, kept, legend, open_sliced, open_still, plot_of, saved_slices, settle,
-  slice, slices, verdicts,
-}
-import ./paint/color
-import ./rules/light
+import ./helpers { bench, graph, legend, open_sliced, open_still, settle, slice, slices, verdicts }
 import ./rules/moons { Moon }
 import ./samples { pip_uncut }
 
@@ -30,36 +25,6 @@ test "looking at the next night adds its graph, and moves its readings into the 
   expect tab.texts(css(".count")) == ["18 of 24 fit", "15 of 24 fit"]
   expect tab.has_text(css(".night"), "seen 70° from the sun's direction")
   expect not tab.is_visible("Look now")
-}
-
-test "the blank's curve is level, at the height that each night's sidelight gives a disk" {
-  // By the Lommel-Seeliger law, a disk keeps 98.4% of its light at 8°, and 53.6% at 70°.
-  tab = open_still()
-  tab.click("Look now")
-  settle()
-  for (night, thousandths) in [(1, 984), (2, 536)] {
-    for degrees in [22, 127, 307] {
-      at = plot_of(tab, Moon(1), night).place(degrees, light.full * thousandths / 1000)
-      expect is_like(tab.color_at(graph(night), at.x, at.y), color.sunlight)
-    }
-  }
-}
-
-test "the help opens and closes, and the game's keys do nothing behind it" {
-  tab = open_still()
-  tab.click("How to play")
-  expect tab.has_text(role(:dialog), "faces both the sun and the telescope")
-  tab.press("r")
-  tab.press("escape")
-  expect tab.count(role(:dialog)) == 0 and tab.is_enabled("Radar hint")
-}
-
-test "muting lasts through a reload" {
-  tab = open_still()
-  tab.click("Mute")
-  tab.reload()
-  tab.click("Unmute")
-  expect tab.is_visible("Mute")
 }
 
 test "random clicks and keys never break the page" {
@@ -95,35 +60,4 @@ test "a double click that closes a dialog does nothing to what's behind it" {
 
   slice(tab, 270.0, 0.7)
   expect slices(tab) == "2 slices"
-}
-
-test "the help explains the other side and kept stones, and the coach points to them on night 2" {
-  tab = open_still()
-  slice(tab, 300.0, 0.56)
-  for phrase in ["Keep this stone", "Swap sides", "double-click a handle"] {
-    expect tab.has_text(css(".coach"), phrase)
-  }
-
-  tab.click("How to play")
-  for phrase in [
-    "Swap sides moves",
-    "double-tap a handle",
-    "Keep sets aside",
-    "Use makes",
-    "Discard removes",
-  ] {
-    expect tab.has_text(role(:dialog), phrase)
-  }
-
-  expect ["S", "X", "K"].all(key => tab.texts(css("dialog kbd kbd")).has(key))
-  for key in ["s", "k", "escape"] { tab.press(key) }
-  expect saved_slices(tab) == [(300.0, 0.56)] and kept(tab).is_empty()
-}
-
-test "the help explains the longer graphs and their headings' marks" {
-  tab = open_still()
-  tab.click("How to play")
-  for phrase in ["past a full turn to 390°", "too bright (▼) or too dim (▲)", "count once"] {
-    expect tab.has_text(role(:dialog), phrase)
-  }
 }

@@ -128,7 +128,7 @@ test "two presses aren't a double click if either is more than a click, or somet
   expect saved_slices(tab) == [(0.0, 0.6), (90.0, 0.7)]
 }
 
-test "a slight drag still nudges a slice, and a drag straight after a click moves it" {
+test "a slight drag nudges a slice, and a drag straight after a click moves it" {
   tab = open_sliced(3, [(90.0, 0.6)])
   click_at(tab, :mouse, pixel_at(tab, 90.0, 0.6), slip: 2.0)
   expect 0.605 < saved_slices(tab)[0].1 < 0.615

@@ -33,3 +33,11 @@ test "Mute stops the rest of a chime, at whichever note it comes" {
   wait(1s)
   expect notes_so_far() == 3 + rung
 }
+
+test "muting lasts through a reload" {
+  tab = open_still()
+  tab.click("Mute")
+  tab.reload()
+  tab.click("Unmute")
+  expect tab.is_visible("Mute")
+}

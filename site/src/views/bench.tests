@@ -1,7 +1,7 @@
 import test_tabs { css, wait }
 import ../helpers {
-  aim, bench, coach, color_at, graph, has_handle, is_like, legend, open_still, pixel_at, plot_of,
-  settle, slice,
+  aim, bench, color_at, graph, has_handle, is_like, legend, open_still, pixel_at, plot_of, settle,
+  slice,
 }
 import ../rules/light
 import ../rules/moons { Moon }
@@ -99,14 +99,6 @@ test "a second finger neither steers nor ends the first one's stroke" {
   expect legend(tab) == "24 fit, 0 too bright, 0 too dim, 24 to come"
   tab.finger_up()
   expect legend(tab) == pip_solved
-}
-
-test "a tap holds a reading, and a second tap lets it go" {
-  tab = open_still(has_touch: true)
-  tab.tap(graph(1))
-  expect coach(tab)[0].starts_with("Night 1 at 180°")
-  tab.tap(graph(1))
-  expect coach(tab)[0].starts_with("Cut the stone")
 }
 
 test "a touch that's interrupted cuts nothing" {

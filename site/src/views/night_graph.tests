@@ -1,15 +1,30 @@
+// Pointing at a graph's readings and holding them. What's drawn there is in paint/graph.tests.
 import test_tabs { BrowserTab, css, wait }
 import ../helpers {
-  aim, bench, brightness_labels, click_reading, coach, color_at, curve_opacity, glow, graph,
-  has_handle, is_like, kept_stone, open_sliced, open_still, plot_of, point_at_reading, settle,
-  slice,
+  aim, bench, click_reading, coach, color_at, glow, graph, has_handle, has_whole_360_label, is_like,
+  open_sliced, open_still, plot_of, point_at_reading, settle, slice, verdicts_from,
 }
 import ../paint/color
 import ../rules/light
 import ../rules/moons { Moon }
-import ../samples { gouged_tooth }
 
 with test_tabs
+
+// The columns of Pip's first graph that have at least this opacity, so far down from their tops.
+// `aside` leads from a column's middle, in degrees.
+fn columns_inked(tab: BrowserTab, aside: F64, y: F64, opacity: Int) -> List<Int> {
+  frame = plot_of(tab, Moon(1), 1)
+  List.filled_by(27, i => 15 * Int(i)).filter(degrees => {
+    x = frame.x(F64(degrees) + aside)
+    [x - 0.5, x + 0.5].any(it => tab.color_at(graph(1), it, y).a >= opacity)
+  })
+}
+
+fn lit(tab: BrowserTab) -> List<Int> { columns_inked(tab, 4.0, 3.0, 15) }
+
+fn outlined(tab: BrowserTab) -> List<Int> { columns_inked(tab, 2.5, 1.0, 70) }
+
+fn with_playhead(tab: BrowserTab) -> List<Int> { columns_inked(tab, 0.0, 3.0, 55) }
 
 test "pointing at a mismatch lights the facets that face both the sun and that night's telescope" {
   tab = open_still()
@@ -42,6 +57,30 @@ test "a graph's left edge is its first reading, and 351° is still in its last o
   expect coach(tab)[0] == "Night 1 at 345°: your model fits"
 }
 
+test "past its 360° label, a graph has its first three readings again, to point at" {
+  tab = open_still()
+  expect has_whole_360_label(tab, Moon(1), 1) and verdicts_from(tab, Moon(1), 1, 360) == "..."
+
+  point_at_reading(tab, Moon(1), 1, 360.0)
+  expect coach(tab)[..2] == [
+    "Night 1 at 0°: your model fits",
+    "The telescope read 99.0% ± 6.1. Yours gives 98.4%, from 34 glowing facets.",
+  ]
+
+  tab.point_at(graph(1), tab.bounding_box(graph(1)).width - 1.0, 40.0)
+  expect coach(tab)[0] == "Night 1 at 30°: your model fits"
+  expect coach(tab)[1].starts_with("The telescope read 92.6% ± 7.0.")
+  wait(1s)
+  expect lit(tab) == [30, 390] and with_playhead(tab) == [30, 390] and outlined(tab).is_empty()
+}
+
+test "pointing at the graph's right edge turns the stone to 30°" {
+  tab = open_sliced(1, [(60.0, 0.6)])
+  tab.point_at(graph(1), tab.bounding_box(graph(1)).width - 1.0, 40.0)
+  wait(1s)
+  expect has_handle(tab, 90.0, 0.6)
+}
+
 test "a click holds a reading while the pointer is elsewhere, until it's clicked again" {
   tab = open_still()
   click_reading(tab, Moon(1), 1, 60.0)
@@ -53,6 +92,30 @@ test "a click holds a reading while the pointer is elsewhere, until it's clicked
   click_reading(tab, Moon(1), 1, 60.0)
   tab.hover(css("h1"))
   expect coach(tab)[0].starts_with("Cut the stone")
+}
+
+test "a tap holds a reading, and a second tap lets it go" {
+  tab = open_still(has_touch: true)
+  tab.tap(graph(1))
+  expect coach(tab)[0].starts_with("Night 1 at 180°")
+  tab.tap(graph(1))
+  expect coach(tab)[0].starts_with("Cut the stone")
+}
+
+test "a click at 375° holds both columns, and one at 15° lets both go" {
+  set_time_limit(2m)
+  tab = open_still()
+  click_reading(tab, Moon(1), 1, 375.0)
+  tab.hover(css("h1"))
+  wait(1s)
+  expect coach(tab)[0] == "Night 1 at 15°: your model fits"
+  expect tab.attribute(graph(1), "aria-valuenow") == "15"
+  expect outlined(tab) == [15, 375] and with_playhead(tab) == [15, 375]
+
+  click_reading(tab, Moon(1), 1, 15.0)
+  tab.hover(css("h1"))
+  settle()
+  expect lit(tab).is_empty() and coach(tab)[0].starts_with("Cut the stone")
 }
 
 test "a held reading follows the stroke, and is let go when the next night comes" {
@@ -80,6 +143,17 @@ test "the arrow keys step through a night's readings and wrap round, and Spin le
   expect coach(tab)[0].starts_with("Cut the stone") and tab.is_visible("Pause")
 }
 
+test "Right steps from 345° to 0°, and meets each reading once" {
+  tab = open_still()
+  click_reading(tab, Moon(1), 1, 345.0)
+  wait(1s)
+  expect outlined(tab) == [345] and with_playhead(tab) == [345]
+  for degrees in [0, 15, 30, 45] {
+    tab.press("right")
+    expect coach(tab)[0].starts_with("Night 1 at {degrees}°:")
+  }
+}
+
 test "in the eyepieces, the asteroid fades at a dip that the blank doesn't have" {
   tab = open_still()
   right = tab.bounding_box(bench()).width
@@ -90,20 +164,6 @@ test "in the eyepieces, the asteroid fades at a dip that the blank doesn't have"
   })
 
   expect halos[1].0 < halos[0].0 - 20 and halos[1].1 == halos[0].1
-}
-
-test "a bar is as tall as its margin, and its arrowhead points the way that the curve has to go" {
-  // The reading at 60° is 74.9% ± 7.0, and the blank is brighter.
-  tab = open_still()
-  frame = plot_of(tab, Moon(1), 1)
-  for (thousandths, is_in_bar) in [(672, false), (685, true), (812, true), (826, false)] {
-    at = frame.place(60, light.full * thousandths / 1000)
-    expect (tab.color_at(graph(1), at.x + 4.0, at.y).a > 40) == is_in_bar
-  }
-
-  mark = frame.place(60, light.full * 749 / 1000)
-  expect tab.color_at(graph(1), mark.x + 2.5, mark.y - 3.0).a == 255
-  expect tab.color_at(graph(1), mark.x + 2.5, mark.y + 3.0).a < 128
 }
 
 test "the playhead and the brighter telescope go to the reading that's pointed at" {
@@ -132,50 +192,4 @@ test "a slice glows only while it's turned to the light, and the rim that it too
   point_at_reading(tab, Moon(1), 1, 60.0)
   expect glow(tab) == "......RRRRRR"
   expect color_at(tab, 110.0, 0.61).r < 60
-}
-
-test "a curve is faint where it's beyond the range, whether it's mine or a kept stone's" {
-  set_time_limit(2m)
-  (tab, is_kept) = (open_sliced(6, gouged_tooth), each(false, true))
-  if is_kept {
-    for button in ["Keep", "Fresh stone", kept_stone(1)] { tab.click(button) }
-  }
-
-  settle()
-  tint = if is_kept { color.rival } else { color.sunlight }
-  expect curve_opacity(tab, Moon(6), 1, gouged_tooth, 45, tint) > 200
-  for turn in [130, 310] {
-    expect 40 < curve_opacity(tab, Moon(6), 1, gouged_tooth, turn, tint) < 110
-  }
-}
-
-// The graph has just these labels, and each is level with the brightness that it names.
-fn expect_labels_on_pip(tab: BrowserTab, night: Int, percents: [Int]) {
-  settle()
-  frame = plot_of(tab, Moon(1), night)
-  expect frame.labeled_percents() == percents
-  middles = brightness_labels(tab, night).reversed()
-  expect middles.size == percents.size
-  for i, percent in percents {
-    expect middles[i].is_near(frame.y(light.full * percent / 100), 2.0)
-  }
-}
-
-test "on a large screen, Pip's first graph has the same labels as on a smaller one" {
-  set_time_limit(3m)
-  (tab, (width, height)) = (open_still(), each((1920, 900), (1920, 945), (2560, 1300)))
-  tab.resize(width, height)
-  expect_labels_on_pip(tab, 1, [75, 100])
-
-  // The reading at 60° is 74.9%, and its arrowhead is the only solid mark in its bar.
-  (x, level) = (plot_of(tab, Moon(1), 1).x(60.0), brightness_labels(tab, 1)[1])
-  expect tab.color_at(graph(1), x, level).a == 255
-}
-
-test "on a large screen, Pip's second graph has no label for a brightness that it doesn't reach" {
-  set_time_limit(2m)
-  tab = open_still()
-  tab.resize(2560, 1300)
-  slice(tab, 300.0, 0.56)
-  expect_labels_on_pip(tab, 2, [25, 50, 75])
 }

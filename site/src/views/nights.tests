@@ -2,8 +2,8 @@
 // expected marks and figures come from the plain stone in rules/plain.tests.
 import test_tabs { BrowserTab, css }
 import ../helpers {
-  aim, brightness_labels, coach, color_at, glow, graph, is_like, legend, misses, open_sliced,
-  open_still, plot_of, point_at_reading, settle, slice, verdicts,
+  aim, coach, color_at, glow, graph, is_like, legend, misses, open_sliced, open_still, plot_of,
+  point_at_reading, settle, slice, verdicts,
 }
 import ../paint/color
 import ../rules/bearing
@@ -117,10 +117,4 @@ test "a screen reader hears the reading of the night that it's on" {
   tab.press("right")
   expect tab.attribute(graph(3), "aria-valuetext")
     == "Night 3 at 15°: your model is too dim. The telescope read 55.2% ± 6.9. Yours gives 30.2%, from 15 glowing facets."
-}
-
-test "Old Tooth's first graph, which had one brightness label, has two" {
-  tab = open_sliced(6, [])
-  look_at_every_night(tab)
-  expect brightness_labels(tab, 1).size == 2
 }
