@@ -31,6 +31,11 @@ type Move =
   | use
   | discard
 
+// These neither send slices across nor use kept stones.
+const carving_moves: List<Move> = [
+  :true_face, :nick, :gouge, :fresh_stone, :undo, :redo, :hint, :look, :reload, :other_moon,
+]
+
 // A nick is too slight to spoil a win, and a gouge isn't. Neither takes another slice away.
 data Work {
   moon: Moon,
@@ -284,10 +289,9 @@ test "the page agrees with a plain model through a long session" {
   var rng = random.new(each(1, 2)), wins = 0, session = flint_and_biscuit()
   tab = open_sliced(3, [])
 
-  // Each round has every move before the swap, and enough true faces and Undos that wins come and
-  // go.
+  // Each round has enough true faces and Undos that wins come and go.
   for _ in 0..4 {
-    var moves = Move.all[..Int(Move.swap)] + [Move.true_face, :true_face, :true_face, :undo]
+    var moves = carving_moves + [Move.true_face, :true_face, :true_face, :undo]
     rng.shuffle(edit moves)
     for move in moves {
       session.play(tab, move)
