@@ -102,13 +102,6 @@ test "a slice in one tab doesn't take away the hint or the night that another ta
   }
 }
 
-// No step kills the browser, so these look in the one area that outlasts that.
-test "a slice is saved where it outlasts a browser that's killed" {
-  tab = open_still()
-  slice(tab, 90.0, 0.7)
-  expect (tab.stored(:unsent, "chisel-logbook") else "").contains(`{"facing":90,"reach":7000}`)
-}
-
 // Everything that a player can do to the logbook.
 type Move = slice | fresh_stone | undo | redo | hint | look | other_moon
 
@@ -148,11 +141,15 @@ fn progress_in(book: Logbook) -> (Int, Int, Int, Int) {
   (book.current, entry.cuts.size, entry.nights_seen, entry.echoes.size)
 }
 
+// No step kills the browser, so this looks in the one area that outlasts that.
 test "every move is saved where it outlasts a browser that's killed" {
   set_time_limit(3m)
   (tab, move) = (open_under_way(), each(Move.all))
   make(tab, move)
   expect progress_in(saved_logbook(tab)) == after(move)
+  if move == :slice {
+    expect (tab.stored(:unsent, "chisel-logbook") else "").contains(`{"facing":180,"reach":7000}`)
+  }
 }
 
 test "a logbook that the first version saved is carried over whole" {
