@@ -1,9 +1,30 @@
-import test_tabs { css, role, wait }
-import ./helpers { bench, graph, legend, open_sliced, open_still, settle, slice, slices, verdicts }
+import test_tabs { css, open_tab, role, wait }
+import ./helpers {
+  aim, bench, click_reading, coach, graph, legend, open_sliced, open_still, settle, slice, slices,
+  verdicts,
+}
 import ./rules/moons { Moon }
 import ./samples { pip_uncut }
 
 with test_tabs
+
+test "the README's three steps win Pip, wherever the stone has spun to, and with a rough aim" {
+  set_time_limit(3m)
+  (spun_for, degrees, radii) = each((0s, 180.0, 0.56), (4s, 177.0, 0.52), (11s, 183.0, 0.6))
+  tab = open_tab("/")
+  tab.set_frame_rate(10)
+  wait(spun_for)
+  expect tab.is_visible("Pause")
+  click_reading(tab, Moon(1), 1, 60.0)
+  wait(1s)
+  expect coach(tab)[0] == "Night 1 at 60°: your model is too bright"
+  aim(tab, degrees, radii)
+  tab.pointer_down()
+  settle()
+  expect verdicts(tab, Moon(1), 1) == ".".repeat(24)
+  tab.pointer_up()
+  expect coach(tab)[0] == "You've carved Pip!"
+}
 
 test "the first night shows the blank too bright whenever Pip's flat side is edge-on" {
   // That side faces 120°, so it's edge-on to the sun after turns of 60° and 240°.
